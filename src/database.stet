@@ -1,0 +1,27 @@
+// The tables. Every statement in the program is checked against them.
+import server/db
+import server/idempotency_sql
+
+pub type Migrations {}
+
+// At startup the server runs any of these that it hasn't run before. To change a table, add a step
+// at the end, and never edit one that has run.
+pub Migrations is db.Schema {
+  steps = [
+    // Another app has another id, so neither starts on the other's database. Only change it if you
+    // copy this project to begin a new app.
+    db.app_id("926b0aae771b64e1"),
+    idempotency_sql.create_table,
+    db.step(
+      "create_store",
+      """
+        create table store (
+          id bigserial primary key,
+          name text not null unique,
+          parcel_cents bigint not null check (parcel_cents >= 0),
+          piece_cents bigint not null check (piece_cents >= 0),
+          transit_days bigint not null check (transit_days >= 0))
+        """,
+    ),
+  ]
+}

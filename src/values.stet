@@ -1,0 +1,12 @@
+// Small types that several modules share. Each range is tested where a value comes in.
+import json { Json }
+import sql { Row }
+
+pub type Name = Text
+  where 1 <= it.char_count() <= 100 and not it.is_blank(),
+    "must have 1 to 100 characters, and not be blank"
+
+pub type Cents = Int where 0 <= it <= 100_000_000
+
+// The reply to a request that adds a row.
+pub data Added is Json, Row { id: Int }
