@@ -1,36 +1,83 @@
 // Who is calling, and which rows they may reach. A statement takes each table from one of these
 // functions, so a handler can't reach rows without showing who is asking.
 
+import error
+import json { Json }
 import keys
-import sql
+import sql { Row }
 import server/auth
-import server/http { Staff }
+import server/db { Tx }
+import server/http { SignedIn, Staff }
+import server/row
 import server/tables
+import server/verbs
 
 // ## Callers
 
 // In order of rank, since the library knows a role by its number.
 pub type Role = store_staff | merchandiser
+pub Role is Json
+pub Role is Row
 
-// The library calls its privileged role "staff". Here that's a merchandiser, and not a store's
-// staff.
+// The library calls its privileged role "staff". Here that's a merchandiser.
 pub type Merchandiser = Staff<Text>
 
+// The migration that makes the table adds this account, which is a merchandiser.
 const admin_id: Str = "1"
 
+data TokenOwner is Row { id: Int, role: Role }
+
+// The admin's token is a setting. Every other is stored, as its hash.
 pub fn sign_in(request: http.SignInRequest, admin_token: keys.Key) -> auth.SignIn<Text> {
   proof = auth.verify_key("ADMIN_TOKEN", request.bearer(), admin_token) catch e {
     return auth.key_unavailable(e)
   }
 
-  auth.by_proof_lookup(proof, _ => :found(copy admin_id, Int(Role.merchandiser)))
+  if proof is not none {
+    return auth.by_proof_lookup(proof, _ => :found(copy admin_id, Int(Role.merchandiser)))
+  }
+
+  auth.by_hash(request.bearer(), hash => {
+    owner = Accounts.whole().find_by_token<TokenOwner>("token_hash", hash) else return :unknown
+    :found("{owner.id}", Int(owner.role))
+  })
+}
+
+// Someone who may act for the store in the path: one of its staff, or a merchandiser.
+pub check AtStore { pub readonly store_id: Int, pub readonly account_id: Int }
+
+pub data StorePath { store_id: Int }
+data Account is Row { id: Int, role: Role, store_id: Int? }
+
+pub AtStore is verbs.Caller<Text> {
+  checks = ["own store or merchandiser"]
+
+  fn admit(take by: SignedIn<Text>, given: StorePath, edit tx: Tx) -> AtStore {
+    id = by.id.to_int() else panic("sign_in gives an account's id")
+    account = row.required(tx.find<Account>(Accounts.rows(), id))
+    if account.role is not :merchandiser and account.store_id != some(given.store_id) {
+      fail error.forbidden()
+    }
+
+    _ = error.found(tx.one<Int>("select id from {Stores.rows()} where id = {given.store_id}"))
+    AtStore { store_id: given.store_id, account_id: account.id }
+  }
 }
 
 // ## Tables
 
 pub type Table<T> = sql.Writable<T, sql.Everyone>
 
+pub type Accounts {}
+Accounts is tables.Shared { name = "account" }
+
+pub fn all_accounts(_: Merchandiser) -> Table<Accounts> { Accounts.rows() }
+
 pub type Stores {}
 Stores is tables.Shared { name = "store" }
 
 pub fn all_stores(_: Merchandiser) -> Table<Stores> { Stores.rows() }
+
+pub fn own_store(at: AtStore) -> sql.Rows<Stores> {
+  Stores.rows().where("id = {at.store_id}").read_only()
+}

@@ -23,5 +23,18 @@ pub Migrations is db.Schema {
           transit_days bigint not null check (transit_days >= 0))
         """,
     ),
+    db.step(
+      "create_account",
+      """
+        create table account (
+          id bigserial primary key,
+          name text not null,
+          role text not null,
+          store_id bigint references store,
+          token_hash bytea unique,
+          check ((role = 'store_staff') = (store_id is not null)));
+        insert into account (name, role) values ('admin', 'merchandiser')
+        """,
+    ),
   ]
 }

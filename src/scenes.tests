@@ -31,3 +31,13 @@ pub fn store_body(name: Str, parcel_cents: Int = 800) -> Text {
     .put("transit_days", 2)
     .finish()
 }
+
+// Adds a store, and returns its id.
+pub fn open_store(name: Str) -> Int { admin().post("/stores", store_body(name)).int_at("id") }
+
+// Adds an account for one of a store's staff, and signs them in.
+pub fn hire(name: Str, store_id: Int) -> TestClient {
+  body = json.object().put("name", name).put("role", "store_staff").put("store_id", store_id)
+  id = admin().post("/accounts", body.finish()).int_at("id")
+  with_token(name, admin().post("/accounts/{id}/token", "").text_at("token"))
+}

@@ -1,6 +1,7 @@
 // Small types that several modules share. Each range is tested where a value comes in.
 import json { Json }
 import sql { Row }
+import server/owned
 
 pub type Name = Text
   where 1 <= it.char_count() <= 100 and not it.is_blank(),
@@ -10,3 +11,6 @@ pub type Cents = Int where 0 <= it <= 100_000_000
 
 // The reply to a request that adds a row.
 pub data Added is Json, Row { id: Int }
+
+// Reads a list's `after` and `limit` from the query string.
+pub type Paging = owned.Wanted<100>
