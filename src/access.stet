@@ -81,3 +81,11 @@ pub fn all_stores(_: Merchandiser) -> Table<Stores> { Stores.rows() }
 pub fn own_store(at: AtStore) -> sql.Rows<Stores> {
   Stores.rows().where("id = {at.store_id}").read_only()
 }
+
+pub type Styles {}
+Styles is tables.Shared { name = "style" }
+
+// The catalog is open to everyone who's signed in.
+pub fn styles() -> sql.Rows<Styles> { Styles.rows().read_only() }
+
+pub fn styles_to_change(_: Merchandiser) -> Table<Styles> { Styles.rows() }

@@ -36,5 +36,19 @@ pub Migrations is db.Schema {
         insert into account (name, role) values ('admin', 'merchandiser')
         """,
     ),
+    db.step(
+      "create_style",
+      """
+        create table style (
+          id bigserial primary key,
+          name text not null unique,
+          colors text[] not null,
+          sizes text[] not null,
+          core_sizes text[] not null check (core_sizes <@ sizes),
+          price_cents bigint not null,
+          leftover_cents bigint not null check (leftover_cents between 0 and price_cents),
+          season_ends date not null)
+        """,
+    ),
   ]
 }

@@ -41,3 +41,12 @@ pub fn hire(name: Str, store_id: Int) -> TestClient {
   id = admin().post("/accounts", body.finish()).int_at("id")
   with_token(name, admin().post("/accounts/{id}/token", "").text_at("token"))
 }
+
+// A piece earns $30 more if it's sold than if it's left, and there are 30 days to go.
+pub const shirt_body: Str = """
+  \{"name":"Oxford shirt","colors":["blue","white"],"sizes":["S","M","L","XL"],
+  "core_sizes":["S","M","L"],"price_cents":4000,"leftover_cents":1000,"season_ends":"2027-03-31"}
+  """
+
+// Adds that style, whose id is 1.
+pub fn add_shirt() { expect admin().post("/styles", shirt_body).int_at("id") == 1 }

@@ -1,6 +1,7 @@
 // Small types that several modules share. Each range is tested where a value comes in.
 import json { Json }
 import sql { Row }
+import time
 import server/owned
 
 pub type Name = Text
@@ -8,6 +9,9 @@ pub type Name = Text
     "must have 1 to 100 characters, and not be blank"
 
 pub type Cents = Int where 0 <= it <= 100_000_000
+
+// Every day is a date in UTC.
+pub type Day = time.Date where it.year >= 2000, "must be in 2000 or later"
 
 // The reply to a request that adds a row.
 pub data Added is Json, Row { id: Int }
