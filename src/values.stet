@@ -18,3 +18,10 @@ pub data Added is Json, Row { id: Int }
 
 // Reads a list's `after` and `limit` from the query string.
 pub type Paging = owned.Wanted<100>
+
+// The most that a store can hold of one item. With the other limits, it keeps every sum of money
+// inside an Int.
+pub const max_pieces = 100_000
+
+pub type Pieces = Int where 0 <= it <= max_pieces
+pub type Quantity = Int where 1 <= it <= max_pieces
