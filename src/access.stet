@@ -89,3 +89,15 @@ Styles is tables.Shared { name = "style" }
 pub fn styles() -> sql.Rows<Styles> { Styles.rows().read_only() }
 
 pub fn styles_to_change(_: Merchandiser) -> Table<Styles> { Styles.rows() }
+
+pub type Stock {}
+Stock is tables.Shared { name = "stock" }
+
+pub fn stock(at: AtStore) -> Table<Stock> { Stock.rows().restrict_to("store_id = {at.store_id}") }
+
+pub type Movements {}
+Movements is tables.Shared { name = "movement" }
+
+pub fn movements(at: AtStore) -> Table<Movements> {
+  Movements.rows().restrict_to("store_id = {at.store_id}")
+}

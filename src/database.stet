@@ -1,5 +1,6 @@
 // The tables. Every statement in the program is checked against them.
 import server/db
+import server/db_rules
 import server/idempotency_sql
 
 pub type Migrations {}
@@ -50,5 +51,45 @@ pub Migrations is db.Schema {
           season_ends date not null)
         """,
     ),
+    db.step(
+      "create_stock",
+      """
+        create table stock (
+          style_id bigint not null references style,
+          store_id bigint not null references store,
+          color text not null,
+          size text not null,
+          on_hand bigint not null check (on_hand >= 0),
+          net_sold bigint not null,
+          days_available bigint not null,
+          last_day date not null,
+          primary key (style_id, store_id, color, size));
+        create table movement (
+          id bigserial primary key,
+          style_id bigint not null,
+          store_id bigint not null,
+          color text not null,
+          size text not null,
+          day date not null,
+          kind text not null,
+          change bigint not null check (change <> 0),
+          net_sold bigint not null,
+          account_id bigint not null references account,
+          foreign key (style_id, store_id, color, size) references stock deferrable initially deferred);
+        create index movement_by_item on movement (style_id, store_id, color, size)
+        """,
+    ),
+    db_rules.always(
+      "stock_adds_up",
+      "stock",
+      """
+        on_hand = (
+          select sum(change) from movement
+          where movement.style_id = stock.style_id and movement.store_id = stock.store_id
+            and movement.color = stock.color and movement.size = stock.size)
+        """,
+    ),
+    db_rules.on_update("movement_is_final", "movement", "false"),
+    db_rules.on_delete("movement_is_kept", "movement", "false"),
   ]
 }

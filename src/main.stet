@@ -10,6 +10,7 @@ import server/db { Db, Tx }
 import server/http
 import ./access { Role }
 import ./database
+import ./stock
 import ./styles
 import ./accounts
 import ./stores
@@ -18,6 +19,7 @@ fn add_routes(edit router: http.Router<Text>) {
   stores.add_routes(edit router)
   accounts.add_routes(edit router)
   styles.add_routes(edit router)
+  stock.add_routes(edit router)
   router.health("/healthz", () => true)
 }
 
@@ -31,7 +33,7 @@ pub fn main() {
     fail config.invalid("ADMIN_TOKEN", "it's under 16 bytes, so it could be guessed")
   }
 
-  http_config = http.Config { max_body: 65_536, staff_role: Int(Role.merchandiser) }
+  http_config = http.Config { max_body: 256 << 10, staff_role: Int(Role.merchandiser) }
 
   // Check the settings first, since a migration can't be undone.
   http_config.validate(host)

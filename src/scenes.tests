@@ -2,8 +2,9 @@
 // clock. The clock starts on 2027-03-01.
 import json
 import keys { FakeKeys }
+import sql
 import server/db { Schema }
-import server/scenarios { TestClient, as_user }
+import server/scenarios { Reply, TestClient, as_user }
 import server/test_db
 import ./database
 import ./main
@@ -50,3 +51,38 @@ pub const shirt_body: Str = """
 
 // Adds that style, whose id is 1.
 pub fn add_shirt() { expect admin().post("/styles", shirt_body).int_at("id") == 1 }
+
+// Records movements of the shirt. `lines` is written as "blue S 2, white M 1".
+pub fn record(client: TestClient, store_id: Int, kind: Str, lines: Str, day: Str? = none) -> Reply {
+  var parts = List<Text>()
+  for line in lines.split(',') {
+    [color, size, quantity] = line.words().list() else panic("a line has three words")
+    parts.push("\{\"color\":\"{color}\",\"size\":\"{size}\",\"quantity\":{quantity}}")
+  }
+
+  when = if day is some(date) { json.quote(date) } else { "null" }
+  client.post(
+    "/stores/{store_id}/styles/1/movements",
+    "\{\"kind\":\"{kind}\",\"day\":{when},\"lines\":[{parts.join(",")}]}",
+  )
+}
+
+// Returns what a store has of the shirt, in the form that `record` takes.
+pub fn shelf(store_id: Int) -> Text {
+  with db.Pool = db.new_pool(), db.Db = test_db.of_scene() {
+    db.all<Text>("""
+      select color || ' ' || size || ' ' || on_hand from stock
+      where store_id = {store_id} and on_hand > 0 order by color, size desc
+      """)
+      .join(", ")
+  }
+}
+
+// Sends a statement straight to the database, as no route would.
+pub fn database_refuses(statement: sql.Statement) -> Bool {
+  with db.Pool = db.new_pool(), db.Db = test_db.of_scene() {
+    _ = db.execute(statement) catch _ { return true }
+  }
+
+  false
+}

@@ -1,0 +1,104 @@
+// The one place where stock changes. Movements are only ever added, and each item's row of stock
+// is a summary of them, so that planning needn't read a season's history.
+import error
+import json { Json }
+import sql { Row }
+import time { Date }
+import server/db { Tx }
+import ./access { AtStore }
+import ./history { DayTotal, Summary }
+import ./values { Name, Quantity }
+
+// What one piece does to the stock, and to the count of pieces sold.
+pub table Kind | stock: Int | sold: Int {
+  delivery     | 1          | 0
+  sale         | -1         | 1
+  returned     | 1          | -1
+  write_off    | -1         | 0
+}
+
+pub Kind is Json { returned as "return" }
+pub Kind is Row { returned as "return" }
+
+pub data Line is Json, Row { color: Name, size: Name, quantity: Quantity }
+pub data Entry { style_id: Int, kind: Kind, day: Date, lines: List<Line> }
+
+pub fn today() -> Date { time.date(Clock.now()) }
+
+// Records all of the entry's lines, or fails the transaction with 409.
+pub fn record(edit tx: Tx, at: AtStore, entry: Entry) {
+  _ = tx.insert_all(
+    access.movements(at),
+    entry.lines.map(line => NewMovement {
+      store_id: at.store_id,
+      style_id: entry.style_id,
+      color: line.color,
+      size: line.size,
+      day: entry.day,
+      kind: entry.kind,
+      change: line.quantity * entry.kind.stock,
+      net_sold: line.quantity * entry.kind.sold,
+      account_id: at.account_id,
+    }),
+  )
+
+  refresh_stock(edit tx, at, entry.style_id, entry.lines)
+}
+
+data NewMovement is Row {
+  store_id: Int,
+  style_id: Int,
+  color: Text,
+  size: Text,
+  day: Date,
+  kind: Kind,
+  change: Int,
+  net_sold: Int,
+  account_id: Int,
+}
+
+data ItemDay is Row { color: Text, size: Text, total: DayTotal }
+
+pub data StockRow is Row { store_id: Int, style_id: Int, color: Text, size: Text, summary: Summary }
+
+fn refresh_stock(edit tx: Tx, at: AtStore, style_id: Int, lines: [Line]) {
+  (colors, sizes) = (lines.map(line => line.color), lines.map(line => line.size))
+  item_days = tx.all<ItemDay>("""
+    select color, size, day, sum(change)::bigint as change, sum(net_sold)::bigint as net_sold
+    from {access.movements(at)}
+    where style_id = {style_id}
+      and (color, size) in (select * from unnest({colors}::text[], {sizes}::text[]))
+    group by color, size, day order by color, size, day
+    """)
+
+  var rows = List<StockRow>()
+  for days in item_days.chunks_by(each => (each.color[..], each.size[..])) {
+    (color, size) = (days[0].color, days[0].size)
+    summary = history.summarize(days.map(each => each.total)) catch problem {
+      index = lines.find_where(line => line.color == color and line.size == size)
+        else panic("only the lines' items were read")
+      fail refusal(problem, index + 1)
+    }
+
+    rows.push(StockRow { store_id: at.store_id, style_id, color, size, summary })
+  }
+
+  _ = tx.insert_all(access.stock(at), rows, on_conflict: """
+    (style_id, store_id, color, size) do update set
+      on_hand = excluded.on_hand, net_sold = excluded.net_sold,
+      days_available = excluded.days_available, last_day = excluded.last_day
+    """)
+}
+
+fn refusal(problem: history.Problem, line_number: Int) -> error.Error {
+  match problem {
+    :too_few => error.conflict(
+      "Line {line_number} would take the stock below zero on that day or a later one.",
+      code: "not_enough_stock",
+    )
+    :too_many => error.conflict(
+      "Line {line_number} would take the stock over 100,000.",
+      code: "too_much_stock",
+    )
+  }
+}

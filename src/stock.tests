@@ -1,0 +1,67 @@
+import keys
+import tasks
+import server/scenarios
+import ./scenes { add_shirt, admin, database_refuses, hire, open_store, record, shelf, with_server }
+
+with scenarios
+with Keys, keys.KeyChecks = scenes.test_keys()
+
+test "deliveries and returns add to the stock, and sales and write-offs take from it" {
+  with_server(() => {
+    add_shirt()
+    ann = hire("ann", open_store("Leeds"))
+    expect record(ann, 1, "delivery", "blue S 5, blue M 2, blue M 1").status() == 204
+    expect record(ann, 1, "sale", "blue S 2").status() == 204
+    expect record(ann, 1, "return", "white L 1").status() == 204
+    expect record(ann, 1, "write_off", "blue M 1").status() == 204
+    expect shelf(1) == "blue S 3, blue M 2, white L 1"
+    expect ann.get("/stores/1/styles/1/movements").json_at("items.3")
+      == `{"id":4,"day":"2027-03-01","kind":"sale","color":"blue","size":"S","change":-2,"account_id":2}`
+  })
+}
+
+test "a request with one bad line records nothing" {
+  with_server(() => {
+    add_shirt()
+    (ann, york) = (hire("ann", open_store("Leeds")), open_store("York"))
+    expect record(ann, 1, "delivery", "blue S 1, blue M 1", "2027-02-10").status() == 204
+    expect record(ann, 1, "sale", "blue S 1, blue M 2").text_at("code") == "not_enough_stock"
+    expect record(ann, 1, "sale", "blue S 1", "2027-02-09").text_at("code") == "not_enough_stock"
+    expect record(ann, 1, "delivery", "blue S 100000").text_at("code") == "too_much_stock"
+    expect record(ann, 1, "sale", "blue S 1", "2027-03-02").status() == 400
+    expect record(ann, 1, "sale", "blue S 1, red S 1").status() == 400
+    expect record(ann, 1, "sale", "blue S -1").status() == 400
+    expect record(ann, york, "delivery", "blue S 1").status() == 403
+    expect shelf(1) == "blue S 1, blue M 1" and shelf(york) == ""
+  })
+}
+
+test "when two tills sell the last piece at once, only one does" {
+  with_server(() => {
+    add_shirt()
+    _ = record(admin(), open_store("Leeds"), "delivery", "blue S 1")
+    statuses = tasks.map_index(2, _ => record(admin(), 1, "sale", "blue S 1").status())
+    expect statuses.sorted() == [204, 409] and shelf(1) == ""
+  })
+}
+
+test "a retry doesn't record a delivery twice, even if a reply is lost" {
+  with_server(() => {
+    add_shirt()
+    ann = hire("ann", open_store("Leeds")).with_header("idempotency-key", "k")
+    _ = simulate(only: [:lost_reply], () => record(ann, 1, "delivery", "blue S 4"))
+    expect record(ann, 1, "delivery", "blue S 4").status() == 204
+    expect shelf(1) == "blue S 4"
+  })
+}
+
+test "the database refuses stock that differs from its movements" {
+  with_server(() => {
+    add_shirt()
+    _ = record(admin(), open_store("Leeds"), "delivery", "blue S 1")
+    expect not database_refuses("update stock set on_hand = 1")
+    expect database_refuses("update stock set on_hand = 2")
+    expect database_refuses("update movement set day = day - 1")
+    expect database_refuses("delete from movement")
+  })
+}
