@@ -95,6 +95,10 @@ Stock is tables.Shared { name = "stock" }
 
 pub fn stock(at: AtStore) -> Table<Stock> { Stock.rows().restrict_to("store_id = {at.store_id}") }
 
+// Every store's, since one's demand is partly estimated from the others'. package.stet lets only
+// survey.stet call this.
+pub fn chain_stock() -> sql.Rows<Stock> { Stock.rows().read_only() }
+
 pub type Movements {}
 Movements is tables.Shared { name = "movement" }
 

@@ -9,11 +9,13 @@ import server/verbs { Verbs }
 import ./access { AtStore }
 import ./ledger { Entry, Kind, Line }
 import ./styles
+import ./survey
 import ./values { Day, Paging }
 
 pub fn add_routes(edit router: http.Router<Text>) {
   router.change("POST /stores/:store_id/styles/:style_id/movements", record_movements)
   router.query("GET /stores/:store_id/styles/:style_id/movements", list_movements)
+  router.query("GET /stores/:store_id/styles/:style_id", show_stock)
 }
 
 type Lines = List<Line> where not it.is_empty(), "can't be empty"
@@ -22,7 +24,7 @@ data NewMovements is Json { kind: Kind, day: Day? = none, lines: Lines }
 
 fn record_movements(at: AtStore, edit tx: Tx, style_id: Int, new: NewMovements) {
   range = error.found(styles.find(edit tx, style_id)).range.value
-  if not new.lines.all(line => range.colors.has(line.color) and range.sizes.has(line.size)) {
+  if not new.lines.all(line => range.item(line.color, line.size) is not none) {
     fail error.bad_request("A line has a color or a size that the style doesn't come in.")
   }
 
@@ -45,4 +47,35 @@ data Movement is Json, Row {
 fn list_movements(at: AtStore, edit tx: Tx, style_id: Int, paging: Paging) -> Page<Movement> {
   _ = error.found(styles.find(edit tx, style_id))
   tx.page<Movement>(access.movements(at).where("style_id = {style_id}"), "id", paging.page())
+}
+
+data ItemView is Json {
+  color: Text,
+  size: Text,
+  is_core: Bool,
+  on_hand: Int,
+  net_sold: Int,
+  days_available: Int,
+  weekly_demand: F64,
+}
+
+data StockView is Json { items: List<ItemView> }
+
+fn show_stock(at: AtStore, edit tx: Tx, style_id: Int) -> StockView {
+  style = error.found(styles.find(edit tx, style_id))
+  range = style.range.value
+  items = survey.of_style(edit tx, style, ledger.today()).swap_remove(at.store_id)
+    else survey.never_stocked(range.item_count())
+
+  StockView {
+    items: List.filled_by(items.size, item => ItemView {
+      color: range.color_of(item),
+      size: range.size_of(item),
+      is_core: range.is_core(item),
+      on_hand: items[item].on_hand,
+      net_sold: items[item].selling.net_sold,
+      days_available: items[item].selling.days_available,
+      weekly_demand: (items[item].daily_demand * 700.0).round() / 100.0,  // to two places
+    }),
+  }
 }

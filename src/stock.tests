@@ -65,3 +65,22 @@ test "the database refuses stock that differs from its movements" {
     expect database_refuses("delete from movement")
   })
 }
+
+test "demand comes from the days on which a size was available, even if it's recorded late" {
+  with_server(() => {
+    add_shirt()
+    (ann, york) = (hire("ann", open_store("Leeds")), open_store("York"))
+    _ = record(ann, 1, "delivery", "blue S 20, blue M 10", "2027-02-02")
+    _ = record(ann, 1, "sale", "blue S 11", "2027-02-20")
+    _ = record(ann, 1, "return", "blue S 1", "2027-02-21")
+    _ = record(ann, 1, "sale", "blue M 10", "2027-02-08")
+
+    stock = ann.get("/stores/1/styles/1")
+    expect stock.json_at("items.0")
+      == `{"color":"blue","size":"S","is_core":true,"on_hand":10,"net_sold":10,"days_available":28,"weekly_demand":2.5}`
+    expect stock.json_at("items.1")
+      == `{"color":"blue","size":"M","is_core":true,"on_hand":0,"net_sold":10,"days_available":7,"weekly_demand":10}`
+    expect admin().get("/stores/{york}/styles/1").json_at("items.7")
+      == `{"color":"white","size":"XL","is_core":false,"on_hand":0,"net_sold":0,"days_available":0,"weekly_demand":0}`
+  })
+}

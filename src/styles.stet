@@ -26,6 +26,17 @@ pub type Names = List<Name>
 // This is fixed once the style is added, since the stock is recorded against it.
 pub data Range is Json, Row { colors: Names, sizes: Names, core_sizes: Names }
 
+pub fn Range.item_count(self) -> Size { @colors.size * @sizes.size }
+
+// Items are numbered through the first color's sizes, then the second's, and so on.
+pub fn Range.item(self, color: Str, size: Str) -> Size? {
+  (try @colors.find(color)) * @sizes.size + (try @sizes.find(size))
+}
+
+pub fn Range.color_of(self, item: Size) -> Name { @colors[item / @sizes.size] }
+pub fn Range.size_of(self, item: Size) -> Name { @sizes[item % @sizes.size] }
+pub fn Range.is_core(self, item: Size) -> Bool { @core_sizes.has(@size_of(item)) }
+
 // These may change as the season goes on.
 pub data Terms is Json, Row {
   price_cents: Cents,
@@ -53,7 +64,7 @@ data NewStyle is Json { name: Name, range: format.Flat<Range>, terms: format.Fla
 fn add_style(merchandiser: Merchandiser, edit tx: Tx, new: NewStyle) -> Created<Added> {
   (range, terms) = (new.range.value, new.terms.value)
   check_terms(terms)
-  if range.colors.size * range.sizes.size > max_items {
+  if range.item_count() > max_items {
     fail error.bad_request("A style can have at most 200 pairs of a color and a size.")
   }
 
