@@ -1,4 +1,5 @@
 // Helpers for tests of the rules and the planner.
+import ./proposal { Market }
 import ./transfer { Shop, Slot, per_piece }
 
 // The style has four sizes in each color, and the first three are core. Demand is in whole pieces,
@@ -12,4 +13,9 @@ pub fn shop(store_id: Int, on_hand: [Int], demand: [Int]) -> Shop {
   })
 
   Shop { store_id, parcel_cents: 800, piece_cents: 50, slots }
+}
+
+// A piece earns $30 more if it's sold than if it's left.
+pub fn market_of(take shops: List<Shop>) -> Market {
+  Market { piece_margin: 3000, size_count: 4, shops }
 }

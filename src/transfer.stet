@@ -16,8 +16,17 @@ pub data Slot {
   late_demand: Forecast,  // the part of that which comes after a parcel could arrive
 }
 
+// Whether a store has a parcel of the style still to send, or one that hasn't yet arrived.
+pub type Activity = idle | sending | expecting
+
 // A store as the rules see it, with a slot for each of the style's items.
-pub data Shop { store_id: Int, parcel_cents: Cents, piece_cents: Cents, slots: List<Slot> }
+pub data Shop {
+  store_id: Int,
+  parcel_cents: Cents,
+  piece_cents: Cents,
+  slots: List<Slot>,
+  activity: Activity = :idle,
+}
 
 // How many of each item are in a transfer.
 pub type Parcel = List<Pieces>
@@ -119,6 +128,9 @@ pub fn Shop.is_cleared_by(self, parcel: [Pieces]) -> Bool {
 
   true
 }
+
+// Whether it's a core size that the store has none of, and none on the way.
+pub fn Slot.is_gap(self) -> Bool { @is_core and @on_hand == 0 and @arriving == 0 }
 
 // The demand that a further parcel could meet.
 pub fn Slot.unmet_demand(self) -> Int {
