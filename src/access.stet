@@ -105,3 +105,25 @@ Movements is tables.Shared { name = "movement" }
 pub fn movements(at: AtStore) -> Table<Movements> {
   Movements.rows().restrict_to("store_id = {at.store_id}")
 }
+
+pub type Proposals {}
+Proposals is tables.Shared { name = "proposal" }
+
+pub fn all_proposals(_: Merchandiser) -> Table<Proposals> { Proposals.rows() }
+
+pub type Transfers {}
+Transfers is tables.Shared { name = "transfer" }
+
+pub fn all_transfers(_: Merchandiser) -> Table<Transfers> { Transfers.rows() }
+
+pub type Lines {}
+Lines is tables.Shared { name = "transfer_line" }
+
+pub fn all_lines(_: Merchandiser) -> Table<Lines> { Lines.rows() }
+
+// Whoever can see a transfer can see its lines.
+pub fn lines_of(transfers: sql.Rows<Transfers>) -> sql.Rows<Lines> {
+  Lines.rows()
+    .where("exists (select 1 from {transfers} where transfer.id = transfer_line.transfer_id)")
+    .read_only()
+}

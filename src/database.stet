@@ -91,5 +91,36 @@ pub Migrations is db.Schema {
     ),
     db_rules.on_update("movement_is_final", "movement", "false"),
     db_rules.on_delete("movement_is_kept", "movement", "false"),
+    db.step(
+      "create_proposal",
+      """
+        create table proposal (
+          id bigserial primary key,
+          style_id bigint not null references style,
+          to_store_id bigint not null references store,
+          status text not null);
+        create index proposal_by_style on proposal (style_id, status, id);
+        create table transfer (
+          id bigserial primary key,
+          proposal_id bigint not null references proposal,
+          style_id bigint not null references style,
+          from_store_id bigint not null references store,
+          to_store_id bigint not null references store check (to_store_id <> from_store_id),
+          status text not null,
+          purpose text not null,
+          extra_margin_cents bigint not null,
+          shipping_cents bigint not null,
+          constraint transfer_pays check (extra_margin_cents > shipping_cents));
+        create index transfer_by_proposal on transfer (proposal_id);
+        create index transfer_by_style on transfer (style_id, status);
+        create table transfer_line (
+          transfer_id bigint not null references transfer,
+          position bigint not null,
+          color text not null,
+          size text not null,
+          quantity bigint not null check (quantity > 0),
+          primary key (transfer_id, color, size))
+        """,
+    ),
   ]
 }

@@ -1,5 +1,7 @@
 // The rules for a proposal, which is the transfers to one store that are approved together. It may
 // take several donors to complete a set of core sizes.
+import json { Json }
+import sql { Row }
 import ./transfer { Estimate, Parcel, Shop, Slot }
 import ./values { Cents }
 
@@ -13,6 +15,9 @@ pub data Transfer { donor: Size, parcel: Parcel }
 pub data Proposal { receiver: Size, transfers: List<Transfer> }
 
 pub type Purpose = complete_core_sizes | clear_style
+pub Purpose is Json
+pub Purpose is Row
+
 pub type Refusal = store_is_busy | completes_nothing
 
 pub data AcceptedTransfer {

@@ -86,3 +86,25 @@ pub fn database_refuses(statement: sql.Statement) -> Bool {
 
   false
 }
+
+// Leeds (1) has sold out of blue small and medium, at one a day, and has only large left. York (2)
+// has 40 small to spare, and sells its other core sizes. Hull (3) has only 6 medium, which don't
+// sell. Each store's staff have the store's name.
+pub fn broken_runs() -> List<TestClient> {
+  add_shirt()
+  staff = ["Leeds", "York", "Hull"].map(name => hire(name, open_store(name)))
+  for (store_id, kind, lines, day) in [
+    (1, "delivery", "blue S 10, blue M 10, blue L 58", "2027-02-02"),
+    (1, "sale", "blue S 10, blue M 10, blue L 28", "2027-02-11"),
+    (2, "delivery", "blue S 40, blue M 29, blue L 30", "2027-02-02"),
+    (2, "sale", "blue M 28, blue L 28", "2027-02-20"),
+    (3, "delivery", "blue M 6", "2027-02-02"),
+  ] {
+    expect record(staff[store_id - 1], store_id, kind, lines, day).status() == 204
+  }
+
+  staff
+}
+
+// Plans the shirt, and returns the proposals' ids as JSON.
+pub fn plan_shirt() -> Text { admin().post("/styles/1/plan", "").json_at("proposal_ids") }

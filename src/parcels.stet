@@ -1,0 +1,28 @@
+// Transfers as they're stored.
+import json { Json }
+import sql { Row }
+import server/db { Tx }
+import ./access { Transfers }
+import ./ledger { Line }
+
+pub type Status = proposed | approved | sent | received | canceled
+pub Status is Json
+pub Status is Row
+
+data TransferLine is Row { transfer_id: Int, line: Line }
+
+// Returns the lines of each of these transfers, by its id. Every transfer has at least one.
+pub fn lines_by_id(
+  edit tx: Tx,
+  transfers: sql.Rows<Transfers>,
+  ids: [Int],
+) -> Map<Int, List<Line>> {
+  rows = tx.all<TransferLine>("""
+    select * from {access.lines_of(transfers)}
+    where transfer_id = any({ids}) order by transfer_id, position
+    """)
+
+  var lines = Map<Int, List<Line>>()
+  for row in rows { lines.get_or_insert(row.transfer_id, []).push(row.line) }
+  lines
+}

@@ -1,0 +1,147 @@
+// A merchandiser has a style planned, and reads the proposals.
+import error
+import format
+import json { Json }
+import sql { Row }
+import server/db { Page, Tx }
+import server/http { Created }
+import server/owned
+import server/row
+import server/verbs { Verbs }
+import ./access { Merchandiser }
+import ./ledger { Line }
+import ./markets
+import ./parcels
+import ./planner
+import ./proposal { Accepted, Purpose }
+import ./styles { Style }
+
+pub fn add_routes(edit router: http.Router<Text>) {
+  router.with(http.Options { time_limit: 2m, cpu: 10s }, group => {
+    group.change_after("POST /styles/:style_id/plan", make_plan, save_plan)
+  })
+
+  router.query("GET /proposals", list_proposals)
+  router.query("GET /proposals/:id", show_proposal)
+}
+
+pub type Status = proposed | approved | rejected | superseded
+pub Status is Json
+pub Status is Row
+
+data Plan { style: Style, proposals: List<Accepted> }
+
+// The search runs outside any transaction, so it never holds up a till. The stock may change in the
+// meantime, as it may until a proposal is approved, and approval applies the rules again.
+fn make_plan(
+  merchandiser: Merchandiser,
+  take _: http.CallKey,
+  request: http.Request,
+  style_id: Int,
+) -> Plan {
+  (style, market) = db.snapshot(tx => {
+    found = error.found(styles.find(edit tx, style_id))
+    (found, markets.load(merchandiser, edit tx, found, ledger.today()))
+  })
+
+  Plan { style, proposals: request.compute(() => planner.plan(market)) }
+}
+
+data Planned is Json { proposal_ids: List<Int> }
+data NewLine is Row { transfer_id: Int, position: Int, line: Line }
+
+fn save_plan(merchandiser: Merchandiser, edit tx: Tx, plan: Plan) -> Created<Planned> {
+  (proposals, transfers) = (access.all_proposals(merchandiser), access.all_transfers(merchandiser))
+  style_id = plan.style.id
+  tx.execute(
+    "update {proposals} set status = 'superseded' where style_id = {style_id} and status = 'proposed'"
+  )
+  tx.execute(
+    "update {transfers} set status = 'canceled' where style_id = {style_id} and status = 'proposed'"
+  )
+
+  var proposal_ids = List<Int>(), lines = List<NewLine>()
+  for accepted in plan.proposals {
+    proposal_id = row.required(tx.execute_one<Int>("""
+      insert into {proposals} (style_id, to_store_id, status)
+      values ({style_id}, {accepted.to_store_id}, 'proposed') returning id
+      """))
+
+    proposal_ids.push(proposal_id)
+    for each in accepted.transfers {
+      transfer_id = row.required(tx.execute_one<Int>("""
+        insert into {transfers} (proposal_id, style_id, from_store_id, to_store_id, status, purpose,
+          extra_margin_cents, shipping_cents)
+        values ({proposal_id}, {style_id}, {each.from_store_id}, {accepted.to_store_id}, 'proposed',
+          {each.purpose}, {each.estimate.extra_margin_cents}, {each.estimate.shipping_cents})
+        returning id
+        """))
+
+      for position, line in markets.lines_of(plan.style.range.value, each.parcel) {
+        lines.push(NewLine { transfer_id, position, line })
+      }
+    }
+  }
+
+  _ = tx.insert_all(access.all_lines(merchandiser), lines)
+  Created(Planned { proposal_ids })
+}
+
+pub data ProposalRow is Json, Row { id: Int, style_id: Int, to_store_id: Int, status: Status }
+
+pub data TransferRow is Json, Row {
+  id: Int,
+  proposal_id: Int,
+  from_store_id: Int,
+  status: parcels.Status,
+  purpose: Purpose,
+  extra_margin_cents: Int,
+  shipping_cents: Int,
+}
+
+pub data TransferView is Json { row: format.Flat<TransferRow>, lines: List<Line> }
+data ProposalView is Json { row: format.Flat<ProposalRow>, transfers: List<TransferView> }
+
+// The transfers are in the order in which they were planned, which their margins depend on.
+pub fn transfers_of(
+  merchandiser: Merchandiser,
+  edit tx: Tx,
+  proposal_id: Int,
+) -> List<TransferView> {
+  transfers = access.all_transfers(merchandiser)
+  rows =
+    tx.all<TransferRow>("select * from {transfers} where proposal_id = {proposal_id} order by id")
+  lines = parcels.lines_by_id(edit tx, transfers.read_only(), rows.map(each => each.id))
+  rows.map(each => TransferView {
+    row: format.Flat { value: each },
+    lines: lines.get(each.id) else panic("a transfer has lines"),
+  })
+}
+
+fn view(merchandiser: Merchandiser, edit tx: Tx, found: ProposalRow) -> ProposalView {
+  ProposalView {
+    row: format.Flat { value: found },
+    transfers: transfers_of(merchandiser, edit tx, found.id),
+  }
+}
+
+data Filter is http.Query { style_id: Int? = none, status: Status? = none }
+
+// A proposal can have 2,000 lines, so its pages are short.
+fn list_proposals(
+  merchandiser: Merchandiser,
+  edit tx: Tx,
+  filter: Filter,
+  paging: owned.Wanted<20>,
+) -> Page<ProposalView> {
+  var rows = access.all_proposals(merchandiser)
+  if filter.style_id is some(style_id) { rows = rows.where("style_id = {style_id}") }
+  if filter.status is some(status) { rows = rows.where("status = {status}") }
+  page = tx.page<ProposalRow>(rows, "id", paging.page())
+  Page { items: page.items.map(each => view(merchandiser, edit tx, each)), next: page.next }
+}
+
+fn show_proposal(merchandiser: Merchandiser, edit tx: Tx, id: Int) -> ProposalView {
+  found = error.found(tx.find<ProposalRow>(access.all_proposals(merchandiser), id))
+  view(merchandiser, edit tx, found)
+}
