@@ -53,8 +53,7 @@ pub AtStore is verbs.Caller<Text> {
   checks = ["own store or merchandiser"]
 
   fn admit(take by: SignedIn<Text>, given: StorePath, edit tx: Tx) -> AtStore {
-    id = by.id.to_int() else panic("sign_in gives an account's id")
-    account = row.required(tx.find<Account>(Accounts.rows(), id))
+    account = row.required(tx.find<Account>(Accounts.rows(), account_id(by.id)))
     if account.role is not :merchandiser and account.store_id != some(given.store_id) {
       fail error.forbidden()
     }
@@ -62,6 +61,14 @@ pub AtStore is verbs.Caller<Text> {
     _ = error.found(tx.one<Int>("select id from {Stores.rows()} where id = {given.store_id}"))
     AtStore { store_id: given.store_id, account_id: account.id }
   }
+}
+
+pub fn acting_for(merchandiser: Merchandiser, store_id: Int) -> AtStore {
+  AtStore { store_id, account_id: account_id(merchandiser.id) }
+}
+
+fn account_id(caller_id: Str) -> Int {
+  caller_id.to_int() else panic("sign_in gives an account's id")
 }
 
 // ## Tables

@@ -122,5 +122,30 @@ pub Migrations is db.Schema {
           primary key (transfer_id, color, size))
         """,
     ),
+    db.step(
+      "link_movement_to_transfer",
+      """
+        alter table movement
+          add transfer_id bigint,
+          add foreign key (transfer_id, color, size) references transfer_line,
+          add check ((transfer_id is not null) = (kind like 'transfer%'));
+        create index movement_by_transfer on movement (transfer_id, color, size)
+          where transfer_id is not null
+        """,
+    ),
+
+    // A transfer's pieces are out of the stores' stock only while they're between the two.
+    db_rules.always(
+      "transfer_keeps_the_total",
+      "transfer_line",
+      """
+        (select coalesce(sum(change), 0) from movement
+          where movement.transfer_id = transfer_line.transfer_id
+            and movement.color = transfer_line.color and movement.size = transfer_line.size)
+        + (select case when status in ('approved', 'sent') then transfer_line.quantity else 0 end
+          from transfer where transfer.id = transfer_line.transfer_id)
+        = 0
+        """,
+    ),
   ]
 }

@@ -15,13 +15,14 @@ pub table Kind | stock: Int | sold: Int {
   sale         | -1         | 1
   returned     | 1          | -1
   write_off    | -1         | 0
+  transfer_out | -1         | 0
 }
 
 pub Kind is Json { returned as "return" }
 pub Kind is Row { returned as "return" }
 
 pub data Line is Json, Row { color: Name, size: Name, quantity: Quantity }
-pub data Entry { style_id: Int, kind: Kind, day: Date, lines: List<Line> }
+pub data Entry { style_id: Int, kind: Kind, day: Date, lines: List<Line>, transfer_id: Int? = none }
 
 pub fn today() -> Date { time.date(Clock.now()) }
 
@@ -39,6 +40,7 @@ pub fn record(edit tx: Tx, at: AtStore, entry: Entry) {
       change: line.quantity * entry.kind.stock,
       net_sold: line.quantity * entry.kind.sold,
       account_id: at.account_id,
+      transfer_id: entry.transfer_id,
     }),
   )
 
@@ -55,6 +57,7 @@ data NewMovement is Row {
   change: Int,
   net_sold: Int,
   account_id: Int,
+  transfer_id: Int?,
 }
 
 data ItemDay is Row { color: Text, size: Text, total: DayTotal }

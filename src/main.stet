@@ -10,6 +10,7 @@ import server/db { Db, Tx }
 import server/http
 import ./access { Role }
 import ./database
+import ./approval
 import ./plans
 import ./stock
 import ./styles
@@ -22,6 +23,7 @@ fn add_routes(edit router: http.Router<Text>) {
   styles.add_routes(edit router)
   stock.add_routes(edit router)
   plans.add_routes(edit router)
+  approval.add_routes(edit router)
   router.health("/healthz", () => true)
 }
 

@@ -82,3 +82,19 @@ pub fn lines_of(range: Range, parcel: Parcel) -> List<Line> {
 
   lines
 }
+
+pub fn parcel_of(range: Range, lines: [Line]) -> Parcel {
+  var parcel: Parcel = List.filled(range.item_count(), 0)
+  for line in lines {
+    item = range.item(line.color, line.size) else panic("a transfer has only its style's items")
+    parcel[item] = line.quantity
+  }
+
+  parcel
+}
+
+// Finds a store that was in an earlier market for the same style.
+pub fn position_of(market: Market, store_id: Int) -> Size {
+  market.shops.find_where(shop => shop.store_id == store_id)
+    else panic("a store's rows of stock are never deleted")
+}

@@ -108,3 +108,7 @@ pub fn broken_runs() -> List<TestClient> {
 
 // Plans the shirt, and returns the proposals' ids as JSON.
 pub fn plan_shirt() -> Text { admin().post("/styles/1/plan", "").json_at("proposal_ids") }
+
+pub fn approve_as(client: TestClient, id: Int) -> Reply {
+  client.post("/proposals/{id}/approve", "")
+}

@@ -20,7 +20,12 @@ pub fn add_routes(edit router: http.Router<Text>) {
 
 type Lines = List<Line> where not it.is_empty(), "can't be empty"
 
-data NewMovements is Json { kind: Kind, day: Day? = none, lines: Lines }
+// The other kinds are only recorded for a transfer.
+type StaffKind = Kind
+  where it is :delivery | :sale | :returned | :write_off,
+    "must be delivery, sale, return or write_off"
+
+data NewMovements is Json { kind: StaffKind, day: Day? = none, lines: Lines }
 
 fn record_movements(at: AtStore, edit tx: Tx, style_id: Int, new: NewMovements) {
   range = error.found(styles.find(edit tx, style_id)).range.value
@@ -42,6 +47,7 @@ data Movement is Json, Row {
   size: Text,
   change: Int,
   account_id: Int,
+  transfer_id: Int?,
 }
 
 fn list_movements(at: AtStore, edit tx: Tx, style_id: Int, paging: Paging) -> Page<Movement> {

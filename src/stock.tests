@@ -31,6 +31,7 @@ test "a request with one bad line records nothing" {
     expect record(ann, 1, "sale", "blue S 1", "2027-03-02").status() == 400
     expect record(ann, 1, "sale", "blue S 1, red S 1").status() == 400
     expect record(ann, 1, "sale", "blue S -1").status() == 400
+    expect record(ann, 1, "transfer_out", "blue S 1").status() == 400
     expect record(ann, york, "delivery", "blue S 1").status() == 403
     expect shelf(1) == "blue S 1, blue M 1" and shelf(york) == ""
   })

@@ -1,0 +1,99 @@
+// A merchandiser approves a proposal or rejects it.
+import error
+import server/db { Tx }
+import server/http
+import server/verbs { Verbs }
+import ./access { Merchandiser }
+import ./ledger { Entry }
+import ./markets
+import ./plans { ProposalRow, TransferView }
+import ./proposal { Accepted, Proposal, Transfer }
+import ./styles
+import ./transfer
+
+pub fn add_routes(edit router: http.Router<Text>) {
+  router.change("POST /proposals/:id/approve", approve)
+  router.change("POST /proposals/:id/reject", reject)
+}
+
+// The pieces leave the donors' stock in the same transaction that checks the rules, so no sale can
+// come between the two.
+fn approve(merchandiser: Merchandiser, edit tx: Tx, id: Int) {
+  claim before ledger.record(_, _, _) { accept_today(_, _, _, _) returned _ }
+
+  found = decide(merchandiser, edit tx, id, :approved)
+  stored = plans.transfers_of(merchandiser, edit tx, id)
+  accepted = accept_today(merchandiser, edit tx, found, stored)
+  for at, each in accepted.transfers {
+    transfer_id = stored[at].row.value.id
+    tx.must_change("""
+      update {access.all_transfers(merchandiser)}
+      set status = 'approved', purpose = {each.purpose},
+        extra_margin_cents = {each.estimate.extra_margin_cents},
+        shipping_cents = {each.estimate.shipping_cents}
+      where id = {transfer_id}
+      """)
+
+    ledger.record(edit tx, access.acting_for(merchandiser, each.from_store_id), Entry {
+      style_id: found.style_id,
+      kind: :transfer_out,
+      day: ledger.today(),
+      lines: stored[at].lines,
+      transfer_id,
+    })
+  }
+}
+
+fn reject(merchandiser: Merchandiser, edit tx: Tx, id: Int) {
+  _ = decide(merchandiser, edit tx, id, :rejected)
+  tx.execute(
+    "update {access.all_transfers(merchandiser)} set status = 'canceled' where proposal_id = {id}"
+  )
+}
+
+fn decide(merchandiser: Merchandiser, edit tx: Tx, id: Int, status: plans.Status) -> ProposalRow {
+  proposals = access.all_proposals(merchandiser)
+  found = error.found(tx.find<ProposalRow>(proposals, id))
+  if found.status is not :proposed {
+    fail error.conflict("That proposal has been {found.status}.", code: "already_decided")
+  }
+
+  tx.save(proposals, found, ProposalRow { ..found, status })
+  found
+}
+
+// Applies the rules to the stock, demand, prices and shipping costs as they are now.
+fn accept_today(
+  merchandiser: Merchandiser,
+  edit tx: Tx,
+  found: ProposalRow,
+  stored: [TransferView],
+) -> Accepted {
+  claim if succeeds { proposal.accept returned _ }
+
+  style = styles.find(edit tx, found.style_id) else panic("a proposal's style is a foreign key")
+  var market = markets.load(merchandiser, edit tx, style, ledger.today())
+  transfers = stored.map(each => Transfer {
+    donor: markets.position_of(market, each.row.value.from_store_id),
+    parcel: markets.parcel_of(style.range.value, each.lines),
+  })
+
+  receiver = markets.position_of(market, found.to_store_id)
+  proposal.accept(edit market, Proposal { receiver, transfers }) catch refusal {
+    fail match refusal {
+      transfer.Refusal(:not_in_stock) =>
+        outdated("A donor no longer has the pieces.", "not_in_stock")
+      transfer.Refusal(:breaks_core_sizes) =>
+        outdated("A donor would lose a core size.", "breaks_core_sizes")
+      transfer.Refusal(:does_not_pay) => outdated("A transfer no longer pays.", "does_not_pay")
+      proposal.Refusal(:store_is_busy) =>
+        outdated("A store has another transfer under way.", "store_is_busy")
+      proposal.Refusal(:completes_nothing) =>
+        outdated("A transfer no longer completes a set.", "completes_nothing")
+    }
+  }
+}
+
+fn outdated(reason: error.Sentence, code: error.Sentence) -> error.Error {
+  error.conflict("{reason} Plan the style again.", code: code)
+}

@@ -1,0 +1,90 @@
+import keys
+import tasks
+import server/scenarios
+import ./scenes {
+  admin, approve_as, broken_runs, database_refuses, plan_shirt, record, shelf, with_server,
+}
+
+with scenarios
+with Keys, keys.KeyChecks = scenes.test_keys()
+
+const york_before: Str = "blue S 40, blue M 1, blue L 2"
+const york_after: Str = "blue S 12, blue M 1, blue L 2"
+
+test "approval sets the donors' pieces aside, once" {
+  with_server(() => {
+    staff = broken_runs()
+    _ = plan_shirt()
+    expect approve_as(staff[0], 1).status() == 403 and approve_as(admin(), 9).status() == 404
+    expect tasks.map_index(2, _ => approve_as(admin(), 1).status()).sorted() == [204, 409]
+    expect [shelf(1), shelf(2), shelf(3)] == ["blue L 30", york_after, ""]
+    expect admin().get("/proposals/1").text_at("transfers.1.status") == "approved"
+    expect admin().post("/proposals/1/reject", "").text_at("code") == "already_decided"
+
+    // What's on its way isn't proposed again, and setting it aside isn't a sale.
+    expect plan_shirt() == "[]"
+    expect staff[1].get("/stores/2/styles/1").int_at("items.0.net_sold") == 0
+    expect database_refuses("update transfer_line set quantity = quantity + 1")
+    expect database_refuses("update transfer set status = 'received'")
+  })
+}
+
+test "a proposal that was rejected or superseded can't be approved" {
+  with_server(() => {
+    _ = broken_runs()
+    expect plan_shirt() == "[1]" and plan_shirt() == "[2]"
+    expect admin().post("/proposals/2/reject", "").status() == 204
+    expect approve_as(admin(), 1).text_at("error") == "That proposal has been superseded."
+    expect approve_as(admin(), 2).text_at("error") == "That proposal has been rejected."
+    expect shelf(2) == york_before
+  })
+}
+
+test "a proposal is refused if the stock has changed so that it breaks a rule" {
+  (store_id, kind, lines, code) = each(
+    (3, "sale", "blue M 1", "not_in_stock"),
+    (3, "return", "white XL 1", "breaks_core_sizes"),
+    (2, "write_off", "blue S 12", "breaks_core_sizes"),
+    (1, "delivery", "blue M 30", "does_not_pay"),
+    (1, "write_off", "blue L 30", "completes_nothing"),
+  )
+
+  with_server(() => {
+    _ = broken_runs()
+    _ = plan_shirt()
+    expect record(admin(), store_id, kind, lines).status() == 204
+    before = [shelf(1), shelf(2), shelf(3)]
+    expect approve_as(admin(), 1).text_at("code") == code
+    expect [shelf(1), shelf(2), shelf(3)] == before
+    expect admin().get("/proposals/1").text_at("status") == "proposed"
+  })
+}
+
+test "approval goes by today's shipping costs" {
+  with_server(() => {
+    _ = broken_runs()
+    _ = plan_shirt()
+    _ = admin().patch("/stores/3", `{"parcel_cents":17700}`)
+    expect approve_as(admin(), 1).text_at("code") == "does_not_pay"
+    _ = admin().patch("/stores/3", `{"parcel_cents":17699}`)
+    expect approve_as(admin(), 1).status() == 204
+    expect admin().get("/proposals/1").int_at("transfers.1.shipping_cents") == 17_999
+  })
+}
+
+test "a sale and an approval at the same time can't both take the same piece" {
+  with_server(() => {
+    staff = broken_runs()
+    _ = plan_shirt()
+    ends = simulate(only: [], () => tasks.map_index(2, i => {
+      if i == 0 {
+        approve_as(admin(), 1).status()
+      } else {
+        record(staff[2], 3, "sale", "blue M 1").status()
+      }
+    }))
+
+    expect (ends == [204, 409] and shelf(2) == york_after and shelf(3) == "")
+      or (ends == [409, 204] and shelf(2) == york_before and shelf(3) == "blue M 5")
+  })
+}
