@@ -89,6 +89,11 @@ pub fn own_store(at: AtStore) -> sql.Rows<Stores> {
   Stores.rows().where("id = {at.store_id}").read_only()
 }
 
+pub data StoreName is Row { id: Int, name: Text }
+
+// A parcel's label names the store at its other end.
+pub fn store_names() -> sql.Rows<StoreName> { "select id, name from {Stores.rows()}" }
+
 pub type Styles {}
 Styles is tables.Shared { name = "style" }
 
@@ -122,6 +127,14 @@ pub type Transfers {}
 Transfers is tables.Shared { name = "transfer" }
 
 pub fn all_transfers(_: Merchandiser) -> Table<Transfers> { Transfers.rows() }
+
+pub fn outgoing(at: AtStore) -> Table<Transfers> {
+  Transfers.rows().where("from_store_id = {at.store_id}")
+}
+
+pub fn incoming(at: AtStore) -> Table<Transfers> {
+  Transfers.rows().where("to_store_id = {at.store_id}")
+}
 
 pub type Lines {}
 Lines is tables.Shared { name = "transfer_line" }

@@ -147,5 +147,12 @@ pub Migrations is db.Schema {
         = 0
         """,
     ),
+    db.step(
+      "index_transfer_by_store",
+      """
+        create index transfer_by_donor on transfer (from_store_id, status, id);
+        create index transfer_by_receiver on transfer (to_store_id, status, id)
+        """,
+    ),
   ]
 }

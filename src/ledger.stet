@@ -10,12 +10,14 @@ import ./history { DayTotal, Summary }
 import ./values { Name, Quantity }
 
 // What one piece does to the stock, and to the count of pieces sold.
-pub table Kind | stock: Int | sold: Int {
-  delivery     | 1          | 0
-  sale         | -1         | 1
-  returned     | 1          | -1
-  write_off    | -1         | 0
-  transfer_out | -1         | 0
+pub table Kind  | stock: Int | sold: Int {
+  delivery      | 1          | 0
+  sale          | -1         | 1
+  returned      | 1          | -1
+  write_off     | -1         | 0
+  transfer_out  | -1         | 0
+  transfer_in   | 1          | 0
+  transfer_back | 1          | 0
 }
 
 pub Kind is Json { returned as "return" }

@@ -10,6 +10,7 @@ import server/db { Db, Tx }
 import server/http
 import ./access { Role }
 import ./database
+import ./packing
 import ./approval
 import ./plans
 import ./stock
@@ -24,6 +25,7 @@ fn add_routes(edit router: http.Router<Text>) {
   stock.add_routes(edit router)
   plans.add_routes(edit router)
   approval.add_routes(edit router)
+  packing.add_routes(edit router)
   router.health("/healthz", () => true)
 }
 

@@ -112,3 +112,8 @@ pub fn plan_shirt() -> Text { admin().post("/styles/1/plan", "").json_at("propos
 pub fn approve_as(client: TestClient, id: Int) -> Reply {
   client.post("/proposals/{id}/approve", "")
 }
+
+// Sends, cancels or receives a transfer, and returns the status.
+pub fn handle(client: TestClient, store_id: Int, action: Str, transfer_id: Int) -> Int {
+  client.post("/stores/{store_id}/transfers/{transfer_id}/{action}", "").status()
+}

@@ -1,0 +1,70 @@
+import keys
+import tasks
+import server/scenarios { TestClient }
+import ./scenes { admin, approve_as, broken_runs, handle, plan_shirt, record, shelf, with_server }
+
+with scenarios
+with Keys, keys.KeyChecks = scenes.test_keys()
+
+// Transfer 1 is 28 small from York to Leeds, and transfer 2 is Hull's 6 medium.
+fn approved_transfers() -> (TestClient, TestClient, TestClient) {
+  staff = broken_runs()
+  _ = plan_shirt()
+  expect approve_as(admin(), 1).status() == 204
+  (staff[0], staff[1], staff[2])
+}
+
+test "a store gets its packing list once the proposal is approved" {
+  with_server(() => {
+    staff = broken_runs()
+    _ = plan_shirt()
+    expect staff[1].get("/stores/2/packing-list").int_at("items.size") == 0
+    expect staff[0].get("/stores/1/incoming").int_at("items.size") == 0
+    expect handle(staff[1], 2, "send", 1) == 409 and handle(staff[1], 2, "cancel", 1) == 409
+
+    _ = approve_as(admin(), 1)
+    expect staff[1].get("/stores/2/packing-list").json_at("items")
+      == `[{"id":1,"status":"approved","style_id":1,"style":"Oxford shirt","from_store_id":2,`
+        + `"from_store":"York","to_store_id":1,"to_store":"Leeds",`
+        + `"lines":[{"color":"blue","size":"S","quantity":28}]}]`
+    expect staff[0].get("/stores/1/packing-list").int_at("items.size") == 0
+    expect staff[0].get("/stores/1/incoming").int_at("items.size") == 2
+  })
+}
+
+test "a parcel is sent by its donor, and then taken in by its receiver, once" {
+  with_server(() => {
+    (leeds, york, hull) = approved_transfers()
+    expect handle(leeds, 1, "receive", 1) == 409
+    expect handle(hull, 3, "send", 1) == 404 and handle(hull, 2, "send", 1) == 403
+    expect handle(york, 2, "send", 1) == 204 and handle(hull, 3, "send", 2) == 204
+    expect york.get("/stores/2/packing-list").int_at("items.size") == 0
+    expect plan_shirt() == "[]"
+
+    expect handle(york, 2, "cancel", 1) == 409 and handle(york, 2, "receive", 1) == 404
+    expect tasks.map_index(2, _ => handle(leeds, 1, "receive", 1)).sorted() == [204, 409]
+    expect handle(leeds, 1, "receive", 2) == 204
+    expect [shelf(1), shelf(2), shelf(3)]
+      == ["blue S 28, blue M 6, blue L 30", "blue S 12, blue M 1, blue L 2", ""]
+    expect leeds.get("/stores/1/incoming").int_at("items.size") == 0
+  })
+}
+
+test "canceling puts the pieces back, so that one can be sold" {
+  with_server(() => {
+    (leeds, _, hull) = approved_transfers()
+    expect record(hull, 3, "sale", "blue M 1").text_at("code") == "not_enough_stock"
+    expect handle(leeds, 1, "cancel", 2) == 404 and handle(hull, 3, "cancel", 2) == 204
+    expect record(hull, 3, "sale", "blue M 1").status() == 204
+    expect handle(hull, 3, "send", 2) == 409 and shelf(3) == "blue M 5"
+  })
+}
+
+test "a parcel isn't both sent and put back" {
+  with_server(() => {
+    (_, _, hull) = approved_transfers()
+    ends = tasks.map(["send", "cancel"], action => handle(hull, 3, action, 2))
+    expect (ends == [204, 409] and shelf(3) == "")
+      or (ends == [409, 204] and shelf(3) == "blue M 6")
+  })
+}
