@@ -29,6 +29,8 @@ test "a store gets its packing list once the proposal is approved" {
         + `"lines":[{"color":"blue","size":"S","quantity":28}]}]`
     expect staff[0].get("/stores/1/packing-list").int_at("items.size") == 0
     expect staff[0].get("/stores/1/incoming").int_at("items.size") == 2
+    expect staff[1].get("/stores/2/incoming").int_at("items.size") == 0
+    expect staff[1].get("/stores/1/incoming").status() == 403
   })
 }
 
