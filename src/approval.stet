@@ -9,10 +9,11 @@ import ./markets
 import ./plans { ProposalRow, TransferView }
 import ./proposal { Accepted, Proposal, Transfer }
 import ./styles
+import ./survey
 import ./transfer
 
 pub fn add_routes(edit router: http.Router<Text>) {
-  router.change("POST /proposals/:id/approve", approve)
+  router.with(survey.route_options, group => group.change("POST /proposals/:id/approve", approve))
   router.change("POST /proposals/:id/reject", reject)
 }
 

@@ -17,7 +17,7 @@ import ./proposal { Accepted, Purpose }
 import ./styles { Style }
 
 pub fn add_routes(edit router: http.Router<Text>) {
-  router.with(http.Options { time_limit: 2m, cpu: 10s }, group => {
+  router.with(http.Options { time_limit: 3m, cpu: 60s }, group => {
     group.change_after("POST /styles/:style_id/plan", make_plan, save_plan)
   })
 

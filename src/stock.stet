@@ -15,7 +15,9 @@ import ./values { Day, Paging }
 pub fn add_routes(edit router: http.Router<Text>) {
   router.change("POST /stores/:store_id/styles/:style_id/movements", record_movements)
   router.query("GET /stores/:store_id/styles/:style_id/movements", list_movements)
-  router.query("GET /stores/:store_id/styles/:style_id", show_stock)
+  router.with(survey.route_options, group => {
+    group.query("GET /stores/:store_id/styles/:style_id", show_stock)
+  })
 }
 
 type Lines = List<Line> where not it.is_empty(), "can't be empty"

@@ -1,11 +1,15 @@
 // Reads one style's stock across the chain, and estimates each store's demand for it.
 import time { Date }
 import server/db { Tx }
+import server/http
 import ./access
 import ./demand { Selling }
 import ./ledger { StockRow }
 import ./styles { Style }
 import ./values { Pieces }
+
+// For a route that makes a survey, which reads up to 200,000 rows.
+pub const route_options = http.Options { cpu: 2s }
 
 pub data ItemSurvey { on_hand: Pieces, selling: Selling, daily_demand: F64 }
 

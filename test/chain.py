@@ -1,0 +1,158 @@
+#!/usr/bin/env python3
+"""Runs a chain through the built server: stock it, plan, approve while the tills ring, and deliver.
+
+STORES sets the chain's size. The style always has the most items that one can have.
+"""
+import collections
+import concurrent.futures
+import datetime
+import json
+import os
+import random
+import subprocess
+import time
+import urllib.error
+import urllib.request
+
+STORES = int(os.environ.get("STORES", 40))
+TOKEN = "a token for the chain script"
+COLORS = [f"color {n}" for n in range(20)]
+SIZES = [str(n) for n in range(28, 48, 2)]
+CORE = SIZES[3:7]
+ITEMS = [(color, size) for color in COLORS for size in SIZES]
+TODAY = datetime.datetime.now(datetime.timezone.utc).date()
+rng = random.Random(1)
+
+
+def call(method, path, body=None, expect=(200, 201, 204)):
+    request = urllib.request.Request(
+        os.environ["URL"] + path,
+        method=method,
+        data=None if body is None else json.dumps(body).encode(),
+        headers={"authorization": f"Bearer {TOKEN}", "content-type": "application/json"},
+    )
+    try:
+        reply = urllib.request.urlopen(request, timeout=180)
+    except urllib.error.HTTPError as refusal:
+        reply = refusal
+    text = reply.read()
+    assert reply.status in expect, (method, path, reply.status, text)
+    return reply.status, json.loads(text or "null")
+
+
+def every_page(path):
+    after = ""
+    while after is not None:
+        _, page = call("GET", f"{path}{'&' if '?' in path else '?'}after={after}")
+        yield from page["items"]
+        after = page.get("next")
+
+
+def day(offset):
+    return str(TODAY + datetime.timedelta(days=offset))
+
+
+def record(store, kind, counts, offset=0, expect=(204,)):
+    lines = [{"color": c, "size": s, "quantity": n} for (c, s), n in counts.items() if n]
+    body = {"kind": kind, "day": day(offset), "lines": lines}
+    return call("POST", f"/stores/{store}/styles/1/movements", body, expect)[0]
+
+
+def shelf(store):
+    _, stock = call("GET", f"/stores/{store}/styles/1")
+    return collections.Counter({(i["color"], i["size"]): i["on_hand"] for i in stock["items"]})
+
+
+def timed(label, work):
+    began = time.monotonic()
+    result = work()
+    print(f"{label}: {time.monotonic() - began:.2f} s", flush=True)
+    return result
+
+
+def stock_the_chain():
+    call("POST", "/styles", {
+        "name": "Jeans", "colors": COLORS, "sizes": SIZES, "core_sizes": CORE,
+        "price_cents": 6000, "leftover_cents": 1500, "season_ends": day(40),
+    })
+    shelves = {}
+    for n in range(STORES):
+        details = {"name": f"store {n}", "parcel_cents": 900, "piece_cents": 60, "transit_days": 2}
+        store = call("POST", "/stores", details)[1]["id"]
+        pace = rng.choice([0, 1, 4, 12])
+        delivered = {item: rng.randint(1, 6) for item in ITEMS}
+        sold = {item: min(count, rng.randint(0, pace)) for item, count in delivered.items()}
+        record(store, "delivery", delivered, -60)
+        if any(sold.values()):
+            record(store, "sale", sold, -20)
+        shelves[store] = collections.Counter(delivered) - collections.Counter(sold)
+    return shelves
+
+
+def approve_while_selling(proposals, shelves):
+    """Stores that these proposals leave alone go on selling, and no sale may be turned away."""
+    busy = {p["to_store_id"] for p in proposals}
+    busy |= {t["from_store_id"] for p in proposals for t in p["transfers"]}
+    sales = [(store, item) for store in shelves if store not in busy for item in +shelves[store]]
+    sales = rng.sample(sales, min(len(sales), 5 * STORES))
+    with concurrent.futures.ThreadPoolExecutor(8) as tills:
+        rung = [tills.submit(record, store, "sale", {item: 1}) for store, item in sales]
+        for p in proposals:
+            timed("approve", lambda: call("POST", f"/proposals/{p['id']}/approve"))
+        for sale in rung:
+            sale.result()
+    for store, item in sales:
+        shelves[store][item] -= 1
+
+
+def deliver(proposals, shelves):
+    for donor in {t["from_store_id"] for p in proposals for t in p["transfers"]}:
+        had = +shelves[donor]
+        for slip in list(every_page(f"/stores/{donor}/packing-list")):
+            receiver = slip["to_store_id"]
+            call("POST", f"/stores/{donor}/transfers/{slip['id']}/send")
+            call("POST", f"/stores/{receiver}/transfers/{slip['id']}/receive")
+            for line in slip["lines"]:
+                shelves[donor][line["color"], line["size"]] -= line["quantity"]
+                shelves[receiver][line["color"], line["size"]] += line["quantity"]
+        has = +shelf(donor)
+        assert has == +shelves[donor]
+        assert not has or all(has[item] for item in had if item[1] in CORE)
+    for p in proposals:
+        assert +shelf(p["to_store_id"]) == +shelves[p["to_store_id"]]
+
+
+def run():
+    shelves = timed("stock", stock_the_chain)
+    if STORES == 1000:
+        extra = {"name": "one more", "parcel_cents": 0, "piece_cents": 0, "transit_days": 0}
+        assert call("POST", "/stores", extra, (409,))[1]["code"] == "too_many_stores"
+    timed("one store's demand", lambda: shelf(1))
+    timed("plan", lambda: call("POST", "/styles/1/plan"))
+    timed("plan again", lambda: call("POST", "/styles/1/plan"))
+    proposals = timed("list", lambda: list(every_page("/proposals?status=proposed")))
+    transfers = [t for p in proposals for t in p["transfers"]]
+    print(len(proposals), "proposals,", sum(len(t["lines"]) for t in transfers), "lines,",
+          dict(collections.Counter(t["purpose"] for t in transfers)))
+    assert len(proposals) >= 5
+    assert all(t["extra_margin_cents"] > t["shipping_cents"] for t in transfers)
+    approve_while_selling(proposals[:5], shelves)
+    timed("deliver", lambda: deliver(proposals[:5], shelves))
+
+
+def wait_until_up():
+    for _ in range(600):
+        try:
+            return urllib.request.urlopen(os.environ["URL"] + "/healthz")
+        except urllib.error.URLError:
+            time.sleep(0.1)
+    raise SystemExit("the server didn't start")
+
+
+server = subprocess.Popen([os.environ["PROGRAM"]], env={**os.environ, "ADMIN_TOKEN": TOKEN})
+try:
+    wait_until_up()
+    run()
+finally:
+    server.terminate()
+    server.wait()
