@@ -30,7 +30,8 @@ pub fn Range.item_count(self) -> Size { @colors.size * @sizes.size }
 
 // Items are numbered through the first color's sizes, then the second's, and so on.
 pub fn Range.item(self, color: Str, size: Str) -> Size? {
-  (try @colors.find(color)) * @sizes.size + (try @sizes.find(size))
+  row = try @colors.find_where(name => name == color)
+  row * @sizes.size + (try @sizes.find_where(name => name == size))
 }
 
 pub fn Range.color_of(self, item: Size) -> Name { @colors[item / @sizes.size] }
