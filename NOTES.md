@@ -18,3 +18,26 @@
 5. A day on which a size was sold out never counts against its demand.
 6. No store's stock is ever below zero, and nothing is recorded twice by a retry with the same key.
 7. Nothing moves until a merchandiser approves it, and staff see and change only their own store.
+
+## Other rules
+- Days are dates in UTC, from 2000 on. A movement may be recorded for an earlier day, but not a later.
+- A size is available on a day if the store began the day with some, or any came in.
+- Demand is sales less returns, and never below zero, over all the days that the size was available.
+- A size with under 7 such days has the rest filled in from the chain's rate for it, at that store's
+  pace. A store that has never had a style is never sent it.
+- Demand is taken to hold steady from tomorrow to the season's last day. A parcel meets only the part
+  that comes after its days in transit.
+- A return needn't match a sale at that store. A mistake is put right by an opposite movement, and a
+  piece that's missing from a parcel is received and then written off.
+- A donor that keeps the style sends only colors that the proposal completes: the missing core sizes,
+  and any others of that color that pay.
+- A proposal has one receiver and at most 10 donors, and is approved or rejected as a whole. Each of
+  its transfers has to pay by itself, on the demand that the earlier ones leave.
+- A plan's proposals can be approved in any order. One that's rejected may be proposed again.
+- The rules are judged at approval, when the pieces leave the donor's stock. They join the receiver's
+  when it receives them. To sell one before it's sent, the donor cancels the transfer, which leaves
+  the proposal's other transfers standing.
+- A store that's expecting a parcel of a style takes part in no new transfer of it. One that has a
+  parcel still to send can't receive the style or give it up.
+- A store holds at most 100,000 of one color and size, and a price or a cost is at most $1,000,000.
+- Store staff don't see a transfer's margin.
