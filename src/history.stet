@@ -31,14 +31,26 @@ pub fn Summary.days_available_by(self, today: Date) -> Size {
 // Takes the days on which anything moved, in order. Fails if the stock would be out of range at the
 // end of any of them, and not only the last, since a movement can be recorded late.
 pub fn summarize(totals: [DayTotal]) -> Summary {
-  require not totals.is_empty()
+  require not totals.is_empty(), is_in_order(totals)
   claim succeeds
     == every end in 0..totals.size + 1 { 0 <= stock_after(totals[..end]) <= max_pieces }
   claim if succeeds { result.on_hand == stock_after(totals) }
   claim if succeeds { result.net_sold == totals.sum(total => total.net_sold) }
 
+  // It counts each day on which the item was there to be sold, and none on which it was sold out.
+  claim if succeeds {
+    result.last_day == totals[totals.size - 1].day
+      and result.days_available == available_days(totals, result.last_day.day_number())
+  }
+
   var summary = Summary { last_day: totals[0].day }
-  for total in totals {
+  for at, total in totals {
+    invariant summary.on_hand == stock_after(totals[..at])
+    invariant summary.last_day == totals[max(at - 1, 0)].day
+    invariant summary.days_available
+      == if at == 0 { 0 } else { available_days(totals, summary.last_day.day_number()) }
+
+    proof if at > 0 { quiet_days(totals, at, total.day.day_number()) }
     on_hand = summary.on_hand + total.change
     if on_hand < 0 { fail Problem.too_few }
     if on_hand > max_pieces { fail Problem.too_many }
@@ -56,4 +68,69 @@ pub fn summarize(totals: [DayTotal]) -> Summary {
   summary
 }
 
+fn is_in_order(totals: [DayTotal]) -> Bool {
+  claim result == is_rising(totals)
+
+  for at in 1..totals.size {
+    if totals[at - 1].day.day_number() >= totals[at].day.day_number() { return false }
+  }
+
+  true
+}
+
+// The same count holds on any later day, though the summary is only saved when something moves.
+pub proof fn later_days_are_counted(totals: [DayTotal], today: Date) {
+  require not totals.is_empty(), is_rising(totals)
+  require today.day_number() >= totals[totals.size - 1].day.day_number()
+  claim if summarize(totals) returns summary {
+    summary.days_available_by(today) == available_days(totals, today.day_number())
+  }
+
+  quiet_days(totals, totals.size, today.day_number())
+}
+
+// ## The rules, a day at a time
+// These look at the shelf on every day of the calendar, and share nothing with the code above.
+
 spec fn stock_after(totals: [DayTotal]) -> Int { totals.sum(total => total.change) }
+
+spec fn is_rising(totals: [DayTotal]) -> Bool {
+  every later in 0..totals.size {
+    every earlier in 0..later {
+      totals[earlier].day.day_number() < totals[later].day.day_number()
+    }
+  }
+}
+
+spec fn opening_stock(totals: [DayTotal], day: Int) -> Int {
+  totals.sum(total => if total.day.day_number() < day { total.change } else { 0 })
+}
+
+// Stock is never below zero, so if a day begins with none and anything moves, some came in.
+spec fn is_available(totals: [DayTotal], day: Int) -> Bool {
+  opening_stock(totals, day) > 0 or any total in totals { total.day.day_number() == day }
+}
+
+spec fn available_days(totals: [DayTotal], last: Int) -> Int {
+  first = totals.first() else return 0
+  range_list(first.day.day_number(), last + 1).count(day => is_available(totals, day))
+}
+
+// From one day with a movement to the next, the days are all available or all sold out.
+proof fn quiet_days(totals: [DayTotal], done: Int, day: Int) {
+  require is_rising(totals), 0 < done <= totals.size
+  require totals[done - 1].day.day_number() <= day
+  require done == totals.size or day <= totals[done].day.day_number()
+
+  spec last = totals[done - 1].day.day_number()
+  spec restocked = done < totals.size and day == totals[done].day.day_number()
+  claim available_days(totals, day) - available_days(totals, last)
+    == if stock_after(totals[..done]) > 0 { day - last } else { Int(restocked) }
+
+  decreases day - last
+
+  if day > last {
+    quiet_days(totals, done, day - 1)
+    prove opening_stock(totals, day) == stock_after(totals[..done])
+  }
+}
