@@ -31,8 +31,8 @@
   piece that's missing from a parcel is received and then written off.
 - A donor that keeps the style sends only colors that the proposal completes: the missing core sizes,
   and any others of that color that pay.
-- A proposal has one receiver and at most 10 donors, and is approved or rejected as a whole. Each of
-  its transfers has to pay by itself, on the demand that the earlier ones leave.
+- A proposal has one receiver and at most 10 donors, each with one transfer. It's approved or rejected
+  as a whole. Each of its transfers has to pay by itself, on the demand that the earlier ones leave.
 - A plan's proposals can be approved in any order. One that's rejected may be proposed again.
 - The rules are judged at approval, when the pieces leave the donor's stock. They join the receiver's
   when it receives them. To sell one before it's sent, the donor cancels the transfer, which leaves

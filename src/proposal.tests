@@ -61,3 +61,25 @@ test "a store with a parcel under way is limited in what else it can do" {
   market.shops[1].activity = :sending
   expect purposes(market, [(1, [3, 0, 0, 0]), (2, [0, 4, 0, 0])]).size == 2
 }
+
+test "a donor gives once in a proposal" {
+  expect purposes(three_shops(), [
+    (1, [1, 0, 0, 0]),
+    (2, [0, 3, 0, 0]),
+    (1, [1, 0, 0, 0]),
+  ]) fails Refusal.store_is_busy
+}
+
+test "a later transfer earns only on the demand that the earlier ones leave" {
+  var market = three_shops()
+  market.shops[2].slots[0].on_hand = 4
+  accepted = accept(edit market, Proposal {
+    receiver: 0,
+    transfers: [
+      Transfer { donor: 1, parcel: [3, 0, 0, 0] },
+      Transfer { donor: 2, parcel: [3, 1, 0, 0] },
+    ],
+  })
+
+  expect accepted.transfers.map(each => each.estimate.extra_margin_cents) == [9000, 9000]
+}

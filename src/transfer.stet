@@ -78,13 +78,24 @@ pub fn send(
     }
   }
 
+  claim if succeeds {
+    has_sent(old donor, donor, parcel) and has_been_sent(old receiver, receiver, parcel)
+  }
+
   estimate = judge(donor, receiver, parcel, piece_margin)
+  move_pieces(edit donor, edit receiver, parcel)
+  estimate
+}
+
+// The part of `send` that changes the stores, for a parcel that it has already allowed.
+pub fn move_pieces(edit donor: Shop, edit receiver: Shop, parcel: [Pieces]) {
+  require donor.slots.size == parcel.size and receiver.slots.size == parcel.size
+  claim has_sent(old donor, donor, parcel) and has_been_sent(old receiver, receiver, parcel)
+
   for item, count in parcel {
     donor.slots[item].on_hand -= count
     receiver.slots[item].arriving += count
   }
-
-  estimate
 }
 
 fn judge(donor: Shop, receiver: Shop, parcel: [Pieces], piece_margin: Cents) -> Estimate {
@@ -149,31 +160,50 @@ pub fn Slot.sales_lost(self, count: Pieces) -> Int {
 
 spec fn held(slot: Slot) -> Int { slot.on_hand + slot.arriving }
 
+// Each of these says that one number changes in each slot, and nothing else in the shop.
+pub spec fn has_sent(before: Shop, after: Shop, parcel: [Pieces]) -> Bool {
+  after == Shop { ..before, slots: after.slots }
+    and after.slots.size == before.slots.size == parcel.size
+    and every item, slot in after.slots {
+      slot == Slot { ..before.slots[item], on_hand: slot.on_hand }
+        and slot.on_hand == before.slots[item].on_hand - parcel[item]
+    }
+}
+
+pub spec fn has_been_sent(before: Shop, after: Shop, parcel: [Pieces]) -> Bool {
+  after == Shop { ..before, slots: after.slots }
+    and after.slots.size == before.slots.size == parcel.size
+    and every item, slot in after.slots {
+      slot == Slot { ..before.slots[item], arriving: slot.arriving }
+        and slot.arriving == before.slots[item].arriving + parcel[item]
+    }
+}
+
 // A store sells what it has, up to its demand. What's sent to it can only meet the late demand.
-spec fn expected_sales(slot: Slot, sent: Int, received: Int) -> Int {
+pub spec fn expected_sales(slot: Slot, sent: Int, received: Int) -> Int {
   from_parcels = min((slot.arriving + received) * 1000, slot.late_demand)
   min((slot.on_hand - sent) * 1000 + from_parcels, slot.demand)
 }
 
 // What the two stores would sell of an item with the transfer, less what they'd sell without it.
-spec fn exact_extra_sales(from: Slot, to: Slot, count: Int) -> Int {
+pub spec fn exact_extra_sales(from: Slot, to: Slot, count: Int) -> Int {
   expected_sales(from, count, 0)
     + expected_sales(to, 0, count)
     - expected_sales(from, 0, 0)
     - expected_sales(to, 0, 0)
 }
 
-spec fn extra_sales_before(end: Int, donor: Shop, receiver: Shop, parcel: [Pieces]) -> Int {
+pub spec fn extra_sales_before(end: Int, donor: Shop, receiver: Shop, parcel: [Pieces]) -> Int {
   range_list(0, end).sum(item => {
     exact_extra_sales(donor.slots[item], receiver.slots[item], parcel[item])
   })
 }
 
-spec fn exact_margin(donor: Shop, receiver: Shop, parcel: [Pieces], piece_margin: Int) -> Int {
+pub spec fn exact_margin(donor: Shop, receiver: Shop, parcel: [Pieces], piece_margin: Int) -> Int {
   (extra_sales_before(parcel.size, donor, receiver, parcel) * piece_margin).floor_div(1000)
 }
 
-spec fn exact_shipping(donor: Shop, parcel: [Pieces]) -> Int {
+pub spec fn exact_shipping(donor: Shop, parcel: [Pieces]) -> Int {
   donor.parcel_cents + donor.piece_cents * parcel.sum()
 }
 
