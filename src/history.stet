@@ -46,6 +46,7 @@ pub fn summarize(totals: [DayTotal]) -> Summary {
   var summary = Summary { last_day: totals[0].day }
   for at, total in totals {
     invariant summary.on_hand == stock_after(totals[..at])
+    invariant every end in 0..at + 1 { 0 <= stock_after(totals[..end]) <= max_pieces }
     invariant summary.last_day == totals[max(at - 1, 0)].day
     invariant summary.days_available
       == if at == 0 { 0 } else { available_days(totals, summary.last_day.day_number()) }
