@@ -112,6 +112,7 @@ fn judge(market: Market, proposal: Proposal) -> Accepted {
   var receiver = copy market.shops[proposal.receiver], transfers = List<AcceptedTransfer>()
   if receiver.activity is not :idle { fail Refusal.store_is_busy }
   for at, each in proposal.transfers {
+    // Each transfer is judged with the earlier ones already on their way.
     invariant is_awaiting(market.shops[proposal.receiver], receiver, proposal.transfers[..at])
     invariant transfers.size == at
     invariant every done in 0..at { may_be_sent(market, proposal, done) }
@@ -120,10 +121,6 @@ fn judge(market: Market, proposal: Proposal) -> Accepted {
     var donor = copy market.shops[each.donor]
     is_cleared = donor.is_cleared_by(each.parcel)
     is_repeat = proposal.transfers[..at].any(earlier => earlier.donor == each.donor)
-    prove if is_repeat or not may_give(donor.activity, is_cleared) {
-      not may_be_sent(market, proposal, at)
-    }
-
     if is_repeat or not may_give(donor.activity, is_cleared) { fail Refusal.store_is_busy }
 
     proof same_margin(market, proposal, at, receiver)
@@ -143,7 +140,6 @@ fn judge(market: Market, proposal: Proposal) -> Accepted {
       == helps_complete(market, proposal, each.parcel)
     if each.purpose is :complete_core_sizes
         and not completes_a_color(receiver.slots, market.size_count, each.parcel) {
-      prove not has_a_purpose(market, proposal, at)
       fail Refusal.completes_nothing
     }
   }
