@@ -34,6 +34,8 @@
 - A proposal has one receiver and at most 10 donors, each with one transfer. It's approved or rejected
   as a whole. Each of its transfers has to pay by itself, on the demand that the earlier ones leave.
 - A plan's proposals can be approved in any order. One that's rejected may be proposed again.
+- If the search finds a proposal that breaks a rule, the plan leaves that one out, and the log has a
+  line that begins "bug:".
 - The rules are judged at approval, when the pieces leave the donor's stock. They join the receiver's
   when it receives them. To sell one before it's sent, the donor cancels the transfer, which leaves
   the proposal's other transfers standing.

@@ -10,25 +10,36 @@ const max_donors = 10
 // How many times to try for sets that take several donors, with fewer colors each time.
 const max_tries = 3
 
+// `refused` has the id of each store for which the search found a proposal that the rules don't
+// allow. That's a bug in the search, and the caller has to report it.
+pub data Plan { proposals: List<Accepted> = [], refused: List<Int> = [] }
+
 // A store receives in at most one proposal, and then gives in none. So any of them can be approved
 // without the others.
-pub fn plan(take market: Market) -> List<Accepted> {
+pub fn plan(take market: Market) -> Plan { plan_by(market, best_offers) }
+
+fn plan_by(take market: Market, search: fn(Market, Size) -> List<Offer>) -> Plan {
   // The stores with the most to gain choose first.
-  var order = List.filled_by(market.shops.size, at => (gain(best_offers(market, at)), at))
+  var order = List.filled_by(market.shops.size, at => (gain(search(market, at)), at))
   order.retain(((most, _)) => most > 0)
   order.sort_by(((most, _)) => -most)
 
-  var accepted = List<Accepted>()
+  var made = Plan {}
   for (_, receiver) in order {
-    offers = best_offers(market, receiver)
+    offers = search(market, receiver)
     if offers.is_empty() { continue }
     transfers = offers.map(each => Transfer { donor: each.donor, parcel: each.parcel })
-    accepted.push(proposal.accept(edit market, Proposal { receiver, transfers }) catch _ {
-      panic("the search only finds proposals that the rules allow")
-    })
+
+    // A refusal leaves the market as it was, so the other stores' proposals are still sound.
+    accepted = proposal.accept(edit market, Proposal { receiver, transfers }) catch _ {
+      made.refused.push(market.shops[receiver].store_id)
+      continue
+    }
+
+    made.proposals.push(accepted)
   }
 
-  accepted
+  made
 }
 
 fn gain(offers: [Offer]) -> Int { offers.sum(each => each.gain) }

@@ -2,9 +2,16 @@ import random
 import ./shops { market_of, shop }
 import ./transfer { Activity, Parcel, Shop }
 
+// Every test of the real search plans through this, so that a refused proposal fails it.
+fn proposals_for(take market: Market) -> List<Accepted> {
+  made = plan(market)
+  expect made.refused.is_empty()
+  made.proposals
+}
+
 // Each transfer's donor, receiver and parcel.
 fn moves(take shops: List<Shop>) -> List<(Int, Int, Parcel)> {
-  plan(market_of(shops)).flat_map(accepted => {
+  proposals_for(market_of(shops)).flat_map(accepted => {
     accepted.transfers.map(each => (each.from_store_id, accepted.to_store_id, each.parcel))
   })
 }
@@ -62,7 +69,31 @@ test "the largest amounts don't overflow" {
   market.piece_margin = 100_000_000
   market.shops[0].piece_cents = 99_999_999
   market.shops[0].parcel_cents = 0
-  expect plan(market)[0].transfers[0].estimate.extra_margin_cents == 200 * 100_000 * 100_000_000
+  expect proposals_for(market)[0].transfers[0].estimate.extra_margin_cents
+    == 200 * 100_000 * 100_000_000
+}
+
+test "a proposal that the rules refuse is left out, and the other stores still get theirs" {
+  market = market_of([
+    shop(10, [10, 9, 9, 0], [2, 9, 9, 0]),
+    shop(11, [0, 1, 1, 0], [4, 1, 1, 0]),
+    shop(12, [0, 1, 1, 0], [5, 1, 1, 0]),
+    shop(13, [0, 0, 0, 0], [0, 0, 0, 0]),
+  ])
+
+  // The neediest store is offered a good parcel, and then one that isn't in stock.
+  made = plan_by(market, (now, receiver) => {
+    var offers = best_offers(now, receiver)
+    if receiver == 2 {
+      offers.push(Offer { donor: 3, parcel: [1, 0, 0, 0], clears: true, gain: 1 })
+    }
+
+    offers
+  })
+
+  expect made.refused == [12]
+  expect made.proposals.map(each => (each.to_store_id, each.transfers[0].parcel))
+    == [(11, [4, 0, 0, 0])]
 }
 
 type Seed = u32
@@ -110,7 +141,7 @@ test "between two stores, it finds a transfer whenever trying every parcel does"
   for seed in 0..2_000 {
     market = random_market(u32(seed), 2, 4, [:idle])
     is_possible = is_any_transfer_allowed(market, 0, 1) or is_any_transfer_allowed(market, 1, 0)
-    expect plan(market).is_empty() != is_possible
+    expect proposals_for(market).is_empty() != is_possible
     if is_possible { found += 1 }
   }
 
@@ -119,7 +150,7 @@ test "between two stores, it finds a transfer whenever trying every parcel does"
 
 test "any of a plan's proposals can be accepted, in any order" (seed: Seed) {
   var market = random_market(seed, 12, 8, [:idle, :idle, :idle, :idle, :sending, :expecting])
-  var proposals = plan(market), rng = random.new(seed)
+  var proposals = proposals_for(market), rng = random.new(seed)
   rng.shuffle(edit proposals)
   for planned in proposals {
     if rng.below(4) == 0 { continue }
@@ -128,4 +159,29 @@ test "any of a plan's proposals can be accepted, in any order" (seed: Seed) {
     again = proposal.accept(edit market, Proposal { receiver: planned.to_store_id, transfers })
     expect again == planned
   }
+}
+
+test "the search finds nothing that the rules refuse, in a style of any shape" {
+  var planned = 0
+  for seed in 0..3_000 {
+    var rng = random.new(seed)
+    (size_count, color_count) = (1 + rng.below(5), 1 + rng.below(3))
+    var market = random_market(u32(seed), 2 + rng.below(14), size_count * color_count, [
+      :idle,
+      :idle,
+      :idle,
+      :sending,
+      :expecting,
+    ])
+    market.size_count = size_count
+    market.piece_margin = [0, 1, 301, 3000, 100_000_000][rng.below(5)]
+    is_core = List.filled_by(size_count, _ => rng.below(3) > 0)
+    for edit each in market.shops {
+      for item in 0..each.slots.size { each.slots[item].is_core = is_core[item % size_count] }
+    }
+
+    planned += proposals_for(market).size
+  }
+
+  expect planned > 2_000
 }

@@ -44,7 +44,14 @@ fn make_plan(
     (found, markets.load(merchandiser, edit tx, found, ledger.today()))
   })
 
-  Plan { style, proposals: request.compute(() => planner.plan(market)) }
+  made = request.compute(() => planner.plan(market))
+  for store_id in made.refused {
+    Log.line(
+      "bug: the rules refused the planner's proposal of style {style_id} for store {store_id}"
+    )
+  }
+
+  Plan { style, proposals: made.proposals }
 }
 
 data Planned is Json { proposal_ids: List<Int> }
