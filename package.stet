@@ -8,4 +8,5 @@ limits src/main.stet
   // One file says which rows a statement can reach. Plain SQL can reach any.
   only src/access may use server/tables
   only src/survey may use src/access.chain_stock
+  only src/ledger may use src/access.stock, src/access.movements_to_add
   nobody may use db.unchecked

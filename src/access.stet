@@ -114,7 +114,10 @@ pub fn chain_stock() -> sql.Rows<Stock> { Stock.rows().read_only() }
 pub type Movements {}
 Movements is tables.Shared { name = "movement" }
 
-pub fn movements(at: AtStore) -> Table<Movements> {
+pub fn movements(at: AtStore) -> sql.Rows<Movements> { movements_to_add(at).read_only() }
+
+// package.stet lets only ledger.stet call this or `stock`, so main's claim covers every movement.
+pub fn movements_to_add(at: AtStore) -> Table<Movements> {
   Movements.rows().restrict_to("store_id = {at.store_id}")
 }
 

@@ -1,5 +1,6 @@
 // A merchandiser approves a proposal or rejects it.
 import error
+import time { Date }
 import server/db { Tx }
 import server/http
 import server/verbs { Verbs }
@@ -8,7 +9,7 @@ import ./ledger { Entry }
 import ./markets
 import ./plans { ProposalRow, TransferView }
 import ./proposal { Accepted, Proposal, Transfer }
-import ./styles
+import ./styles { Style }
 import ./survey
 import ./transfer
 
@@ -20,11 +21,13 @@ pub fn add_routes(edit router: http.Router<Text>) {
 // The pieces leave the donors' stock in the same transaction that checks the rules, so no sale can
 // come between the two.
 fn approve(merchandiser: Merchandiser, edit tx: Tx, id: Int) {
-  claim before ledger.record(_, _, _) { accept_today(_, _, _, _) returned _ }
+  claim before ledger.record(_, _, _) { accept_today(_, _, _, _, _, _) returned _ }
 
   found = decide(merchandiser, edit tx, id, :approved)
   stored = plans.transfers_of(merchandiser, edit tx, id)
-  accepted = accept_today(merchandiser, edit tx, found, stored)
+  style = styles.find(edit tx, found.style_id) else panic("a proposal's style is a foreign key")
+  today = ledger.today()
+  accepted = accept_today(merchandiser, edit tx, style, today, found, stored)
   for at, each in accepted.transfers {
     transfer_id = stored[at].row.value.id
     tx.must_change("""
@@ -36,10 +39,10 @@ fn approve(merchandiser: Merchandiser, edit tx: Tx, id: Int) {
       """)
 
     ledger.record(edit tx, access.acting_for(merchandiser, each.from_store_id), Entry {
-      style_id: found.style_id,
+      style_id: style.id,
       kind: :transfer_out,
-      day: ledger.today(),
-      lines: stored[at].lines,
+      day: today,
+      lines: markets.lines_of(style.range.value, each.parcel),
       transfer_id,
     })
   }
@@ -67,13 +70,27 @@ fn decide(merchandiser: Merchandiser, edit tx: Tx, id: Int, status: plans.Status
 fn accept_today(
   merchandiser: Merchandiser,
   edit tx: Tx,
+  style: Style,
+  today: Date,
   found: ProposalRow,
   stored: [TransferView],
 ) -> Accepted {
   claim if succeeds { proposal.accept returned _ }
 
-  style = styles.find(edit tx, found.style_id) else panic("a proposal's style is a foreign key")
-  var market = markets.load(merchandiser, edit tx, style, ledger.today())
+  // The rules are given the market just as it was read, and the stores and lines that were stored.
+  claim before proposal.accept(market, asked) {
+    (last markets.load returned loaded and identical(loaded, market))
+      and asked.receiver < market.shops.size
+      and market.shops[asked.receiver].store_id == found.to_store_id
+      and asked.transfers.size == stored.size
+      and every at, each in asked.transfers {
+        each.donor < market.shops.size
+          and market.shops[each.donor].store_id == stored[at].row.value.from_store_id
+          and markets.is_listed(style.range.value, each.parcel, stored[at].lines)
+      }
+  }
+
+  var market = markets.load(merchandiser, edit tx, style, today)
   transfers = stored.map(each => Transfer {
     donor: markets.position_of(market, each.row.value.from_store_id),
     parcel: markets.parcel_of(style.range.value, each.lines),

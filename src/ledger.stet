@@ -31,7 +31,7 @@ pub fn today() -> Date { time.date(Clock.now()) }
 // Records all of the entry's lines, or fails the transaction with 409.
 pub fn record(edit tx: Tx, at: AtStore, entry: Entry) {
   _ = tx.insert_all(
-    access.movements(at),
+    access.movements_to_add(at),
     entry.lines.map(line => NewMovement {
       store_id: at.store_id,
       style_id: entry.style_id,

@@ -10,6 +10,9 @@ import server/db { Db, Tx }
 import server/http
 import ./access { Role }
 import ./database
+import ./ledger
+import ./markets
+import ./proposal
 import ./packing
 import ./approval
 import ./plans
@@ -17,6 +20,23 @@ import ./stock
 import ./styles
 import ./accounts
 import ./stores
+
+// Whichever route takes pieces out of a store for a transfer, they're exactly a parcel that the
+// rules accepted from that store, in the same transaction.
+claim before ledger.record(_, at, entry) inside db.change {
+  if entry.kind is :transfer_out {
+    any markets.load(_, _, style, today) returned _ {
+      entry.style_id == style.id
+        and entry.day == today
+        and any proposal.accept(_, _) returned accepted {
+          any each in accepted.transfers {
+            each.from_store_id == at.store_id
+              and markets.is_listed(style.range.value, each.parcel, entry.lines)
+          }
+        }
+    }
+  }
+}
 
 fn add_routes(edit router: http.Router<Text>) {
   stores.add_routes(edit router)

@@ -9,7 +9,7 @@ import ./stores { Store }
 import ./styles { Range, Style }
 import ./survey
 import ./transfer { Activity, Forecast, Parcel, Shop, Slot, per_piece }
-import ./values { max_pieces }
+import ./values { Pieces, max_pieces }
 
 // Has a shop for each store that has ever had the style.
 pub fn load(merchandiser: Merchandiser, edit tx: Tx, style: Style, today: Date) -> Market {
@@ -73,8 +73,24 @@ fn load_activities(merchandiser: Merchandiser, edit tx: Tx, style_id: Int) -> Ma
 
 // The parcel's lines, in the order of the style's colors and sizes.
 pub fn lines_of(range: Range, parcel: Parcel) -> List<Line> {
+  require parcel.size == range.item_count()
+  claim is_listed(range, parcel, result)
+
   var lines = List<Line>()
   for item, quantity in parcel {
+    invariant every line in lines { range.colors.has(line.color) and range.sizes.has(line.size) }
+    invariant every each, count in parcel {
+      quantity_in(lines, range.color_of(each), range.size_of(each))
+        == if each < item { count } else { 0 }
+    }
+
+    prove every each in 0..parcel.size {
+      (range.color_of(each) == range.color_of(item) and range.size_of(each) == range.size_of(item))
+        == (each == item)
+    } by {
+      styles.items_differ(range, each, item)
+    }
+
     if quantity > 0 {
       lines.push(Line { color: range.color_of(item), size: range.size_of(item), quantity })
     }
@@ -84,17 +100,50 @@ pub fn lines_of(range: Range, parcel: Parcel) -> List<Line> {
 }
 
 pub fn parcel_of(range: Range, lines: [Line]) -> Parcel {
+  claim is_listed(range, result, lines)
+
   var parcel: Parcel = List.filled(range.item_count(), 0)
-  for line in lines {
+  for at, line in lines {
+    invariant parcel.size == range.colors.size * range.sizes.size
+    invariant every done in lines[..at] {
+      range.colors.has(done.color) and range.sizes.has(done.size)
+    }
+
+    invariant every each, count in parcel {
+      quantity_in(lines[..at], range.color_of(each), range.size_of(each)) == count
+    }
+
     item = range.item(line.color, line.size) else panic("a transfer has only its style's items")
-    parcel[item] = line.quantity
+    prove every each in 0..parcel.size {
+      (range.color_of(each) == range.color_of(item) and range.size_of(each) == range.size_of(item))
+        == (each == item)
+    } by {
+      styles.items_differ(range, each, item)
+    }
+
+    parcel[item] += line.quantity
   }
 
   parcel
 }
 
+// Whether the lines have as many of each color and size as the parcel does, and nothing else.
+pub spec fn is_listed(range: Range, parcel: [Pieces], lines: [Line]) -> Bool {
+  parcel.size == range.colors.size * range.sizes.size
+    and (every line in lines { range.colors.has(line.color) and range.sizes.has(line.size) })
+    and every item, count in parcel {
+      quantity_in(lines, range.color_of(item), range.size_of(item)) == count
+    }
+}
+
+spec fn quantity_in(lines: [Line], color: Str, size: Str) -> Int {
+  lines.sum(line => if line.color == color and line.size == size { line.quantity } else { 0 })
+}
+
 // Finds a store that was in an earlier market for the same style.
 pub fn position_of(market: Market, store_id: Int) -> Size {
+  claim result < market.shops.size and market.shops[result].store_id == store_id
+
   market.shops.find_where(shop => shop.store_id == store_id)
     else panic("a store's rows of stock are never deleted")
 }

@@ -30,6 +30,12 @@ pub fn Range.item_count(self) -> Size { @colors.size * @sizes.size }
 
 // Items are numbered through the first color's sizes, then the second's, and so on.
 pub fn Range.item(self, color: Str, size: Str) -> Size? {
+  claim (result is not none)
+    == (@colors.any(name => name == color) and @sizes.any(name => name == size))
+  claim if result is some(item) {
+    item < @colors.size * @sizes.size and @color_of(item) == color and @size_of(item) == size
+  }
+
   row = try @colors.find_where(name => name == color)
   row * @sizes.size + (try @sizes.find_where(name => name == size))
 }
@@ -37,6 +43,13 @@ pub fn Range.item(self, color: Str, size: Str) -> Size? {
 pub fn Range.color_of(self, item: Size) -> Name { @colors[item / @sizes.size] }
 pub fn Range.size_of(self, item: Size) -> Name { @sizes[item % @sizes.size] }
 pub fn Range.is_core(self, item: Size) -> Bool { @core_sizes.has(@size_of(item)) }
+
+// No two items have the same color and size, so a line or a row of stock is about just one.
+pub proof fn items_differ(range: Range, a: Size, b: Size) {
+  require a < range.colors.size * range.sizes.size, b < range.colors.size * range.sizes.size
+  claim (range.color_of(a) == range.color_of(b) and range.size_of(a) == range.size_of(b))
+    == (a == b)
+}
 
 // These may change as the season goes on.
 pub data Terms is Json, Row {
