@@ -7,20 +7,55 @@ import ./ledger { Line }
 import ./proposal { Market }
 import ./stores { Store }
 import ./styles { Range, Style }
-import ./survey
+import ./survey { ItemSurvey }
 import ./transfer { Activity, Forecast, Parcel, Shop, Slot, per_piece }
 import ./values { Pieces, max_pieces }
 
 // Has a shop for each store that has ever had the style.
 pub fn load(merchandiser: Merchandiser, edit tx: Tx, style: Style, today: Date) -> Market {
-  (range, terms) = (style.range.value, style.terms.value)
   surveys = survey.of_style(edit tx, style, today)
-  activities = load_activities(merchandiser, edit tx, style.id)
+  under_way = tx.all<UnderWay>("""
+    select from_store_id, to_store_id, status = 'sent' as is_sent
+    from {access.all_transfers(merchandiser)}
+    where style_id = {style.id} and status in ('approved', 'sent')
+    """)
+
+  stores = tx.all<Store>("select * from {access.all_stores(merchandiser)} order by id")
+  assemble(style, today, stores, surveys, under_way)
+}
+
+data UnderWay is Row { from_store_id: Int, to_store_id: Int, is_sent: Bool }
+
+fn assemble(
+  style: Style,
+  today: Date,
+  stores: [Store],
+  surveys: Map<Int, List<ItemSurvey>>,
+  under_way: [UnderWay],
+) -> Market {
+  claim result.piece_margin == style.terms.value.price_cents - style.terms.value.leftover_cents
+  claim result.size_count == style.range.value.sizes.size
+
+  // No store that has had the style is left out, and each shop has its own store's figures.
+  claim every store in stores {
+    if surveys.has(store.id) {
+      any shop in result.shops { shop.store_id == store.id }
+    }
+  }
+
+  claim every shop in result.shops {
+    shop.activity == activity_of(shop.store_id, under_way) and any store in stores {
+      surveys.get(store.id) is some(items) and is_shop_of(shop, store, items, style, today)
+    }
+  }
+
+  (range, terms) = (style.range.value, style.terms.value)
+  activities = activities_in(under_way)
   is_core = List.filled_by(range.item_count(), item => range.is_core(item))
   days_left = max(time.days_between(today, terms.season_ends), 0)
 
   var shops = List<Shop>()
-  for store in tx.all<Store>("select * from {access.all_stores(merchandiser)} order by id") {
+  for store in stores {
     items = surveys.get(store.id) else continue
     details = store.details.value
     late_days = max(days_left - details.transit_days, 0)
@@ -53,22 +88,74 @@ fn forecast(daily_demand: F64, days: Size) -> Forecast {
   (daily_demand * F64(days * per_piece)).round().to_int_clamped(0, max_pieces * per_piece)
 }
 
-data UnderWay is Row { from_store_id: Int, to_store_id: Int, is_sent: Bool }
-
-fn load_activities(merchandiser: Merchandiser, edit tx: Tx, style_id: Int) -> Map<Int, Activity> {
-  under_way = tx.all<UnderWay>("""
-    select from_store_id, to_store_id, status = 'sent' as is_sent
-    from {access.all_transfers(merchandiser)}
-    where style_id = {style_id} and status in ('approved', 'sent')
-    """)
+fn activities_in(under_way: [UnderWay]) -> Map<Int, Activity> {
+  claim every store_id: Int {
+    (result.get(store_id) else :idle) == activity_of(store_id, under_way)
+  }
 
   var activities = Map<Int, Activity>()
-  for each in under_way {
+  for at, each in under_way {
+    invariant every store_id: Int {
+      (activities.get(store_id) else :idle)
+        == if is_sending(store_id, under_way[..at]) { Activity.sending } else { :idle }
+    }
+
     if not each.is_sent { activities[each.from_store_id] = :sending }
   }
 
-  for each in under_way { activities[each.to_store_id] = :expecting }
+  for at, each in under_way {
+    invariant every store_id: Int {
+      (activities.get(store_id) else :idle)
+        == if is_expecting(store_id, under_way[..at]) {
+          Activity.expecting
+        } else if is_sending(store_id, under_way) {
+          :sending
+        } else {
+          :idle
+        }
+    }
+
+    activities[each.to_store_id] = :expecting
+  }
+
   activities
+}
+
+// Selling runs from tomorrow to the season's last day, and a parcel misses its days in transit.
+spec fn is_shop_of(
+  shop: Shop,
+  store: Store,
+  items: [ItemSurvey],
+  style: Style,
+  today: Date,
+) -> Bool {
+  (range, details) = (style.range.value, store.details.value)
+  days = style.terms.value.season_ends.day_number() - today.day_number()
+  shop.store_id == store.id
+    and shop.parcel_cents == details.parcel_cents
+    and shop.piece_cents == details.piece_cents
+    and shop.slots.size == items.size
+    and every item, slot in shop.slots {
+      slot.is_core == range.core_sizes.has(range.sizes[item % range.sizes.size])
+        and slot.on_hand == items[item].on_hand
+        and slot.arriving == 0
+        and slot.demand == forecast(items[item].daily_demand, max(days, 0))
+        and slot.late_demand
+          == forecast(items[item].daily_demand, max(days - details.transit_days, 0))
+    }
+}
+
+spec fn activity_of(store_id: Int, under_way: [UnderWay]) -> Activity {
+  if is_expecting(store_id, under_way) { return :expecting }
+  if is_sending(store_id, under_way) { :sending } else { :idle }
+}
+
+spec fn is_expecting(store_id: Int, under_way: [UnderWay]) -> Bool {
+  any each in under_way { each.to_store_id == store_id }
+}
+
+spec fn is_sending(store_id: Int, under_way: [UnderWay]) -> Bool {
+  any each in under_way { each.from_store_id == store_id and not each.is_sent }
 }
 
 // The parcel's lines, in the order of the style's colors and sizes.

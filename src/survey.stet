@@ -4,8 +4,9 @@ import server/db { Tx }
 import server/http
 import ./access
 import ./demand { Selling }
+import ./history { Summary }
 import ./ledger { StockRow }
-import ./styles { Style }
+import ./styles { Range, Style }
 import ./values { Pieces }
 
 // For a route that makes a survey, which reads up to 200,000 rows.
@@ -16,15 +17,29 @@ pub data ItemSurvey { on_hand: Pieces, selling: Selling, daily_demand: F64 }
 // Returns every item of the style, in the order of `Range.item`, for each store that has ever had
 // any. The stores are in order of their ids.
 pub fn of_style(edit tx: Tx, style: Style, today: Date) -> Map<Int, List<ItemSurvey>> {
-  range = style.range.value
-  count = range.item_count()
   rows = tx.all<StockRow>(
     "select * from {access.chain_stock()} where style_id = {style.id} order by store_id"
   )
 
+  of_rows(style.range.value, rows, today)
+}
+
+fn of_rows(range: Range, rows: [StockRow], today: Date) -> Map<Int, List<ItemSurvey>> {
+  // No store is left out, and each item has the stock, sales and days of its own row.
+  claim is_survey_of(result, range, rows, today)
+
+  count = range.item_count()
   var stores = Map<Int, List<ItemSurvey>>()
-  for row in rows {
+  for at, row in rows {
+    invariant is_survey_of(stores, range, rows[..at], today)
+
     item = range.item(row.color, row.size) else panic("stock is only recorded for a style's items")
+    prove every other in 0..count {
+      is_row_of(row, range, row.store_id, other) == (other == item)
+    } by {
+      styles.items_differ(range, other, item)
+    }
+
     edit items = stores.get_or_insert_by(row.store_id, () => never_stocked(count))
     items[item].on_hand = row.summary.on_hand
     items[item].selling = Selling {
@@ -35,6 +50,8 @@ pub fn of_style(edit tx: Tx, style: Style, today: Date) -> Map<Int, List<ItemSur
 
   rates = demand.daily_rates(stores.map((_, items) => items.map(item => item.selling)), count)
   for index, store_id in stores.keys() {
+    invariant is_survey_of(stores, range, rows, today)
+
     edit items = stores.get(store_id) else panic("that's one of its keys")
     for item, rate in rates[index] { items[item].daily_demand = rate }
   }
@@ -44,4 +61,32 @@ pub fn of_style(edit tx: Tx, style: Style, today: Date) -> Map<Int, List<ItemSur
 
 pub fn never_stocked(item_count: Size) -> List<ItemSurvey> {
   List.filled(item_count, ItemSurvey { on_hand: 0, selling: Selling {}, daily_demand: 0.0 })
+}
+
+spec fn is_survey_of(
+  stores: Map<Int, List<ItemSurvey>>,
+  range: Range,
+  rows: [StockRow],
+  today: Date,
+) -> Bool {
+  (every row in rows { stores.has(row.store_id) }) and every store_id, items in stores {
+    items.size == range.colors.size * range.sizes.size and every item, found in items {
+      (any row in rows {
+        is_row_of(row, range, store_id, item) and has_figures(found, row.summary, today)
+      })
+        or (found.on_hand == 0
+          and found.selling == Selling {}
+          and every row in rows { not is_row_of(row, range, store_id, item) })
+    }
+  }
+}
+
+spec fn is_row_of(row: StockRow, range: Range, store_id: Int, item: Size) -> Bool {
+  row.store_id == store_id and row.color == range.color_of(item) and row.size == range.size_of(item)
+}
+
+spec fn has_figures(found: ItemSurvey, summary: Summary, today: Date) -> Bool {
+  found.on_hand == summary.on_hand
+    and found.selling.net_sold == summary.net_sold
+    and found.selling.days_available == summary.days_available_by(today)
 }
