@@ -154,5 +154,85 @@ pub Migrations is db.Schema {
         create index transfer_by_receiver on transfer (to_store_id, status, id)
         """,
     ),
+
+    // The last release keeps all of the rules below too, so it can run beside them.
+    db.step(
+      "movement_suits_its_kind",
+      """
+        alter table movement add constraint movement_suits_its_kind check (
+          (change > 0) = (kind in ('delivery', 'return', 'transfer_in', 'transfer_back'))
+          and net_sold = case when kind in ('sale', 'return') then -change else 0 end) not valid
+        """,
+    ).ignorable(),
+    db.step(
+      "validate_movement_suits_its_kind",
+      "alter table movement validate constraint movement_suits_its_kind",
+    ).ignorable(),
+
+    // With transfer_keeps_the_total, the next two mean that each line leaves its donor once, and is
+    // then shelved once: by its receiver, or by its donor if it's canceled.
+    db.step(
+      "transfer_moves_once",
+      """
+        create unique index concurrently if not exists transfer_moves_once
+          on movement (transfer_id, color, size, kind) where transfer_id is not null
+        """,
+    ),
+    db_rules.always(
+      "transfer_moves_between_its_stores",
+      "transfer",
+      """
+        not exists (
+          select 1 from movement
+          where movement.transfer_id = transfer.id and not (
+            movement.style_id = transfer.style_id and case movement.kind
+              when 'transfer_out' then movement.store_id = transfer.from_store_id
+              when 'transfer_in' then movement.store_id = transfer.to_store_id and transfer.status = 'received'
+              when 'transfer_back' then movement.store_id = transfer.from_store_id and transfer.status = 'canceled'
+              else false end))
+        """,
+    ).ignorable(),
+
+    // It's judged when an approval commits, since the donor may sell out later. As one of db_rules
+    // it would have all tills take turns, which made them three times slower. A plain trigger is
+    // enough, because every transaction is serializable.
+    db.step(
+      "donor_keeps_its_core_sizes",
+      """
+        create function check_donor() returns trigger language plpgsql as $$
+        begin
+          if exists (
+            select 1 from stock
+            where style_id = new.style_id and store_id = new.from_store_id and on_hand > 0
+          ) and exists (
+            select 1 from transfer_line join stock using (color, size)
+              join style on style.id = stock.style_id
+            where transfer_id = new.id and style_id = new.style_id and store_id = new.from_store_id
+              and size = any(core_sizes) and on_hand = 0
+          ) then
+            raise check_violation using constraint = 'donor_keeps_its_core_sizes',
+              message = 'the transaction would break the rule donor_keeps_its_core_sizes';
+          end if;
+          return null;
+        end $$;
+        create constraint trigger donor_keeps_its_core_sizes after update on transfer
+          deferrable initially deferred
+          for each row when (new.status = 'approved') execute function check_donor()
+        """,
+    ).ignorable(),
+    db_rules.on_insert("transfer_begins_as_proposed", "transfer", "new.status = 'proposed'")
+      .ignorable(),
+    db_rules.on_update(
+      "transfer_only_advances",
+      "transfer",
+      """
+        (new.proposal_id, new.style_id, new.from_store_id, new.to_store_id)
+          = (old.proposal_id, old.style_id, old.from_store_id, old.to_store_id)
+        and (old.status, new.status) in (
+          ('proposed', 'approved'), ('proposed', 'canceled'),
+          ('approved', 'sent'), ('approved', 'canceled'), ('sent', 'received'))
+        """,
+    ).ignorable(),
+    db_rules.on_update("transfer_line_is_final", "transfer_line", "false").ignorable(),
   ]
 }

@@ -1,0 +1,154 @@
+// Each test writes straight to the tables, as a faulty route would.
+import keys
+import sql
+import server/scenarios
+import server/test_db
+import ./scenes { admin, approve_as, broken_runs, handle, plan_shirt, record, shelf, with_server }
+
+with scenarios
+with Keys, keys.KeyChecks = scenes.test_keys()
+
+// Commits some statements together, and returns why the database refused them, or "saved".
+fn outcome_of(statements: [sql.Statement]) -> Text {
+  with db.Pool = db.new_pool(), db.Db = test_db.of_scene() {
+    db.transaction(tx => for statement in statements { _ = tx.execute(statement) }) catch e {
+      return "{e.detail()}"
+    }
+  }
+
+  "saved"
+}
+
+// A movement of one of the shirt's sizes in blue.
+data Move { store_id: Int, kind: Text, change: Int, style_id: Int = 1 }
+
+// Gives a transfer of one line this status and these movements, and keeps the stock adding up.
+fn by_hand(transfer_id: Int, status: Str?, moves: [Move]) -> Text {
+  var statements = List<sql.Statement>()
+  if status is some(next) {
+    statements.push("update transfer set status = {next} where id = {transfer_id}")
+  }
+
+  for move in moves {
+    statements.push("""
+      insert into movement
+        (style_id, store_id, color, size, day, kind, change, net_sold, account_id, transfer_id)
+      select {move.style_id}, {move.store_id}, color, size, current_date, {move.kind}, {move.change}, 0, 1, transfer_id
+      from transfer_line where transfer_id = {transfer_id}
+      """)
+    statements.push("""
+      insert into stock
+      select {move.style_id}, {move.store_id}, color, size, 0, 0, 1, current_date
+      from transfer_line where transfer_id = {transfer_id}
+      on conflict (style_id, store_id, color, size) do update set last_day = current_date
+      """)
+    statements.push("""
+      update stock set on_hand = on_hand + {move.change}
+      where style_id = {move.style_id} and store_id = {move.store_id}
+        and (color, size) = (select color, size from transfer_line where transfer_id = {transfer_id})
+      """)
+  }
+
+  outcome_of(statements)
+}
+
+// In each test, transfer 1 is 28 of York's (2) small, and transfer 2 is all of Hull's (3) 6 medium.
+// Both are for Leeds (1).
+fn out_of(store_id: Int, count: Int) -> Move {
+  Move { store_id, kind: "transfer_out", change: -count }
+}
+
+fn into(store_id: Int, count: Int) -> Move { Move { store_id, kind: "transfer_in", change: count } }
+
+fn back_to(store_id: Int, count: Int) -> Move {
+  Move { store_id, kind: "transfer_back", change: count }
+}
+
+const wrong_store: Str = "transfer_moves_between_its_stores"
+const lost_size: Str = "donor_keeps_its_core_sizes"
+
+test "a donor can't be left without a core size, unless it's left with nothing" {
+  with_server(() => {
+    _ = broken_runs()
+    _ = plan_shirt()
+
+    // York's small in another color don't make up for its blue ones.
+    _ = record(admin(), 2, "write_off", "blue S 12")
+    _ = record(admin(), 2, "delivery", "white S 5")
+    expect by_hand(1, "approved", [out_of(2, 28)]).contains(lost_size)
+    _ = record(admin(), 2, "delivery", "blue S 1")
+    expect by_hand(1, "approved", [out_of(2, 28)]) == "saved"
+
+    _ = record(admin(), 3, "return", "white XL 1")
+    expect by_hand(2, "approved", [out_of(3, 6)]).contains(lost_size)
+    _ = record(admin(), 3, "sale", "white XL 1")
+    expect by_hand(2, "approved", [out_of(3, 6)]) == "saved"
+
+    // Selling the last one afterward is no fault of the transfer's.
+    expect record(admin(), 2, "sale", "blue S 1").status() == 204
+    expect handle(admin(), 2, "send", 1) == 204
+  })
+}
+
+test "pieces leave only the donor, and only on approval" {
+  with_server(() => {
+    _ = broken_runs()
+    _ = plan_shirt()
+    _ = record(admin(), 3, "delivery", "blue S 60")
+    expect by_hand(1, "approved", [out_of(3, 28)]).contains(wrong_store)
+    expect by_hand(1, "approved", [out_of(2, 27)]).contains("transfer_keeps_the_total")
+    expect by_hand(1, none, [out_of(2, 28), into(1, 28)]).contains(wrong_store)
+    expect by_hand(1, "received", [out_of(2, 28), into(1, 28)]).contains("transfer_only_advances")
+    expect by_hand(1, "approved", [out_of(2, 28)]) == "saved"
+  })
+}
+
+test "pieces are shelved only by the receiver, or by the donor if it cancels" {
+  with_server(() => {
+    _ = broken_runs()
+    _ = plan_shirt()
+    _ = approve_as(admin(), 1)
+    _ = admin().post("/styles", scenes.shirt_body.replace("Oxford", "Linen"))
+    expect by_hand(2, "canceled", [back_to(1, 6)]).contains(wrong_store)
+    expect by_hand(2, "canceled", [into(1, 6)]).contains(wrong_store)
+    expect by_hand(2, "canceled", [back_to(3, 6)]) == "saved"
+
+    _ = handle(admin(), 2, "send", 1)
+    expect by_hand(1, "received", [into(3, 28)]).contains(wrong_store)
+    expect by_hand(1, "received", [back_to(2, 28)]).contains(wrong_store)
+    expect by_hand(1, "received", [Move { ..into(1, 28), style_id: 2 }]).contains(wrong_store)
+    expect by_hand(1, "canceled", [back_to(2, 28)]).contains("transfer_only_advances")
+    expect by_hand(1, "received", [into(1, 28)]) == "saved"
+    expect by_hand(1, none, [out_of(2, 5), into(1, 5)]).contains("transfer_moves_once")
+    expect [shelf(1), shelf(2), shelf(3)]
+      == ["blue S 28, blue L 30", "blue S 12, blue M 1, blue L 2", "blue M 6"]
+  })
+}
+
+fn refusal_of(take statement: sql.Statement) -> Text { outcome_of([statement]) }
+
+test "a transfer can't be rewritten, or a movement be the opposite of its kind" {
+  with_server(() => {
+    _ = broken_runs()
+    _ = plan_shirt()
+    expect refusal_of("update transfer set status = 'canceled', to_store_id = 3 where id = 1")
+      .contains("transfer_only_advances")
+    expect refusal_of(
+      "update transfer set status = 'canceled', shipping_cents = extra_margin_cents"
+    ).contains("transfer_pays")
+    expect refusal_of("update transfer_line set quantity = 1").contains("transfer_line_is_final")
+    expect refusal_of("""
+      insert into transfer (proposal_id, style_id, from_store_id, to_store_id, status, purpose,
+        extra_margin_cents, shipping_cents)
+      values (1, 1, 2, 1, 'approved', 'clear_style', 2, 1)
+      """)
+      .contains("transfer_begins_as_proposed")
+    for (kind, change, net_sold) in [("sale", 1, -1), ("sale", -1, 0), ("write_off", -1, 1)] {
+      expect refusal_of("""
+        insert into movement (style_id, store_id, color, size, day, kind, change, net_sold, account_id)
+        values (1, 2, 'blue', 'S', current_date, {kind}, {change}, {net_sold}, 1)
+        """)
+        .contains("movement_suits_its_kind")
+    }
+  })
+}
