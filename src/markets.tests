@@ -1,0 +1,269 @@
+// Trades at random on the server and on a plain model. That ties each margin and each approval to
+// the movements, prices and days that were saved.
+import json
+import keys
+import random
+import time
+import server/scenarios { day, move_clock }
+import ./model { Chain, Movement, Verdict, colors, item_count, sizes }
+import ./scenes { admin, approve_as, handle, with_server }
+
+with scenarios
+with Keys, keys.KeyChecks = scenes.test_keys()
+
+data Offered { id: Int, parcels: List<model.Parcel> }
+
+// `seen` has each kind of thing that has happened, so that dull seasons can't pass.
+type Season { chain: Chain, rng: random.Rng, open: List<Offered> = [], seen: Set<Text> = Set() }
+
+fn date(day_number: Int) -> Text {
+  "{time.Date { year: 2027, month: 3, day: 1 }.plus_days(day_number) else panic("that's a date")}"
+}
+
+fn Season.begin(seed: Int) -> Season {
+  var season = Season { chain: Chain { stores: [], styles: [] }, rng: random.new(seed) }
+  for store in 0..5 {
+    _ = scenes.open_store("store {store}")
+    season.chain.stores.push(model.Store { parcel_cents: 800, piece_cents: 50, transit_days: 2 })
+    season.change_costs(store)
+  }
+
+  for style, core_sizes in [["S", "M"], ["XL", "M"]] {
+    body = json.object()
+      .put("name", "style {style}")
+      .put("colors", colors)
+      .put("sizes", sizes)
+      .put("core_sizes", core_sizes)
+      .put("price_cents", 0)
+      .put("leftover_cents", 0)
+      .put("season_ends", date(0))
+    expect admin().post("/styles", body.finish()).status() == 201
+    season.chain.styles.push(model.Style {
+      core_sizes: core_sizes.map(size => copy size),
+      price_cents: 0,
+      leftover_cents: 0,
+      last_day: 0,
+    })
+
+    season.change_terms(style)
+    for store in 0..5 {
+      delivered = List.filled_by(item_count, _ => max(season.rng.below(12) - 2, 0))
+      sold = delivered.map(count => if season.rng.below(3) == 0 { count } else { 0 })
+      season.record(style, store, "delivery", -5 - season.rng.below(20), delivered)
+      season.record(style, store, "sale", -season.rng.below(5), sold)
+    }
+  }
+
+  season
+}
+
+fn Season.change_costs(edit self, store: Int) {
+  costs = model.Store {
+    parcel_cents: @rng.below(4000),
+    piece_cents: @rng.below(300),
+    transit_days: @rng.below(15),
+  }
+
+  body = json.object()
+    .put("parcel_cents", costs.parcel_cents)
+    .put("piece_cents", costs.piece_cents)
+    .put("transit_days", costs.transit_days)
+  expect admin().patch("/stores/{store + 1}", body.finish()).status() == 204
+  @chain.stores[store] = costs
+}
+
+fn Season.change_terms(edit self, style: Int) {
+  edit terms = @chain.styles[style]
+  terms.leftover_cents = @rng.below(1000)
+  terms.price_cents = terms.leftover_cents + 300 + @rng.below(3000)
+  terms.last_day = @chain.today + 5 + @rng.below(30)
+  body = json.object()
+    .put("price_cents", terms.price_cents)
+    .put("leftover_cents", terms.leftover_cents)
+    .put("season_ends", date(terms.last_day))
+  expect admin().patch("/styles/{style + 1}", body.finish()).status() == 204
+}
+
+// Adds movements to the model alone. `sign` and `sold` are what one piece does.
+fn Chain.add(edit self, style: Int, store: Int, on: Int, counts: [Int], sign: Int, sold: Int = 0) {
+  for item, count in counts {
+    if count > 0 {
+      @movements.push(Movement {
+        style,
+        store,
+        item,
+        day: on,
+        change: sign * count,
+        sold: sold * count,
+      })
+    }
+  }
+}
+
+data SentLine is json.Json { color: Text, size: Text, quantity: Int }
+
+fn Season.record(edit self, style: Int, store: Int, kind: Str, on: Int, counts: [Int]) {
+  lines = List
+    .filled_by(item_count, item => SentLine {
+      color: colors[item / sizes.size],
+      size: sizes[item % sizes.size],
+      quantity: counts[item],
+    })
+    .filter(line => line.quantity > 0)
+  if lines.is_empty() { return }
+
+  var after = copy @chain
+  match kind {
+    "delivery" => after.add(style, store, on, counts, 1)
+    "return" => after.add(style, store, on, counts, 1, sold: -1)
+    "sale" => after.add(style, store, on, counts, -1, sold: 1)
+    else => after.add(style, store, on, counts, -1)
+  }
+
+  is_short = after.shelves(style)[store].any(shelf => shelf.is_ever_short)
+  body = json.object().put("kind", kind).put("day", date(on)).put("lines", lines)
+  reply = admin().post("/stores/{store + 1}/styles/{style + 1}/movements", body.finish())
+  expect reply.status() == if is_short { 409 } else { 204 }
+  if is_short { @seen.add("short") } else { @chain = after }
+}
+
+fn Season.trade(edit self) {
+  var counts = List.filled(item_count, 0)
+  counts[@rng.below(item_count)] = 1 + @rng.below(3)
+  kind = ["delivery", "return", "sale", "sale", "write_off"][@rng.below(5)]
+  on = @chain.today - max(@rng.below(16) - 8, 0)
+  @record(@rng.below(2), @rng.below(5), kind, on, counts)
+}
+
+// Reads a proposal's parcels, and the figures that it shows for them.
+fn read_proposal(id: Int) -> (List<model.Parcel>, List<Verdict>) {
+  shown = json.parse(admin().get("/proposals/{id}").body)
+  var parcels = List<model.Parcel>(), verdicts = List<Verdict>()
+  for each in shown.at("transfers").items() {
+    var counts = List.filled(item_count, 0)
+    for line in each.at("lines").items() {
+      color = colors.find(line.at("color").text()) else panic("a color")
+      size = sizes.find(line.at("size").text()) else panic("a size")
+      counts[color * sizes.size + size] += line.at("quantity").int()
+    }
+
+    parcels.push(model.Parcel {
+      id: each.at("id").int(),
+      style: shown.at("style_id").int() - 1,
+      from: each.at("from_store_id").int() - 1,
+      to: shown.at("to_store_id").int() - 1,
+      counts,
+    })
+
+    verdicts.push(Verdict {
+      purpose: each.at("purpose").text(),
+      extra_margin_cents: each.at("extra_margin_cents").int(),
+      shipping_cents: each.at("shipping_cents").int(),
+    })
+  }
+
+  (parcels, verdicts)
+}
+
+fn Season.plan(edit self, style: Int) {
+  @open.retain(each => each.parcels[0].style != style)
+  for id in json.decode<List<Int>>(
+    admin().post("/styles/{style + 1}/plan", "").json_at("proposal_ids")
+  ) {
+    (parcels, verdicts) = read_proposal(id)
+    expect parcels[0].style == style and @chain.judge(parcels) == some(verdicts)
+    @open.push(Offered { id, parcels })
+  }
+}
+
+// The model says whether it's still allowed, so a valid proposal has to be approved.
+fn Season.approve(edit self, offered: Offered) {
+  status = approve_as(admin(), offered.id).status()
+  verdicts = @chain.judge(offered.parcels) else {
+    expect status == 409
+    @seen.add("outdated")
+    return
+  }
+
+  expect status == 204 and read_proposal(offered.id) == (offered.parcels, verdicts)
+  for verdict in verdicts { @seen.add(verdict.purpose) }
+  if verdicts.size > 1 { @seen.add("several donors") }
+  for parcel in offered.parcels {
+    @chain.add(parcel.style, parcel.from, @chain.today, parcel.counts, -1)
+    @chain.under_way.push(parcel)
+  }
+}
+
+fn Season.move_parcels(edit self) {
+  for parcel in replace(edit @chain.under_way, []) {
+    (action, store) = match (parcel.is_sent, @rng.below(4)) {
+      (_, 0) => {
+        @chain.under_way.push(parcel)
+        continue
+      }
+      (true, _) => ("receive", parcel.to)
+      (false, 1) => ("cancel", parcel.from)
+      (false, _) => ("send", parcel.from)
+    }
+
+    expect handle(admin(), store + 1, action, parcel.id) == 204
+    @seen.add(action)
+    if action == "send" {
+      @chain.under_way.push(model.Parcel { ..parcel, is_sent: true })
+    } else {
+      @chain.add(parcel.style, store, @chain.today, parcel.counts, 1)
+    }
+  }
+}
+
+fn Season.compare_stock(self, style: Int) {
+  shelves = @chain.shelves(style)
+  for store, items in shelves {
+    shown = json.parse(admin().get("/stores/{store + 1}/styles/{style + 1}").body)
+    for item, shelf in items {
+      found = shown.at("items").item(item)
+      expect [
+        found.at("on_hand").int(),
+        found.at("net_sold").int(),
+        found.at("days_available").int(),
+      ] == [shelf.on_hand, shelf.net_sold, shelf.days_available]
+      expect found.at("weekly_demand").float()
+        == (model.daily_demand(shelves, store, item) * 700.0).round() / 100.0
+    }
+  }
+}
+
+// Returns the kinds of thing that happened.
+fn play_season(seed: Int) -> Set<Text> {
+  var season = Season.begin(seed)
+  for round in 0..12 {
+    season.plan(round % 2)
+    for _ in 0..5 { season.trade() }
+    if season.rng.below(3) == 0 { season.change_costs(season.rng.below(5)) }
+    if season.rng.below(3) == 0 { season.change_terms(season.rng.below(2)) }
+
+    // Some proposals are approved at once, and others days later.
+    for offered in replace(edit season.open, []) {
+      if season.rng.below(3) == 0 { season.open.push(offered) } else { season.approve(offered) }
+    }
+
+    days = season.rng.below(3)
+    move_clock(day * days)
+    season.chain.today += days
+    season.move_parcels()
+    season.compare_stock(round % 2)
+  }
+
+  season.compare_stock(0)
+  season.seen
+}
+
+test "stock, demand, margins and approvals all agree with a plain model" {
+  set_time_limit(5m)
+  var seen = Set<Text>()
+  for seed in 0..6 { with_server(() => seen.add_all(play_season(seed))) }
+  expect seen.keys().sorted() == [
+    "cancel", "clear_style", "complete_core_sizes", "outdated", "receive", "send", "several donors",
+    "short",
+  ]
+}

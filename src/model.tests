@@ -1,0 +1,135 @@
+// A slow, plain model of the chain, written from SPEC.md and NOTES.md. It keeps only what was
+// recorded, works everything else out each time, and calls none of the server's code.
+
+// Every style has these. Stores and styles are positions, which are one less than their ids.
+pub const colors: [Str] = ["blue", "white"]
+pub const sizes: [Str] = ["S", "M", "XL"]
+pub const item_count = 6
+
+pub data Store { parcel_cents: Int, piece_cents: Int, transit_days: Int }
+
+// Days are counted from 2027-03-01.
+pub data Style { core_sizes: List<Text>, price_cents: Int, leftover_cents: Int, last_day: Int }
+pub data Movement { style: Int, store: Int, item: Int, day: Int, change: Int, sold: Int = 0 }
+
+pub data Parcel { id: Int, style: Int, from: Int, to: Int, counts: List<Int>, is_sent: Bool = false }
+
+pub data Chain {
+  stores: List<Store>,
+  styles: List<Style>,
+  today: Int = 0,
+  movements: List<Movement> = [],
+  under_way: List<Parcel> = [],
+}
+
+// ## Stock and demand
+pub data Shelf { on_hand: Int, net_sold: Int, days_available: Int, is_ever_short: Bool }
+
+pub fn Chain.shelf(self, style: Int, store: Int, item: Int) -> Shelf {
+  moved = @movements.filter(each => (each.style, each.store, each.item) == (style, store, item))
+  var on_hand = 0, days_available = 0, is_ever_short = false
+  for day in (moved.map(each => each.day).min() else @today)..=@today {
+    changes = moved.filter(each => each.day == day).map(each => each.change)
+    if on_hand > 0 or changes.any(change => change > 0) { days_available += 1 }
+    on_hand += changes.sum()
+    if on_hand < 0 { is_ever_short = true }
+  }
+
+  Shelf { on_hand, net_sold: moved.sum(each => each.sold), days_available, is_ever_short }
+}
+
+// One style's shelves, by store and then by item.
+pub fn Chain.shelves(self, style: Int) -> List<List<Shelf>> {
+  List.filled_by(@stores.size, store => List.filled_by(item_count, item => @shelf(style, store, item)))
+}
+
+fn sold(shelf: Shelf) -> F64 { F64(max(shelf.net_sold, 0)) }
+
+fn chain_rate(shelves: [List<Shelf>], item: Int) -> F64 {
+  days = shelves.sum(store => store[item].days_available)
+  if days == 0 { 0.0 } else { shelves.sum(store => sold(store[item])) / F64(days) }
+}
+
+pub fn daily_demand(shelves: [List<Shelf>], store: Int, item: Int) -> F64 {
+  own = shelves[store][item]
+  if own.days_available >= 7 { return sold(own) / F64(own.days_available) }
+  if shelves[store].all(shelf => shelf.days_available == 0) { return 0.0 }
+
+  var actual = 1.0, usual = 1.0
+  for other, shelf in shelves[store] {
+    actual += sold(shelf)
+    usual += chain_rate(shelves, other) * F64(shelf.days_available)
+  }
+
+  (sold(own) + F64(7 - own.days_available) * (chain_rate(shelves, item) * (actual / usual))) / 7.0
+}
+
+// ## The rules
+pub data Verdict { purpose: Text, extra_margin_cents: Int, shipping_cents: Int }
+
+// Returns the figures for each of a proposal's parcels, or none if it breaks a rule today.
+pub fn Chain.judge(self, parcels: [Parcel]) -> List<Verdict>? {
+  (style, to) = (parcels[0].style, parcels[0].to)
+  if @is_expecting(style, to) or @is_sending(style, to) { return none }
+
+  (shelves, terms) = (@shelves(style), @styles[style])
+  core = List.filled_by(item_count, item => item).filter(item => terms.core_sizes.has(sizes[item % sizes.size]))
+  var verdicts = List<Verdict>()
+  for at, parcel in parcels {
+    had = shelves[parcel.from].map(shelf => shelf.on_hand)
+    left = List.filled_by(item_count, item => had[item] - parcel.counts[item])
+    clears = left.all(count => count == 0)
+    if left.any(count => count < 0) or @is_expecting(style, parcel.from) { return none }
+    if clears and @is_sending(style, parcel.from) { return none }
+    if not clears and core.any(item => had[item] > 0 and left[item] == 0) { return none }
+
+    completes = core.any(item => {
+      set = core.filter(other => other / sizes.size == item / sizes.size)
+      parcel.counts[item] > 0 and shelves[to][item].on_hand == 0 and set.all(other => {
+        shelves[to][other].on_hand > 0 or parcels.any(each => each.counts[other] > 0)
+      })
+    })
+
+    extra_sales = @chain_sales(style, shelves, parcels[..at + 1]) - @chain_sales(style, shelves, parcels[..at])
+    costs = @stores[parcel.from]
+    verdict = Verdict {
+      purpose: if clears { "clear_style" } else { "complete_core_sizes" },
+      extra_margin_cents: (extra_sales * (terms.price_cents - terms.leftover_cents)).floor_div(1000),
+      shipping_cents: costs.parcel_cents + costs.piece_cents * parcel.counts.sum(),
+    }
+
+    if not (clears or completes) or verdict.extra_margin_cents <= verdict.shipping_cents { return none }
+    verdicts.push(verdict)
+  }
+
+  verdicts
+}
+
+// What the whole chain would sell by the season's end with these parcels, in thousandths of a piece.
+fn Chain.chain_sales(self, style: Int, shelves: [List<Shelf>], parcels: [Parcel]) -> Int {
+  days_left = @styles[style].last_day - @today
+  var total = 0
+  for store, items in shelves {
+    for item, shelf in items {
+      rate = daily_demand(shelves, store, item)
+      kept = shelf.on_hand - parcels.filter(each => each.from == store).sum(each => each.counts[item])
+      arriving = parcels.filter(each => each.to == store).sum(each => each.counts[item])
+      in_time = min(arriving * 1000, demand_over(days_left - @stores[store].transit_days, rate))
+      total += min(kept * 1000 + in_time, demand_over(days_left, rate))
+    }
+  }
+
+  total
+}
+
+fn demand_over(days: Int, rate: F64) -> Int {
+  (rate * F64(max(days, 0) * 1000)).round().to_int() else panic("a rate is a number")
+}
+
+fn Chain.is_expecting(self, style: Int, store: Int) -> Bool {
+  @under_way.any(each => each.style == style and each.to == store)
+}
+
+fn Chain.is_sending(self, style: Int, store: Int) -> Bool {
+  @under_way.any(each => each.style == style and each.from == store and not each.is_sent)
+}
