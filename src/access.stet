@@ -11,6 +11,7 @@ import server/http { SignedIn, Staff }
 import server/row
 import server/tables
 import server/verbs
+import ./parcels { Status }
 
 // ## Callers
 
@@ -131,12 +132,37 @@ Transfers is tables.Shared { name = "transfer" }
 
 pub fn all_transfers(_: Merchandiser) -> Table<Transfers> { Transfers.rows() }
 
-pub fn outgoing(at: AtStore) -> Table<Transfers> {
-  Transfers.rows().where("from_store_id = {at.store_id}")
+// All that a store may know of a transfer. Its rows have no margin, so a statement that asked for
+// one wouldn't pass the check against the schema.
+pub data Shipment is Row {
+  id: Int,
+  style_id: Int,
+  from_store_id: Int,
+  to_store_id: Int,
+  status: Status,
 }
 
-pub fn incoming(at: AtStore) -> Table<Transfers> {
-  Transfers.rows().where("to_store_id = {at.store_id}")
+pub fn shipments(transfers: Table<Transfers>) -> sql.Rows<Shipment> {
+  "select id, style_id, from_store_id, to_store_id, status from {transfers}"
+}
+
+// Which end of a transfer a store is at.
+pub type End = donor | receiver
+
+fn transfers_at(at: AtStore, end: End) -> Table<Transfers> {
+  Transfers.rows().where(match end {
+    :donor => "from_store_id = {at.store_id}"
+    :receiver => "to_store_id = {at.store_id}"
+  })
+}
+
+pub fn shipments_at(at: AtStore, end: End) -> sql.Rows<Shipment> {
+  shipments(transfers_at(at, end))
+}
+
+// A store is never given the table to write to, since a write could return the margin.
+pub fn set_status(at: AtStore, edit tx: Tx, end: End, id: Int, status: Status) {
+  tx.must_change("update {transfers_at(at, end)} set status = {status} where id = {id}")
 }
 
 pub type Lines {}
@@ -145,8 +171,10 @@ Lines is tables.Shared { name = "transfer_line" }
 pub fn all_lines(_: Merchandiser) -> Table<Lines> { Lines.rows() }
 
 // Whoever can see a transfer can see its lines.
-pub fn lines_of(transfers: sql.Rows<Transfers>) -> sql.Rows<Lines> {
+pub fn lines_of(transfers: sql.Rows<Shipment>) -> sql.Rows<Lines> {
   Lines.rows()
-    .where("exists (select 1 from {transfers} where transfer.id = transfer_line.transfer_id)")
+    .where(
+      "exists (select 1 from {transfers} transfer where transfer.id = transfer_line.transfer_id)"
+    )
     .read_only()
 }

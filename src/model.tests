@@ -12,7 +12,14 @@ pub data Store { parcel_cents: Int, piece_cents: Int, transit_days: Int }
 pub data Style { core_sizes: List<Text>, price_cents: Int, leftover_cents: Int, last_day: Int }
 pub data Movement { style: Int, store: Int, item: Int, day: Int, change: Int, sold: Int = 0 }
 
-pub data Parcel { id: Int, style: Int, from: Int, to: Int, counts: List<Int>, is_sent: Bool = false }
+pub data Parcel {
+  id: Int,
+  style: Int,
+  from: Int,
+  to: Int,
+  counts: List<Int>,
+  is_sent: Bool = false,
+}
 
 pub data Chain {
   stores: List<Store>,
@@ -40,7 +47,10 @@ pub fn Chain.shelf(self, style: Int, store: Int, item: Int) -> Shelf {
 
 // One style's shelves, by store and then by item.
 pub fn Chain.shelves(self, style: Int) -> List<List<Shelf>> {
-  List.filled_by(@stores.size, store => List.filled_by(item_count, item => @shelf(style, store, item)))
+  List.filled_by(
+    @stores.size,
+    store => List.filled_by(item_count, item => @shelf(style, store, item)),
+  )
 }
 
 fn sold(shelf: Shelf) -> F64 { F64(max(shelf.net_sold, 0)) }
@@ -73,7 +83,9 @@ pub fn Chain.judge(self, parcels: [Parcel]) -> List<Verdict>? {
   if @is_expecting(style, to) or @is_sending(style, to) { return none }
 
   (shelves, terms) = (@shelves(style), @styles[style])
-  core = List.filled_by(item_count, item => item).filter(item => terms.core_sizes.has(sizes[item % sizes.size]))
+  core = List
+    .filled_by(item_count, item => item)
+    .filter(item => terms.core_sizes.has(sizes[item % sizes.size]))
   var verdicts = List<Verdict>()
   for at, parcel in parcels {
     had = shelves[parcel.from].map(shelf => shelf.on_hand)
@@ -90,29 +102,37 @@ pub fn Chain.judge(self, parcels: [Parcel]) -> List<Verdict>? {
       })
     })
 
-    extra_sales = @chain_sales(style, shelves, parcels[..at + 1]) - @chain_sales(style, shelves, parcels[..at])
+    extra_sales =
+      @chain_sales(style, shelves, parcels[..at + 1]) - @chain_sales(style, shelves, parcels[..at])
     costs = @stores[parcel.from]
     verdict = Verdict {
       purpose: if clears { "clear_style" } else { "complete_core_sizes" },
-      extra_margin_cents: (extra_sales * (terms.price_cents - terms.leftover_cents)).floor_div(1000),
+      extra_margin_cents: (extra_sales * (terms.price_cents - terms.leftover_cents)).floor_div(
+        1000
+      ),
       shipping_cents: costs.parcel_cents + costs.piece_cents * parcel.counts.sum(),
     }
 
-    if not (clears or completes) or verdict.extra_margin_cents <= verdict.shipping_cents { return none }
+    if not (clears or completes) or verdict.extra_margin_cents <= verdict.shipping_cents {
+      return none
+    }
+
     verdicts.push(verdict)
   }
 
   verdicts
 }
 
-// What the whole chain would sell by the season's end with these parcels, in thousandths of a piece.
+// What the whole chain would sell by the season's end with these parcels, in thousandths of a
+// piece.
 fn Chain.chain_sales(self, style: Int, shelves: [List<Shelf>], parcels: [Parcel]) -> Int {
   days_left = @styles[style].last_day - @today
   var total = 0
   for store, items in shelves {
     for item, shelf in items {
       rate = daily_demand(shelves, store, item)
-      kept = shelf.on_hand - parcels.filter(each => each.from == store).sum(each => each.counts[item])
+      kept =
+        shelf.on_hand - parcels.filter(each => each.from == store).sum(each => each.counts[item])
       arriving = parcels.filter(each => each.to == store).sum(each => each.counts[item])
       in_time = min(arriving * 1000, demand_over(days_left - @stores[store].transit_days, rate))
       total += min(kept * 1000 + in_time, demand_over(days_left, rate))

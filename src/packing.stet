@@ -6,7 +6,7 @@ import sql { Row }
 import server/db { Page, Tx }
 import server/http
 import server/verbs { Verbs }
-import ./access { AtStore, Table, Transfers }
+import ./access { AtStore, End, Shipment }
 import ./ledger { Entry, Line }
 import ./parcels { Status }
 import ./values { Paging }
@@ -33,20 +33,20 @@ data Label is Json, Row {
 data Slip is Json { label: format.Flat<Label>, lines: List<Line> }
 
 fn packing_list(at: AtStore, edit tx: Tx, paging: Paging) -> Page<Slip> {
-  slips(edit tx, access.outgoing(at).where("status = 'approved'").read_only(), paging)
+  slips(edit tx, access.shipments_at(at, :donor).where("status = 'approved'"), paging)
 }
 
 fn incoming(at: AtStore, edit tx: Tx, paging: Paging) -> Page<Slip> {
-  slips(edit tx, access.incoming(at).where("status in ('approved', 'sent')").read_only(), paging)
+  slips(edit tx, access.shipments_at(at, :receiver).where("status in ('approved', 'sent')"), paging)
 }
 
-fn slips(edit tx: Tx, transfers: sql.Rows<Transfers>, paging: Paging) -> Page<Slip> {
+fn slips(edit tx: Tx, transfers: sql.Rows<Shipment>, paging: Paging) -> Page<Slip> {
   labels: sql.Rows<Label> = """
     select id, status, style_id, from_store_id, to_store_id,
       (select name from {access.styles()} where style.id = transfer.style_id) as style,
       (select name from {access.store_names()} donor where donor.id = transfer.from_store_id) as from_store,
       (select name from {access.store_names()} receiver where receiver.id = transfer.to_store_id) as to_store
-    from {transfers}
+    from {transfers} transfer
     """
 
   page = tx.page<Label>(labels, "id", paging.page())
@@ -61,36 +61,22 @@ fn slips(edit tx: Tx, transfers: sql.Rows<Transfers>, paging: Paging) -> Page<Sl
 }
 
 fn send(at: AtStore, edit tx: Tx, id: Int) {
-  _ = advance(edit tx, access.outgoing(at), id, :approved, :sent)
+  _ = advance(at, edit tx, :donor, id, :approved, :sent)
 }
 
 // For when the pieces can't be found, or a customer wants one before it's packed.
 fn cancel(at: AtStore, edit tx: Tx, id: Int) {
-  transfers = access.outgoing(at)
-  shelve(
-    at,
-    edit tx,
-    transfers,
-    advance(edit tx, transfers, id, :approved, :canceled),
-    :transfer_back,
-  )
+  parcel = advance(at, edit tx, :donor, id, :approved, :canceled)
+  shelve(at, edit tx, :donor, parcel, :transfer_back)
 }
 
 fn receive(at: AtStore, edit tx: Tx, id: Int) {
-  transfers = access.incoming(at)
-  shelve(at, edit tx, transfers, advance(edit tx, transfers, id, :sent, :received), :transfer_in)
+  parcel = advance(at, edit tx, :receiver, id, :sent, :received)
+  shelve(at, edit tx, :receiver, parcel, :transfer_in)
 }
 
-data Progress is Row { id: Int, style_id: Int, status: Status }
-
-fn advance(
-  edit tx: Tx,
-  transfers: Table<Transfers>,
-  id: Int,
-  from: Status,
-  to: Status,
-) -> Progress {
-  found = error.found(tx.find<Progress>(transfers, id))
+fn advance(at: AtStore, edit tx: Tx, end: End, id: Int, from: Status, to: Status) -> Shipment {
+  found = error.found(tx.find<Shipment>(access.shipments_at(at, end), id))
   if found.status != from {
     fail error.conflict(
       "That transfer is {found.status}, and has to be {from}.",
@@ -98,19 +84,14 @@ fn advance(
     )
   }
 
-  tx.save(transfers, found, Progress { ..found, status: to })
+  access.set_status(at, edit tx, end, id, to)
   found
 }
 
 // Adds all of a transfer's pieces to this store's stock.
-fn shelve(
-  at: AtStore,
-  edit tx: Tx,
-  transfers: Table<Transfers>,
-  parcel: Progress,
-  kind: ledger.Kind,
-) {
-  lines = parcels.lines_by_id(edit tx, transfers.read_only(), [parcel.id]).swap_remove(parcel.id)
+fn shelve(at: AtStore, edit tx: Tx, end: End, parcel: Shipment, kind: ledger.Kind) {
+  lines = parcels.lines_by_id(edit tx, access.shipments_at(at, end), [parcel.id])
+      .swap_remove(parcel.id)
     else panic("a transfer has lines")
   ledger.record(edit tx, at, Entry {
     style_id: parcel.style_id,

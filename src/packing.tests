@@ -1,6 +1,8 @@
+import json
 import keys
 import tasks
-import server/scenarios { TestClient }
+import server/scenarios { Reply, TestClient }
+import server/two_worlds
 import ./scenes { admin, approve_as, broken_runs, handle, plan_shirt, record, shelf, with_server }
 
 with scenarios
@@ -69,4 +71,62 @@ test "a parcel isn't both sent and put back" {
     expect (ends == [204, 409] and shelf(3) == "")
       or (ends == [409, 204] and shelf(3) == "blue M 6")
   })
+}
+
+// Does something while the shirt has this price, which is then put back. Only a margin tells of it.
+fn at_price(price_cents: Int, path: Str) -> Reply {
+  _ = admin().patch("/styles/1", json.object().put("price_cents", price_cents).finish())
+  expect admin().post(path, "").status() < 300
+  admin().patch("/styles/1", `{"price_cents":4000}`)
+}
+
+fn look_and_try(staff: [TestClient], steps: [(Int, Str, Int)]) {
+  for (store_id, action, id) in steps {
+    client = staff[store_id - 1]
+    for list in ["packing-list", "incoming"] { _ = client.get("/stores/{store_id}/{list}") }
+    _ = handle(client, store_id, action, id)
+  }
+}
+
+// Every reply in the scene is compared, and then every route that the test can find, with its
+// refusals. The access test has the writes that are only for merchandisers.
+test "nothing that staff are sent depends on a transfer's margin" {
+  set_time_limit(5m)
+  two_worlds.run(
+    with_server,
+    worlds => {
+      staff = broken_runs()
+      for path in ["/styles/1/plan", "/proposals/1/approve"] {
+        _ = worlds.secretly_either(
+          owner: admin(),
+          outsiders: staff,
+          () => at_price(5000, path),
+          () => at_price(7001, path),
+        )
+
+        // These are all refused until it's approved. Then one parcel is delivered, and one
+        // canceled.
+        look_and_try(staff, [
+          (1, "receive", 1),
+          (2, "send", 1),
+          (2, "cancel", 1),
+          (3, "cancel", 2),
+          (3, "send", 2),
+          (1, "receive", 2),
+          (1, "receive", 1),
+        ])
+      }
+    },
+    except: [
+      "POST /stores",
+      "PATCH /stores/:store_id",
+      "POST /accounts",
+      "POST /accounts/:id/token",
+      "POST /styles",
+      "PATCH /styles/:style_id",
+      "POST /styles/:style_id/plan",
+      "POST /proposals/:id/approve",
+      "POST /proposals/:id/reject",
+    ],
+  )
 }

@@ -2,7 +2,7 @@
 import json { Json }
 import sql { Row }
 import server/db { Tx }
-import ./access { Transfers }
+import ./access { Shipment }
 import ./ledger { Line }
 
 pub type Status = proposed | approved | sent | received | canceled
@@ -12,11 +12,7 @@ pub Status is Row
 data TransferLine is Row { transfer_id: Int, line: Line }
 
 // Returns the lines of each of these transfers, by its id. Every transfer has at least one.
-pub fn lines_by_id(
-  edit tx: Tx,
-  transfers: sql.Rows<Transfers>,
-  ids: [Int],
-) -> Map<Int, List<Line>> {
+pub fn lines_by_id(edit tx: Tx, transfers: sql.Rows<Shipment>, ids: [Int]) -> Map<Int, List<Line>> {
   rows = tx.all<TransferLine>("""
     select * from {access.lines_of(transfers)}
     where transfer_id = any({ids}) order by transfer_id, position

@@ -118,7 +118,7 @@ pub fn transfers_of(
   transfers = access.all_transfers(merchandiser)
   rows =
     tx.all<TransferRow>("select * from {transfers} where proposal_id = {proposal_id} order by id")
-  lines = parcels.lines_by_id(edit tx, transfers.read_only(), rows.map(each => each.id))
+  lines = parcels.lines_by_id(edit tx, access.shipments(transfers), rows.map(each => each.id))
   rows.map(each => TransferView {
     row: format.Flat { value: each },
     lines: lines.get(each.id) else panic("a transfer has lines"),
