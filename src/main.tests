@@ -138,9 +138,9 @@ test "over a season, only deliveries and sales change the chain's totals" {
 
 // ## Access
 // Has the donor cleared of a new delivery, and returns the approved transfer's id.
-fn clear_out(staff: TestClient, donor: Int) -> Int {
-  _ = record(staff, donor, "delivery", "blue M 2")
-  id = admin().post("/styles/1/plan", "").int_at("proposal_ids.0")
+fn clear_out(staff: TestClient, donor: Int, style_id: Int = 1) -> Int {
+  _ = record(staff, donor, "delivery", "blue M 2", style_id: style_id)
+  id = admin().post("/styles/{style_id}/plan", "").int_at("proposal_ids.0")
   _ = approve_as(admin(), id)
   admin().get("/proposals/{id}").int_at("transfers.0.id")
 }
@@ -161,6 +161,12 @@ fn set_up_stores(name: Str) -> Customer {
   id = clear_out(north, donor)
   expect handle(north, donor, "send", id) == 204 and handle(south, receiver, "receive", id) == 204
   _ = clear_out(north, donor)
+
+  // Another style goes the other way, so each store has a parcel to send and one to expect.
+  _ = record(north, donor, "delivery", "blue M 20", "2027-02-01", style_id: 2)
+  _ = record(north, donor, "sale", "blue M 20", "2027-02-20", style_id: 2)
+  _ = record(south, receiver, "delivery", "blue M 1", "2027-02-01", style_id: 2)
+  _ = clear_out(south, receiver, style_id: 2)
   Customer {
     people: [north, south],
     staff: [admin()],
@@ -182,6 +188,7 @@ test "each route keeps stores apart" {
   access_test.run(
     scene => with_server(() => {
       add_shirt()
+      _ = admin().post("/styles", scenes.shirt_body.replace("Oxford", "Linen"))
       scene()
     }),
     set_up_stores,

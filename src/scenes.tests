@@ -53,7 +53,14 @@ pub const shirt_body: Str = """
 pub fn add_shirt() { expect admin().post("/styles", shirt_body).int_at("id") == 1 }
 
 // Records movements of the shirt. `lines` is written as "blue S 2, white M 1".
-pub fn record(client: TestClient, store_id: Int, kind: Str, lines: Str, day: Str? = none) -> Reply {
+pub fn record(
+  client: TestClient,
+  store_id: Int,
+  kind: Str,
+  lines: Str,
+  day: Str? = none,
+  style_id: Int = 1,
+) -> Reply {
   var parts = List<Text>()
   for line in lines.split(',') {
     [color, size, quantity] = line.words().list() else panic("a line has three words")
@@ -62,7 +69,7 @@ pub fn record(client: TestClient, store_id: Int, kind: Str, lines: Str, day: Str
 
   when = if day is some(date) { json.quote(date) } else { "null" }
   client.post(
-    "/stores/{store_id}/styles/1/movements",
+    "/stores/{store_id}/styles/{style_id}/movements",
     "\{\"kind\":\"{kind}\",\"day\":{when},\"lines\":[{parts.join(",")}]}",
   )
 }

@@ -23,9 +23,14 @@ pub fn add_routes(edit router: http.Router<Text>) {
 type Lines = List<Line> where not it.is_empty(), "can't be empty"
 
 // The other kinds are only recorded for a transfer.
-type StaffKind = Kind
-  where it is :delivery | :sale | :returned | :write_off,
-    "must be delivery, sale, return or write_off"
+table StaffKind | in_ledger: Kind {
+  delivery      | :delivery
+  sale          | :sale
+  returned      | :returned
+  write_off     | :write_off
+}
+
+StaffKind is Json { returned as "return" }
 
 data NewMovements is Json { kind: StaffKind, day: Day? = none, lines: Lines }
 
@@ -38,7 +43,7 @@ fn record_movements(at: AtStore, edit tx: Tx, style_id: Int, new: NewMovements) 
   today = ledger.today()
   day: Date = new.day else today
   if day > today { fail error.bad_request("day can't be after today, in UTC.") }
-  ledger.record(edit tx, at, Entry { style_id, kind: new.kind, day, lines: new.lines })
+  ledger.record(edit tx, at, Entry { style_id, kind: new.kind.in_ledger, day, lines: new.lines })
 }
 
 data Movement is Json, Row {
