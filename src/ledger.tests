@@ -1,0 +1,105 @@
+// Tries each write that moves pieces or proposals under faults. Each has a test of its own, with
+// one request and little to set up, so that a run is short enough for every fault to be tried.
+import keys
+import server/scenarios { wait }
+import server/test_db
+import ./database
+import ./main
+import ./scenes { admin }
+
+with scenarios
+with Keys, keys.KeyChecks = scenes.test_keys()
+
+// Leeds (1) has sold out of medium, and Hull (2) has 6 that don't sell.
+const two_stores: Sql = """
+  insert into store (name, parcel_cents, piece_cents, transit_days)
+  values ('Leeds', 800, 50, 2), ('Hull', 800, 50, 2);
+  insert into style (name, colors, sizes, core_sizes, price_cents, leftover_cents, season_ends)
+  values ('Oxford shirt', array['blue'], array['M'], array['M'], 4000, 1000, '2027-12-31');
+  with stocked as (
+    insert into stock
+    values (1, 1, 'blue', 'M', 0, 10, 10, '2027-02-11'), (1, 2, 'blue', 'M', 6, 0, 1, '2027-02-02'))
+  insert into movement (style_id, store_id, color, size, day, kind, change, net_sold, account_id)
+  values (1, 1, 'blue', 'M', '2027-02-02', 'delivery', 10, 0, 1),
+    (1, 1, 'blue', 'M', '2027-02-11', 'sale', -10, 10, 1),
+    (1, 2, 'blue', 'M', '2027-02-02', 'delivery', 6, 0, 1)
+  """
+
+const plan: Str = "/styles/1/plan"
+const approve: Str = "/proposals/1/approve"
+const send: Str = "/stores/2/transfers/1/send"
+
+// What Leeds and Hull have, and then each proposal's status with its transfer's and its pieces.
+fn saved() -> Text {
+  test_db.rows("""
+    select concat_ws('; ',
+      (select string_agg(on_hand::text, ' and ' order by store_id) from stock),
+      (select string_agg(concat_ws(' ', proposal.status, transfer.status, quantity), ', ' order by proposal.id)
+        from proposal left join transfer on proposal_id = proposal.id
+          left join transfer_line on transfer_id = transfer.id))
+    """)[0][0]
+    else panic("there's stock")
+}
+
+// After any fault, the write has happened in full or not at all, and in full if it was
+// acknowledged. A retry with its key then succeeds, and it has happened once.
+fn happens_once(earlier: [Str], path: Str, status: Int, expected: Str, body: Str = "") {
+  test_db.run(main.main, database.Migrations.steps, inserts: [two_stores], () => {
+    for step in earlier { expect admin().post(step, "").status() < 300 }
+    (before, client) = (saved(), admin().with_header("idempotency-key", "k"))
+    reply = simulate(() => client.post(path, body))
+    after = saved()
+    expect after == expected or (after == before and not (reply.end is :status(200..=299)))
+
+    // A plan holds its key while it searches. If it then can't reach the database to let the key
+    // go, a retry is told to come back until that hold has lapsed.
+    if path == plan { wait(30s) }
+    expect client.post(path, body).status() == status and saved() == expected
+  })
+}
+
+test "whatever fails, a sale is recorded once" {
+  set_time_limit(5m)
+  happens_once(
+    [],
+    "/stores/2/styles/1/movements",
+    204,
+    "0 and 5",
+    `{"kind":"sale","lines":[{"color":"blue","size":"M","quantity":1}]}`,
+  )
+}
+
+test "whatever fails, a plan replaces the last one once" {
+  set_time_limit(5m)
+  happens_once([plan], plan, 201, "0 and 6; superseded canceled 6, proposed proposed 6")
+}
+
+test "whatever fails, an approval takes its pieces once" {
+  set_time_limit(5m)
+  happens_once([plan], approve, 204, "0 and 0; approved approved 6")
+}
+
+test "whatever fails, a rejection ends the proposal with its transfers" {
+  set_time_limit(5m)
+  happens_once([plan], "/proposals/1/reject", 204, "0 and 6; rejected canceled 6")
+}
+
+test "whatever fails, a parcel is sent once" {
+  set_time_limit(5m)
+  happens_once([plan, approve], send, 204, "0 and 0; approved sent 6")
+}
+
+test "whatever fails, canceling puts the pieces back once" {
+  set_time_limit(5m)
+  happens_once([plan, approve], "/stores/2/transfers/1/cancel", 204, "0 and 6; approved canceled 6")
+}
+
+test "whatever fails, a receipt shelves the pieces once" {
+  set_time_limit(5m)
+  happens_once(
+    [plan, approve, send],
+    "/stores/1/transfers/1/receive",
+    204,
+    "6 and 0; approved received 6",
+  )
+}
