@@ -88,3 +88,20 @@ test "a sale and an approval at the same time can't both take the same piece" {
       or (ends == [409, 204] and shelf(2) == york_before and shelf(3) == "blue M 5")
   })
 }
+
+test "two approvals at the same time can't take a donor's last piece between them" {
+  set_time_limit(5m)
+  with_server(() => {
+    _ = broken_runs()
+    bath = scenes.open_store("Bath")
+    _ = record(admin(), bath, "delivery", "blue S 5, blue M 6, blue L 6", "2027-02-02")
+    _ = record(admin(), bath, "sale", "blue S 5, blue M 5, blue L 5", "2027-02-21")
+
+    // York is to send 28 small to Leeds and 7 to Bath, and then has just that many.
+    expect plan_shirt() == "[1,2]"
+    _ = record(admin(), 2, "write_off", "blue S 5")
+    ends = simulate(only: [], () => tasks.map([1, 2], id => approve_as(admin(), id).status()))
+    expect (ends == [204, 409] and shelf(2) == "blue S 7, blue M 1, blue L 2")
+      or (ends == [409, 204] and shelf(2) == "blue S 28, blue M 1, blue L 2")
+  })
+}

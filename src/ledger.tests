@@ -1,6 +1,7 @@
 // Tries each write that moves pieces or proposals under faults. Each has a test of its own, with
 // one request and little to set up, so that a run is short enough for every fault to be tried.
 import keys
+import tasks
 import server/scenarios { wait }
 import server/test_db
 import ./database
@@ -25,9 +26,15 @@ const two_stores: Sql = """
     (1, 2, 'blue', 'M', '2027-02-02', 'delivery', 6, 0, 1)
   """
 
+fn with_two_stores(scene: fn()) {
+  test_db.run(main.main, database.Migrations.steps, inserts: [two_stores], scene)
+}
+
 const plan: Str = "/styles/1/plan"
 const approve: Str = "/proposals/1/approve"
 const send: Str = "/stores/2/transfers/1/send"
+const hull_movements: Str = "/stores/2/styles/1/movements"
+const one_sale: Str = `{"kind":"sale","lines":[{"color":"blue","size":"M","quantity":1}]}`
 
 // What Leeds and Hull have, and then each proposal's status with its transfer's and its pieces.
 fn saved() -> Text {
@@ -44,7 +51,7 @@ fn saved() -> Text {
 // After any fault, the write has happened in full or not at all, and in full if it was
 // acknowledged. A retry with its key then succeeds, and it has happened once.
 fn happens_once(earlier: [Str], path: Str, status: Int, expected: Str, body: Str = "") {
-  test_db.run(main.main, database.Migrations.steps, inserts: [two_stores], () => {
+  with_two_stores(() => {
     for step in earlier { expect admin().post(step, "").status() < 300 }
     (before, client) = (saved(), admin().with_header("idempotency-key", "k"))
     reply = simulate(() => client.post(path, body))
@@ -60,13 +67,7 @@ fn happens_once(earlier: [Str], path: Str, status: Int, expected: Str, body: Str
 
 test "whatever fails, a sale is recorded once" {
   set_time_limit(5m)
-  happens_once(
-    [],
-    "/stores/2/styles/1/movements",
-    204,
-    "0 and 5",
-    `{"kind":"sale","lines":[{"color":"blue","size":"M","quantity":1}]}`,
-  )
+  happens_once([], hull_movements, 204, "0 and 5", one_sale)
 }
 
 test "whatever fails, a plan replaces the last one once" {
@@ -102,4 +103,53 @@ test "whatever fails, a receipt shelves the pieces once" {
     204,
     "6 and 0; approved received 6",
   )
+}
+
+// ## Races
+// Sends two requests at once, in every order that's tried, and returns their statuses.
+fn race(first: (Str, Str), second: (Str, Str)) -> List<Int> {
+  simulate(
+    only: [],
+    () => tasks.map([first, second], ((path, body)) => admin().post(path, body).status()),
+  )
+}
+
+test "an approval that races a sale or a rejection wins or loses in full" {
+  set_time_limit(5m)
+  (rival, if_first, if_second) = each(
+    (
+      (hull_movements, one_sale),
+      ([204, 409], "0 and 0; approved approved 6"),
+      ([409, 204], "0 and 5; proposed proposed 6"),
+    ),
+    (
+      ("/proposals/1/reject", ""),
+      ([204, 409], "0 and 0; approved approved 6"),
+      ([409, 204], "0 and 6; rejected canceled 6"),
+    ),
+  )
+
+  with_two_stores(() => {
+    _ = admin().post(plan, "")
+    ends = race((approve, ""), rival)
+    expect (ends == if_first.0 and saved() == if_first.1)
+      or (ends == if_second.0 and saved() == if_second.1)
+  })
+}
+
+// The search may have read the stock before the approval, and then it proposes the same pieces.
+test "a plan that races an approval never has the same pieces sent twice" {
+  set_time_limit(5m)
+  with_two_stores(() => {
+    _ = admin().post(plan, "")
+    ends = race((approve, ""), (plan, ""))
+    second = admin().post("/proposals/2/approve", "").status()
+    expect (ends == [204, 201] and second == 404 and saved() == "0 and 0; approved approved 6")
+      or (ends == [204, 201]
+        and second == 409
+        and saved() == "0 and 0; approved approved 6, proposed proposed 6")
+      or (ends == [409, 201]
+        and second == 204
+        and saved() == "0 and 0; superseded canceled 6, approved approved 6")
+  })
 }
