@@ -165,7 +165,6 @@ pub fn lines_of(range: Range, parcel: Parcel) -> List<Line> {
 
   var lines = List<Line>()
   for item, quantity in parcel {
-    invariant every line in lines { range.colors.has(line.color) and range.sizes.has(line.size) }
     invariant every each, count in parcel {
       quantity_in(lines, range.color_of(each), range.size_of(each))
         == if each < item { count } else { 0 }
@@ -191,7 +190,6 @@ pub fn parcel_of(range: Range, lines: [Line]) -> Parcel {
 
   var parcel: Parcel = List.filled(range.item_count(), 0)
   for at, line in lines {
-    invariant parcel.size == range.colors.size * range.sizes.size
     invariant every done in lines[..at] {
       range.colors.has(done.color) and range.sizes.has(done.size)
     }
@@ -204,8 +202,6 @@ pub fn parcel_of(range: Range, lines: [Line]) -> Parcel {
     prove every each in 0..parcel.size {
       (range.color_of(each) == range.color_of(item) and range.size_of(each) == range.size_of(item))
         == (each == item)
-    } by {
-      styles.items_differ(range, each, item)
     }
 
     parcel[item] += line.quantity
