@@ -9,6 +9,9 @@
 - **What is margin on goods that are already paid for?** It's taken to be the price less what a
   piece fetches if it's left over. No extra sales are assumed from a set being complete, since the
   spec gives no figure for that.
+- **May staff learn anything of other stores' sales?** A size with under 7 days of history borrows the
+  chain's rate, so its `weekly_demand` moves with them, and in a chain of two it gives away the other
+  store's rate. That's taken to be acceptable under rule 7.
 
 ## Rules that must always hold
 1. A donor store keeps every core size that it had, or gives up the style entirely.
@@ -18,6 +21,7 @@
 5. A day on which a size was sold out never counts against its demand.
 6. No store's stock is ever below zero, and nothing is recorded twice by a retry with the same key.
 7. Nothing moves until a merchandiser approves it, and staff see and change only their own store.
+8. Store staff never see a transfer's margin.
 
 ## Other rules
 - Days are dates in UTC, from 2000 on. A movement may be recorded for an earlier day, but not a later.
@@ -42,4 +46,4 @@
 - A store that's expecting a parcel of a style takes part in no new transfer of it. One that has a
   parcel still to send can't receive the style or give it up.
 - A store holds at most 100,000 of one color and size, and a price or a cost is at most $1,000,000.
-- Store staff don't see a transfer's margin.
+  A parcel that would take it over that many can't be received or canceled until there's room.

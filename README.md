@@ -70,27 +70,49 @@ an `Idempotency-Key` header to make it safe to retry. A list takes `limit` and `
 `GET /healthz` needs no token.
 
 ## What's proved, and what isn't
-The rules are checked on every proposal, when it's planned and again when it's approved. These are
-**proved** of whatever passes that check, for the stock and demand that it's given:
+The rules are checked on every proposal, when it's planned and again when it's approved. A proof
+covers the calls that don't panic, and can't see what a SQL statement reads or writes.
+
+**Proved of that check,** for the stock and demand that it's given:
 - Every donor keeps each core size that it had, or is left with none of the style.
 - The chain's total of each size and color is unchanged.
-- Each transfer's estimated extra margin exceeds its shipping cost.
+- Each transfer's margin is on the sales that the receiver gains, after the proposal's earlier
+  transfers, less those that the donor loses. It exceeds the donor's charge for the parcel.
+- Each transfer clears its donor, or brings a missing core size in a color that the proposal
+  completes. Its `purpose` is `clear_style` exactly when it clears the donor.
+- A proposal is accepted if it keeps those rules, its pieces are in stock, it has no donor twice, and
+  no parcel under way rules out one of its stores. One that's refused changes nothing.
 
-Of the part that checks one transfer, it's proved that the margin is on the sales that the receiver
-gains less those that the donor loses, that it refuses a parcel of which the receiver could sell
-nothing more, and that it allows any that's in stock and keeps the rules above. Approval is proved to
-take no stock until the check has passed. Of one item's history, it's proved that the stock is the sum
-of its days' movements, that a history which ends any day below zero is refused, and that the days
-since it sold out don't count as available while it stays sold out.
+**Proved of what goes into the check, and what comes out:**
+- An item's stock is the sum of its days' movements, and a history that ends any day below zero is
+  refused. Its available days are exactly those that began with stock or on which any moved.
+- The check's stock, core sizes, prices, shipping costs and parcels under way are those of the rows
+  that were read, each at its own store. Its demand runs over the days that are left in the season.
+  The daily rate, and turning that into a forecast, are only tested.
+- Approval checks those figures, unchanged, against the stores and lines of the proposal that it read.
+- On any route, what's recorded as leaving a store for a transfer is exactly a parcel that the check
+  accepted from that store, in the same transaction.
 
-**The database checks** at each commit that stock isn't negative and equals its movements, that a
-transfer's pieces are out of the stores only between approval and arrival or cancellation, and that a
-stored transfer's margin exceeds its shipping.
+**The database checks** these at each commit, whichever route made it:
+- Stock isn't negative and equals its movements, which are never changed or deleted.
+- When a transfer is approved, its donor still has each core size that it sends, or has nothing.
+- A transfer's pieces leave only its donor, on approval. They're shelved once, by its receiver, or by
+  its donor if it's canceled.
+- A transfer goes through its statuses in order, its stores and quantities can't be altered, and its
+  stored margin exceeds its shipping.
 
-**Only tested:** counting available days over a whole history, the demand estimate, reading figures
-for the check and saving its results, that each transfer completes a set or clears a store (which is
-also checked on every proposal), who may do what, retries, races and crashes. The planner is greedy,
-so a better plan may exist. It's tested against trying every parcel between two stores.
+**Only tested:**
+- The demand estimate, the queries, and saving the check's margins and purposes. Seasons of random
+  trading are compared with a plain model, which has to agree on stock, days, demand, margins and
+  which approvals succeed.
+- Who may do what. Store staff can't see a margin: the rows that their routes are given don't have
+  one, and every reply to them is compared between two chains whose margins differ.
+- Retries, races and crashes. Recording a sale, planning, approving, rejecting, sending, canceling and
+  receiving are each tried with every single fault that the simulator has, on a chain of two stores.
+  Faults over several requests, and the orders of a race, are sampled.
+- The planner. It's greedy, so a better plan may exist. It's tested against trying every parcel
+  between two stores, and that the check refuses nothing that it finds.
 
-With 1,000 stores and 200 pairs of a color and a size, which are the limits, a plan took 10 seconds on
-four cores and an approval took a quarter of a second (slow/largest-chain.sh).
+With 1,000 stores and 200 pairs of a color and a size, which are the limits, a plan took 18 seconds on
+four cores. An approval took half a second, or up to two while tills were selling
+(slow/largest-chain.sh).
