@@ -15,6 +15,14 @@ test "only merchandisers hand out tokens, and a new token ends the last one" {
   })
 }
 
+test "the admin isn't given a second token, which wouldn't end ADMIN_TOKEN" {
+  with_server(() => {
+    refused = admin().post("/accounts/1/token", "")
+    expect refused.status() == 409 and refused.text_at("code") == "token_is_a_setting"
+    expect admin().get("/accounts").status() == 200
+  })
+}
+
 test "staff belong to one store, and merchandisers to none" {
   with_server(() => {
     _ = open_store("Leeds")
