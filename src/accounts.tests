@@ -1,6 +1,6 @@
 import keys
-import server/scenarios
-import ./scenes { hire, open_store, admin, with_server }
+import server/scenarios { start }
+import ./scenes { hire, open_store, admin, with_server, with_token }
 
 with scenarios
 with Keys, keys.KeyChecks = scenes.test_keys()
@@ -20,6 +20,39 @@ test "the admin isn't given a second token, which wouldn't end ADMIN_TOKEN" {
     refused = admin().post("/accounts/1/token", "")
     expect refused.status() == 409 and refused.text_at("code") == "token_is_a_setting"
     expect admin().get("/accounts").status() == 200
+  })
+}
+
+// The two ways to get a new token are asking for one, and changing the setting.
+type Renewal = ask(account_id: Int) | change_setting
+
+const every_renewal: [Renewal] = [:ask(1), :ask(2), :ask(3), :change_setting]
+
+test "however tokens are renewed, only each account's newest one works" {
+  renewals = [each(every_renewal), each(every_renewal)]
+  with_server(() => {
+    _ = hire("ann", open_store("Leeds"))
+    _ = admin().post("/accounts", `{"name":"max","role":"merchandiser"}`)
+
+    // Every token that's been handed out, oldest first, with its account's id.
+    var setting = copy scenes.admin_token, tokens: List<(Int, Text)> = [(1, copy setting)]
+    for at, renewal in renewals {
+      if renewal is :ask(id) {
+        reply = with_token("owner", setting).post("/accounts/{id}/token", "")
+        if id != 1 or reply.status() != 409 { tokens.push((id, reply.text_at("token"))) }
+      } else {
+        setting = "the admin's token number {at}"
+        Keys.put("ADMIN_TOKEN", setting.bytes)
+        start([])
+        tokens.push((1, setting))
+      }
+
+      for position, (id, token) in tokens {
+        is_newest = tokens[position + 1..].all(((other, _)) => other != id)
+        expect with_token("caller", token).get("/styles").status()
+          == if is_newest { 200 } else { 401 }
+      }
+    }
   })
 }
 
