@@ -22,6 +22,7 @@
 6. No store's stock is ever below zero, and nothing is recorded twice by a retry with the same key.
 7. Nothing moves until a merchandiser approves it, and staff see and change only their own store.
 8. Store staff never see a transfer's margin.
+9. An account has at most one token that works, which is its newest.
 
 ## Other rules
 - Days are dates in UTC, from 2000 on. A movement may be recorded for an earlier day, but not a later.

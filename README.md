@@ -52,7 +52,7 @@ an `Idempotency-Key` header to make it safe to retry. A list takes `limit` and `
 | For a merchandiser | |
 |-|-|
 | `POST /accounts`, `GET /accounts` | `name` and `role`: `merchandiser`, or `store_staff` with a `store_id` |
-| `POST /accounts/:id/token` | Returns a new token, and ends the last |
+| `POST /accounts/:id/token` | Returns a new token, and ends the last. For the first merchandiser it's 409: change ADMIN_TOKEN and restart |
 | `POST /stores`, `GET /stores`, `PATCH /stores/:id` | `parcel_cents` and `piece_cents` are what it costs to send from the store. `transit_days` is how long a parcel takes to reach it |
 | `POST /styles`, `PATCH /styles/:id` | `price_cents`, `leftover_cents` (what an unsold piece fetches) and `season_ends` can be changed |
 | `POST /styles/:id/plan` | Replaces the style's open proposals. Each is the transfers to one store |

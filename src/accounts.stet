@@ -47,6 +47,13 @@ fn list_accounts(merchandiser: Merchandiser, paging: Paging) -> Page<Account> {
 
 // The account's last token stops working. `must_change` fails with 404 if no row matches.
 fn replace_token(merchandiser: Merchandiser, edit tx: Tx, id: Int) -> http.Response {
+  if id == access.admin_id {
+    fail error.conflict(
+      "That account's token is ADMIN_TOKEN. To replace it, change that and restart.",
+      code: "token_is_a_setting",
+    )
+  }
+
   token = auth.new_token()
   tx.must_change(
     "update {access.all_accounts(merchandiser)} set token_hash = {token.hash} where id = {id}"

@@ -1,5 +1,8 @@
 import keys
 import server/scenarios { start }
+import server/test_db
+import ./database
+import ./main
 import ./scenes { hire, open_store, admin, with_server, with_token }
 
 with scenarios
@@ -53,6 +56,19 @@ test "however tokens are renewed, only each account's newest one works" {
           == if is_newest { 200 } else { 401 }
       }
     }
+  })
+}
+
+test "an upgrade ends a token that was stored for the admin, and no other" {
+  old_tokens: Sql = """
+    update account set token_hash = 'admin';
+    insert into account (name, role, token_hash) values ('max', 'merchandiser', 'max')
+    """
+
+  // The first four steps make the accounts, and the server runs the rest when it starts.
+  test_db.run(main.main, database.Migrations.steps[..4], inserts: [old_tokens], () => {
+    expect test_db.rows("select name from account where token_hash is not null") == [[some("max")]]
+    expect scenes.database_refuses("update account set token_hash = 'admin' where id = 1")
   })
 }
 

@@ -234,5 +234,15 @@ pub Migrations is db.Schema {
         """,
     ).ignorable(),
     db_rules.on_update("transfer_line_is_final", "transfer_line", "false").ignorable(),
+
+    // The admin's only token is ADMIN_TOKEN, so changing that shuts out whoever had the account.
+    db.step(
+      "admin_has_no_stored_token",
+      """
+        update account set token_hash = null where id = 1;
+        alter table account
+          add constraint admin_has_no_stored_token check (id <> 1 or token_hash is null)
+        """,
+    ).ignorable(),
   ]
 }
