@@ -52,10 +52,10 @@ def day(offset):
     return str(TODAY + datetime.timedelta(days=offset))
 
 
-def record(store, kind, counts, offset=0, expect=(204,)):
+def record(store, kind, counts, offset=0, expect=(204,), style=1):
     lines = [{"color": c, "size": s, "quantity": n} for (c, s), n in counts.items() if n]
     body = {"kind": kind, "day": day(offset), "lines": lines}
-    return call("POST", f"/stores/{store}/styles/1/movements", body, expect)[0]
+    return call("POST", f"/stores/{store}/styles/{style}/movements", body, expect)[0]
 
 
 def shelf(store):
@@ -71,10 +71,11 @@ def timed(label, work):
 
 
 def stock_the_chain():
-    call("POST", "/styles", {
-        "name": "Jeans", "colors": COLORS, "sizes": SIZES, "core_sizes": CORE,
-        "price_cents": 6000, "leftover_cents": 1500, "season_ends": day(40),
-    })
+    for name in ["Jeans", "Chinos"]:
+        call("POST", "/styles", {
+            "name": name, "colors": COLORS, "sizes": SIZES, "core_sizes": CORE,
+            "price_cents": 6000, "leftover_cents": 1500, "season_ends": day(40),
+        })
     shelves = {}
     for n in range(STORES):
         details = {"name": f"store {n}", "parcel_cents": 900, "piece_cents": 60, "transit_days": 2}
@@ -87,6 +88,15 @@ def stock_the_chain():
             record(store, "sale", sold, -20)
         shelves[store] = collections.Counter(delivered) - collections.Counter(sold)
     return shelves
+
+
+def plan_while_delivering():
+    """Stores take in the other style meanwhile, and neither they nor the plan may be turned away."""
+    with concurrent.futures.ThreadPoolExecutor(1) as merchandiser:
+        planned = merchandiser.submit(call, "POST", "/styles/1/plan")
+        while not planned.done():
+            record(rng.randint(1, STORES), "delivery", dict.fromkeys(ITEMS, 1), style=2)
+        planned.result()
 
 
 def approve_while_selling(proposals, shelves):
@@ -129,7 +139,7 @@ def run():
         assert call("POST", "/stores", extra, (409,))[1]["code"] == "too_many_stores"
     timed("one store's demand", lambda: shelf(1))
     timed("plan", lambda: call("POST", "/styles/1/plan"))
-    timed("plan again", lambda: call("POST", "/styles/1/plan"))
+    timed("plan again", plan_while_delivering)
     proposals = timed("list", lambda: list(every_page("/proposals?status=proposed")))
     transfers = [t for p in proposals for t in p["transfers"]]
     print(len(proposals), "proposals,", sum(len(t["lines"]) for t in transfers), "lines,",
