@@ -1,7 +1,8 @@
 import keys
 import tasks
 import server/scenarios
-import ./scenes { admin, broken_runs, database_refuses, plan_shirt, shelf, with_server }
+import server/test_db
+import ./scenes { admin, broken_runs, database_refuses, plan_shirt, record, shelf, with_server }
 
 with scenarios
 with Keys, keys.KeyChecks = scenes.test_keys()
@@ -50,5 +51,35 @@ test "a new plan supersedes the last, even if two are made at once" {
       == "canceled"
     expect admin().get("/proposals?style_id=2").int_at("items.size") == 0
     expect admin().post("/styles/2/plan", "").status() == 404
+  })
+}
+
+// Every table's name and rows, including the tables that libraries keep.
+fn all_tables() -> List<List<Text?>> {
+  test_db.rows("""
+    select tablename::text, query_to_xml(format('table %I', tablename), true, false, '')::text
+    from pg_tables where schemaname = 'public'
+    """)
+}
+
+fn tables_changed_by(work: fn()) -> Set<Text> {
+  before = all_tables()
+  work()
+  Set.of(all_tables().filter(each => not before.has(each)).filter_map(each => each[0]))
+}
+
+// A large plan takes so long to save that it would lose every conflict with a till.
+test "saving a plan changes no table that a till changes" {
+  with_server(() => {
+    _ = broken_runs()
+    by_plans = tables_changed_by(() => expect plan_shirt() == "[1]" and plan_shirt() == "[2]")
+    by_tills = tables_changed_by(
+      () => for kind in ["delivery", "sale", "return", "write_off"] {
+        expect record(admin(), 1, kind, "blue S 1").status() == 204
+      }
+    )
+
+    expect by_plans.has("transfer_line") and by_tills.has("movement")
+    expect by_plans.intersection(by_tills).keys() == []
   })
 }
