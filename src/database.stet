@@ -244,5 +244,92 @@ pub Migrations is db.Schema {
           add constraint admin_has_no_stored_token check (id <> 1 or token_hash is null)
         """,
     ).ignorable(),
+
+    // The rest replace two of the db_rules above with plain triggers of the same effect. Each of
+    // db_rules takes a turn for every transfer in a plan, and those collide with the tills' turns.
+    db.step(
+      "check_transfer_line",
+      """
+        create function check_transfer_line(line transfer_line) returns void language plpgsql as $$
+        declare
+          parcel transfer;
+          moved movement;
+          total bigint := 0;
+        begin
+          select * into strict parcel from transfer where id = line.transfer_id;
+          for moved in
+            select * from movement
+            where transfer_id = line.transfer_id and color = line.color and size = line.size
+          loop
+            if not (moved.style_id = parcel.style_id and (case moved.kind
+              when 'transfer_out' then moved.store_id = parcel.from_store_id
+              when 'transfer_in' then moved.store_id = parcel.to_store_id and parcel.status = 'received'
+              when 'transfer_back' then moved.store_id = parcel.from_store_id and parcel.status = 'canceled'
+              else false end)) then
+              raise check_violation using constraint = 'transfer_moves_between_its_stores',
+                message = 'the transaction would break the rule transfer_moves_between_its_stores';
+            end if;
+            total := total + moved.change;
+          end loop;
+          if parcel.status in ('approved', 'sent') then total := total + line.quantity; end if;
+          if total <> 0 then
+            raise check_violation using constraint = 'transfer_keeps_the_total',
+              message = 'the transaction would break the rule transfer_keeps_the_total';
+          end if;
+        end $$
+        """,
+    ).ignorable(),
+    db.step(
+      "check_line_when_it_moves",
+      """
+        create function check_moved_line() returns trigger language plpgsql as $$
+        begin
+          perform check_transfer_line(line) from transfer_line line
+          where transfer_id = new.transfer_id and color = new.color and size = new.size;
+          return null;
+        end $$;
+        create constraint trigger check_line_when_it_moves after insert on movement
+          deferrable initially deferred
+          for each row when (new.transfer_id is not null) execute function check_moved_line()
+        """,
+    ).ignorable(),
+
+    // A proposed transfer has no movements, so it keeps both rules if it's canceled.
+    db.step(
+      "check_lines_when_they_advance",
+      """
+        create function check_advanced_lines() returns trigger language plpgsql as $$
+        begin
+          perform check_transfer_line(line) from transfer_line line where transfer_id = new.id;
+          return null;
+        end $$;
+        create constraint trigger check_lines_when_they_advance after update on transfer
+          deferrable initially deferred
+          for each row when ((old.status, new.status) <> ('proposed', 'canceled'))
+          execute function check_advanced_lines()
+        """,
+    ).ignorable(),
+
+    // So a new line keeps both rules too.
+    db.step(
+      "line_begins_as_proposed",
+      """
+        create function check_new_lines() returns trigger language plpgsql as $$
+        begin
+          if exists (
+            select 1 from transfer
+            where id = any(array(select distinct transfer_id from added)) and status <> 'proposed'
+          ) then
+            raise check_violation using constraint = 'line_begins_as_proposed',
+              message = 'the transaction would break the rule line_begins_as_proposed';
+          end if;
+          return null;
+        end $$;
+        create trigger line_begins_as_proposed after insert on transfer_line
+          referencing new table as added for each statement execute function check_new_lines()
+        """,
+    ).ignorable(),
+    db_rules.drop("transfer_keeps_the_total").ignorable(),
+    db_rules.drop("transfer_moves_between_its_stores").ignorable(),
   ]
 }

@@ -96,6 +96,9 @@ test "pieces leave only the donor, and only on approval" {
     _ = plan_shirt()
     _ = record(admin(), 3, "delivery", "blue S 60")
     expect by_hand(1, "approved", [out_of(3, 28)]).contains(wrong_store)
+    expect by_hand(1, "approved", []).contains("transfer_keeps_the_total")
+    expect by_hand(1, none, [out_of(2, 28)]).contains("transfer_keeps_the_total")
+    expect by_hand(1, "canceled", [out_of(2, 28)]).contains("transfer_keeps_the_total")
     expect by_hand(1, "approved", [out_of(2, 27)]).contains("transfer_keeps_the_total")
     expect by_hand(1, none, [out_of(2, 28), into(1, 28)]).contains(wrong_store)
     expect by_hand(1, "received", [out_of(2, 28), into(1, 28)]).contains("transfer_only_advances")
@@ -109,11 +112,17 @@ test "pieces are shelved only by the receiver, or by the donor if it cancels" {
     _ = plan_shirt()
     _ = approve_as(admin(), 1)
     _ = admin().post("/styles", scenes.shirt_body.replace("Oxford", "Linen"))
+    expect refusal_of("insert into transfer_line values (1, 1, 'blue', 'L', 1)")
+      .contains("line_begins_as_proposed")
+    expect by_hand(2, "canceled", []).contains("transfer_keeps_the_total")
+    expect by_hand(2, none, [back_to(3, 6)]).contains(wrong_store)
     expect by_hand(2, "canceled", [back_to(1, 6)]).contains(wrong_store)
     expect by_hand(2, "canceled", [into(1, 6)]).contains(wrong_store)
     expect by_hand(2, "canceled", [back_to(3, 6)]) == "saved"
 
     _ = handle(admin(), 2, "send", 1)
+    expect by_hand(1, "received", []).contains("transfer_keeps_the_total")
+    expect by_hand(1, "received", [into(1, 29)]).contains("transfer_keeps_the_total")
     expect by_hand(1, "received", [into(3, 28)]).contains(wrong_store)
     expect by_hand(1, "received", [back_to(2, 28)]).contains(wrong_store)
     expect by_hand(1, "received", [Move { ..into(1, 28), style_id: 2 }]).contains(wrong_store)

@@ -68,7 +68,8 @@ fn tables_changed_by(work: fn()) -> Set<Text> {
   Set.of(all_tables().filter(each => not before.has(each)).filter_map(each => each[0]))
 }
 
-// A large plan takes so long to save that it would lose every conflict with a till.
+// A large plan takes so long to save that it would lose every conflict with a till. This sends no
+// idempotency keys, which share a table but have a row each.
 test "saving a plan changes no table that a till changes" {
   with_server(() => {
     _ = broken_runs()
