@@ -6,15 +6,18 @@ STORES sets the chain's size. The style always has the most items that one can h
 import collections
 import concurrent.futures
 import datetime
+import http.client
 import json
 import os
 import random
+import select
 import subprocess
 import time
 import urllib.error
 import urllib.request
 
 STORES = int(os.environ.get("STORES", 40))
+LOOKS = 400 if STORES < 200 else 60  # enough to keep the server busy for a second or more
 TOKEN = "a token for the chain script"
 COLORS = [f"color {n}" for n in range(20)]
 SIZES = [str(n) for n in range(28, 48, 2)]
@@ -90,6 +93,22 @@ def stock_the_chain():
     return shelves
 
 
+def record_while_looking():
+    """A till mustn't wait behind a crowd that's looking at stock, and each of those gets to look."""
+    looks = [http.client.HTTPConnection("127.0.0.1", os.environ["PORT"]) for _ in range(LOOKS)]
+    for look in looks:
+        look.connect()
+    for look in looks:
+        look.request("GET", "/stores/1/styles/1", headers={"authorization": f"Bearer {TOKEN}"})
+    sockets = [look.sock for look in looks]
+    select.select(sockets, [], [])
+    waiting = len(sockets) - len(select.select(sockets, [], [], 0)[0])
+    timed("a till among them", lambda: record(1, "delivery", {ITEMS[0]: 1}, style=2))
+    still_waiting = len(sockets) - len(select.select(sockets, [], [], 0)[0])
+    assert all(look.getresponse().status == 200 for look in looks)
+    assert still_waiting >= waiting * 0.85, f"the till waited for {waiting - still_waiting} looks"
+
+
 def plan_while_delivering():
     """Stores take in the other style meanwhile, and neither they nor the plan may be turned away."""
     with concurrent.futures.ThreadPoolExecutor(1) as merchandiser:
@@ -138,6 +157,7 @@ def run():
         extra = {"name": "one more", "parcel_cents": 0, "piece_cents": 0, "transit_days": 0}
         assert call("POST", "/stores", extra, (409,))[1]["code"] == "too_many_stores"
     timed("one store's demand", lambda: shelf(1))
+    timed(f"{LOOKS} looks at once", record_while_looking)
     timed("plan", lambda: call("POST", "/styles/1/plan"))
     timed("plan again", plan_while_delivering)
     proposals = timed("list", lambda: list(every_page("/proposals?status=proposed")))
