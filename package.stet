@@ -8,5 +8,8 @@ limits src/main.stet
   // One file says which rows a statement can reach. Plain SQL can reach any.
   only src/access may use server/tables
   only src/survey may use src/access.chain_stock
+
+  // That reads every store's rows, which is too slow for a route that all staff may call.
+  only src/markets may use src/survey.of_style
   only src/ledger may use src/access.stock, src/access.movements_to_add
   nobody may use db.unchecked
