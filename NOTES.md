@@ -23,6 +23,7 @@
 7. Nothing moves until a merchandiser approves it, and staff see and change only their own store.
 8. Store staff never see a transfer's margin.
 9. An account has at most one token that works, which is its newest.
+10. Looking at stock doesn't hold up the tills, and busy tills don't keep a plan from being saved.
 
 ## Other rules
 - Days are dates in UTC, from 2000 on. A movement may be recorded for an earlier day, but not a later.

@@ -63,7 +63,7 @@ an `Idempotency-Key` header to make it safe to retry. A list takes `limit` and `
 |-|-|
 | `GET /styles`, `GET /styles/:id`, `GET /stores/:id` | The catalog, and their own store |
 | `POST`, `GET /stores/:id/styles/:id/movements` | `kind` is `delivery`, `sale`, `return` or `write_off`. `day` is today if it's left out |
-| `GET /stores/:id/styles/:id` | Stock, days available and weekly demand, by color and size |
+| `GET /stores/:id/styles/:id` | Stock, days available and weekly demand, by color and size. Callers take turns, and get 429 after waiting 25 s |
 | `GET /stores/:id/packing-list`, `/incoming` | Parcels to send, and parcels to expect |
 | `POST /stores/:id/transfers/:id/send`, `/cancel`, `/receive` | The donor sends or cancels, and the receiver receives |
 

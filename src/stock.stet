@@ -15,8 +15,11 @@ import ./values { Day, Paging }
 pub fn add_routes(edit router: http.Router<Text>) {
   router.change("POST /stores/:store_id/styles/:style_id/movements", record_movements)
   router.query("GET /stores/:store_id/styles/:style_id/movements", list_movements)
-  router.with(survey.route_options, group => {
-    group.query("GET /stores/:store_id/styles/:style_id", show_stock)
+
+  // With a time_limit, a request that's waiting for its turn doesn't hold a place that a till
+  // needs.
+  router.with(http.Options { time_limit: 30s }, group => {
+    group.read("GET /stores/:store_id/styles/:style_id", show_stock)
   })
 }
 
@@ -74,12 +77,8 @@ data ItemView is Json {
 
 data StockView is Json { items: List<ItemView> }
 
-fn show_stock(at: AtStore, edit tx: Tx, style_id: Int) -> StockView {
-  style = error.found(styles.find(edit tx, style_id))
-  range = style.range.value
-  items = survey.of_style(edit tx, style, ledger.today()).swap_remove(at.store_id)
-    else survey.never_stocked(range.item_count())
-
+fn show_stock(at: AtStore, style_id: Int) -> StockView {
+  (range, items) = survey.of_store(at, style_id, ledger.today())
   StockView {
     items: List.filled_by(items.size, item => ItemView {
       color: range.color_of(item),

@@ -1,8 +1,10 @@
 // Reads one style's stock across the chain, and estimates each store's demand for it.
+import error
 import time { Date }
 import server/db { Tx }
 import server/http
-import ./access
+import server/slots
+import ./access { AtStore }
 import ./demand { Selling }
 import ./history { Summary }
 import ./ledger { StockRow }
@@ -11,6 +13,9 @@ import ./values { Pieces }
 
 // For a route that makes a survey, which reads up to 200,000 rows.
 pub const route_options = http.Options { cpu: 2s }
+
+// Each holds a connection to the database, so this leaves most of those for the tills.
+const max_looks_at_once = 3
 
 pub data ItemSurvey { on_hand: Pieces, selling: Selling, daily_demand: F64 }
 
@@ -22,6 +27,35 @@ pub fn of_style(edit tx: Tx, style: Style, today: Date) -> Map<Int, List<ItemSur
   )
 
   of_rows(style.range.value, rows, today)
+}
+
+// One store's part of a survey. Any of its staff may ask for this, so callers take turns.
+pub fn of_store(at: AtStore, style_id: Int, today: Date) -> (Range, List<ItemSurvey>) {
+  (style, rows) = slots.run_when_free("looks", () => max_looks_at_once, 25s, () => {
+    db.snapshot(tx => {
+      (error.found(styles.find(edit tx, style_id)), rows_for(at, edit tx, style_id, today))
+    })
+  })
+    else fail error.new(429, "Too many stores are looking at their stock. Try again.", code: "busy")
+
+  range = style.range.value
+  items =
+    of_rows(range, rows, today).swap_remove(at.store_id) else never_stocked(range.item_count())
+  (range, items)
+}
+
+// A store's demand depends only on the others' total sales and days. So this returns its own rows,
+// and those totals as the rows of a store 0.
+fn rows_for(at: AtStore, edit tx: Tx, style_id: Int, today: Date) -> List<StockRow> {
+  stock = access.chain_stock().where("style_id = {style_id}")
+  tx.all<StockRow>("select * from {stock} where store_id = {at.store_id}") + tx.all<StockRow>("""
+    select 0 as store_id, style_id, color, size, 0 as on_hand, max(last_day) as last_day,
+      sum(greatest(net_sold, 0))::bigint as net_sold,
+      sum(days_available
+        + case when on_hand > 0 then greatest({today}::date - last_day, 0) else 0 end
+      )::bigint as days_available
+    from {stock} where store_id <> {at.store_id} group by style_id, color, size
+    """)
 }
 
 fn of_rows(range: Range, rows: [StockRow], today: Date) -> Map<Int, List<ItemSurvey>> {
@@ -59,7 +93,7 @@ fn of_rows(range: Range, rows: [StockRow], today: Date) -> Map<Int, List<ItemSur
   stores
 }
 
-pub fn never_stocked(item_count: Size) -> List<ItemSurvey> {
+fn never_stocked(item_count: Size) -> List<ItemSurvey> {
   List.filled(item_count, ItemSurvey { on_hand: 0, selling: Selling {}, daily_demand: 0.0 })
 }
 
