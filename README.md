@@ -46,8 +46,8 @@ api /stores/1/styles/1          # Leeds has 8 small and 5 large
 
 ## Routes
 Send a token as `Authorization: Bearer …`. ADMIN_TOKEN is the first merchandiser's. Send a write with
-an `Idempotency-Key` header to make it safe to retry. A list takes `limit` and `after`, and returns
-`items` and `next`. A failure has an `error`, and a conflict has a `code`. Money is in cents.
+an `Idempotency-Key` header to make it safe to retry for a day. A list takes `limit` and `after`, and
+returns `items` and `next`. A failure has an `error`, and a conflict has a `code`. Money is in cents.
 
 | For a merchandiser | |
 |-|-|
@@ -78,28 +78,30 @@ covers the calls that don't panic, and can't see what a SQL statement reads or w
 - The chain's total of each size and color is unchanged.
 - Each transfer's margin is on the sales that the receiver gains, after the proposal's earlier
   transfers, less those that the donor loses. It exceeds the donor's charge for the parcel.
-- Each transfer clears its donor, or brings a missing core size in a color that the proposal
-  completes. Its `purpose` is `clear_style` exactly when it clears the donor.
+- Each transfer clears its donor, or brings a missing core size in at least one color that the
+  proposal completes. Its `purpose` is `clear_style` exactly when it clears the donor.
 - A proposal is accepted if it keeps those rules, its pieces are in stock, it has no donor twice, and
   no parcel under way rules out one of its stores. One that's refused changes nothing.
 
 **Proved of what goes into the check, and what comes out:**
 - An item's stock is the sum of its days' movements, and a history that ends any day below zero is
   refused. Its available days are exactly those that began with stock or on which any moved.
-- The check's stock, core sizes, prices, shipping costs and parcels under way are those of the rows
-  that were read, each at its own store. Its demand runs over the days that are left in the season.
-  The daily rate, and turning that into a forecast, are only tested.
+- The step that builds the check's figures keeps the stock, core sizes, prices, shipping costs and
+  parcels under way that it's given, each at its own store. Its demand runs over the days that are left
+  in the season. Giving it the right rows and date, the daily rate and the forecast are only tested.
 - Approval checks those figures, unchanged, against the stores and lines of the proposal that it read.
-- On any route, what's recorded as leaving a store for a transfer is exactly a parcel that the check
-  accepted from that store, in the same transaction.
+- On any route, what the ledger is told to take from a store for a transfer is exactly a parcel that
+  the check accepted from that store, in the same transaction. The database checks what's then saved.
 
-**The database checks** these at each commit, whichever route made it:
+**The database checks** these at each commit, whichever route made it. Any other program that writes
+to it has to use serializable transactions too.
 - Stock isn't negative and equals its movements, which are never changed or deleted.
 - When a transfer is approved, its donor still has each core size that it sends, or has nothing.
 - A transfer's pieces leave only its donor, on approval. They're shelved once, by its receiver, or by
   its donor if it's canceled.
-- A transfer goes through its statuses in order, its stores and quantities can't be altered, and its
-  stored margin exceeds its shipping.
+- A transfer goes through its statuses in order, between the same two stores, and its stored margin
+  exceeds its shipping. Its lines can't change once it's approved.
+- The first merchandiser has no token but ADMIN_TOKEN.
 
 **Only tested:**
 - The demand estimate, the queries, and saving the check's margins and purposes. Seasons of random
@@ -112,7 +114,9 @@ covers the calls that don't panic, and can't see what a SQL statement reads or w
   Faults over several requests, and the orders of a race, are sampled.
 - The planner. It's greedy, so a better plan may exist. It's tested against trying every parcel
   between two stores, and that the check refuses nothing that it finds.
+- That a till doesn't wait for staff who are looking at stock, and that a plan is saved while stores
+  take deliveries.
 
-With 1,000 stores and 200 pairs of a color and a size, which are the limits, a plan took 18 seconds on
-four cores. An approval took half a second, or up to two while tills were selling
-(slow/largest-chain.sh).
+With 1,000 stores and 200 pairs of a color and a size, which are the limits, a plan took 12 to 18
+seconds on four cores. An approval took half a second, or up to two while tills were selling. Staff
+could look at that style's stock about 25 times a second in all (slow/largest-chain.sh).
