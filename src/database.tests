@@ -1,6 +1,9 @@
 // Each test writes straight to the tables, as a faulty route would.
 import keys
+import settings
 import sql
+import system
+import tasks
 import server/scenarios
 import server/test_db
 import ./scenes { admin, approve_as, broken_runs, handle, plan_shirt, record, shelf, with_server }
@@ -159,5 +162,53 @@ test "a transfer can't be rewritten, or a movement be the opposite of its kind" 
         """)
         .contains("movement_suits_its_kind")
     }
+  })
+}
+
+// ## Writers that race
+// Another program writes at read committed, and commits after a pause. Returns whether it could.
+fn commits_after(pause: Duration, statements: [sql.Statement]) -> Bool {
+  url = settings.parse_postgres(system.any_setting(test_db.url)) else panic("that's an address")
+  with db.Pool = db.new_pool(), db.Db = db.open(url, db.all_read_committed()) {
+    db.transaction_no_retry(tx => {
+      for statement in statements { _ = tx.execute_and_count(statement) }
+      scenarios.wait(pause)
+    }) catch _ {
+      return false
+    }
+  }
+
+  true
+}
+
+fn add_large() -> sql.Statement { "insert into transfer_line values (1, 1, 'blue', 'L', 1)" }
+
+fn set_status(status: Str) -> sql.Statement { "update transfer set status = {status} where id = 1" }
+
+// Moves pieces for transfer 1, at a store that has had the size.
+fn moving(size: Str, move: Move) -> sql.Statement {
+  """
+    with shelf as (
+      update stock set on_hand = on_hand + {move.change}
+      where store_id = {move.store_id} and size = {size})
+    insert into movement
+      (style_id, store_id, color, size, day, kind, change, net_sold, account_id, transfer_id)
+    values (1, {move.store_id}, 'blue', {size}, current_date, {move.kind}, {move.change}, 0, 1, 1)
+    """
+}
+
+test "a line can't be slipped into a transfer while another writer approves it" {
+  with_server(() => {
+    scenes.propose_clearing_b()
+    ends = tasks.map_index(2, writer => {
+      if writer == 0 { return commits_after(2s, [add_large()]) }
+      scenarios.wait(1s)
+      commits_after(0s, [set_status("approved"), moving("S", out_of(2, 8))])
+    })
+
+    expect ends == [false, true]
+    expect admin().get("/stores/2/packing-list").json_at("items.0.lines")
+      == `[{"color":"blue","size":"S","quantity":8}]`
+    expect shelf(2) == "" and handle(admin(), 2, "send", 1) == 204
   })
 }

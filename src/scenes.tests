@@ -113,6 +113,30 @@ pub fn broken_runs() -> List<TestClient> {
   staff
 }
 
+// Stores A (1), B (2) and C (3), and a shirt that comes only in blue, in S and L, which are both
+// core. Each movement is a store's id, a kind, its lines and its day.
+pub fn three_stores(movements: [(Int, Str, Str, Str)]) {
+  body = shirt_body.replace(`,"white"`, "").replace(`"M",`, "").replace(`,"XL"`, "")
+  expect admin().post("/styles", body).int_at("id") == 1
+  for name in ["A", "B", "C"] { _ = open_store(name) }
+  for (store_id, kind, lines, day) in movements {
+    expect record(admin(), store_id, kind, lines, day).status() == 204
+  }
+}
+
+// Of those three, A has sold out of small and has 1 large, and B has sold out of large. Proposal 1
+// has one transfer, which clears B's 8 small to A.
+pub fn propose_clearing_b() {
+  three_stores([
+    (1, "delivery", "blue S 10, blue L 1", "2027-01-31"),
+    (2, "delivery", "blue S 8, blue L 2", "2027-01-31"),
+    (1, "sale", "blue S 10", "2027-02-09"),
+    (2, "sale", "blue L 2", "2027-02-09"),
+  ])
+
+  expect plan_shirt() == "[1]"
+}
+
 // Plans the shirt, and returns the proposals' ids as JSON.
 pub fn plan_shirt() -> Text { admin().post("/styles/1/plan", "").json_at("proposal_ids") }
 
