@@ -166,10 +166,10 @@ test "a transfer can't be rewritten, or a movement be the opposite of its kind" 
 }
 
 // ## Writers that race
-// Another program writes at read committed, and commits after a pause. Returns whether it could.
-fn commits_after(pause: Duration, statements: [sql.Statement]) -> Bool {
+// Another program writes, and commits after a pause. Returns whether it could.
+fn commits_after(pause: Duration, level: db.Isolation, statements: [sql.Statement]) -> Bool {
   url = settings.parse_postgres(system.any_setting(test_db.url)) else panic("that's an address")
-  with db.Pool = db.new_pool(), db.Db = db.open(url, db.all_read_committed()) {
+  with db.Pool = db.new_pool(), db.Db = db.open(url, level) {
     db.transaction_no_retry(tx => {
       for statement in statements { _ = tx.execute_and_count(statement) }
       scenarios.wait(pause)
@@ -179,6 +179,19 @@ fn commits_after(pause: Duration, statements: [sql.Statement]) -> Bool {
   }
 
   true
+}
+
+// The inner writer, at read committed, runs after the outer has written and before it commits.
+fn overlap(
+  outer_level: db.Isolation,
+  outer: [sql.Statement],
+  inner: [sql.Statement],
+) -> List<Bool> {
+  tasks.map_index(2, writer => {
+    if writer == 0 { return commits_after(2s, outer_level, outer) }
+    scenarios.wait(1s)
+    commits_after(0s, db.all_read_committed(), inner)
+  })
 }
 
 fn add_large() -> sql.Statement { "insert into transfer_line values (1, 1, 'blue', 'L', 1)" }
@@ -200,15 +213,69 @@ fn moving(size: Str, move: Move) -> sql.Statement {
 test "a line can't be slipped into a transfer while another writer approves it" {
   with_server(() => {
     scenes.propose_clearing_b()
-    ends = tasks.map_index(2, writer => {
-      if writer == 0 { return commits_after(2s, [add_large()]) }
-      scenarios.wait(1s)
-      commits_after(0s, [set_status("approved"), moving("S", out_of(2, 8))])
-    })
-
-    expect ends == [false, true]
+    approval = [set_status("approved"), moving("S", out_of(2, 8))]
+    expect overlap(db.all_read_committed(), [add_large()], approval) == [false, true]
     expect admin().get("/stores/2/packing-list").json_at("items.0.lines")
       == `[{"color":"blue","size":"S","quantity":8}]`
     expect shelf(2) == "" and handle(admin(), 2, "send", 1) == 204
+  })
+}
+
+// What a writer might do to transfer 1 while it has this status. Some are whole steps, and others
+// are parts of one, which could only pass by leaning on another writer.
+fn writes_while(status: Str) -> List<List<sql.Statement>> {
+  match status {
+    "proposed" => [
+      [set_status("approved"), moving("S", out_of(2, 8))],
+      [set_status("approved")],
+      [set_status("canceled")],
+      [moving("S", out_of(2, 8))],
+      [add_large()],
+      [add_large(), moving("L", out_of(1, 1))],
+      ["delete from transfer_line"],
+    ]
+    "approved" => [
+      [set_status("sent")],
+      [set_status("canceled"), moving("S", back_to(2, 8))],
+      [moving("S", back_to(2, 8))],
+    ]
+    else => [
+      [set_status("received"), moving("S", into(1, 8))],
+      [set_status("received")],
+      [moving("S", into(2, 8))],
+    ]
+  }
+}
+
+// Each store has gained or lost by the transfer just what its lines and its status say.
+fn expect_pieces_accounted_for() {
+  expect test_db.rows("""
+    select store_id, size, sum(change) from movement where transfer_id = 1
+    group by store_id, size having sum(change) <> 0 order by 1, 2
+    """)
+    == test_db.rows("""
+      select from_store_id, size, -quantity from transfer join transfer_line on transfer_id = id
+      where status in ('approved', 'sent', 'received')
+      union all
+      select to_store_id, size, quantity from transfer join transfer_line on transfer_id = id
+      where status = 'received' order by 1, 2
+      """)
+}
+
+test "no two writers can lose a piece, invent one or move it at the wrong store" {
+  set_time_limit(5m)
+  status = each("proposed", "approved", "sent")
+  writes = writes_while(status)
+  (outer, inner) = (each(0..writes.size), each(0..writes.size))
+  level = if each(false, true) { db.all_serializable() } else { db.all_read_committed() }
+  with_server(() => {
+    scenes.propose_clearing_b()
+    if status != "proposed" { expect approve_as(admin(), 1).status() == 204 }
+    if status == "sent" { expect handle(admin(), 2, "send", 1) == 204 }
+    ends = overlap(level, writes[outer], writes[inner])
+    expect_pieces_accounted_for()
+
+    // The first of the writes is the usual next step, so refusing both writers won't do.
+    if outer == 0 or inner == 0 { expect ends.has(true) }
   })
 }
