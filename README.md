@@ -14,6 +14,7 @@ Postgres 14 or later has to be installed. This starts a development database bes
 
 In production, build it with `stet release`, and set DATABASE_URL, ADMIN_TOKEN and HOSTS (the names
 that it answers to). It listens on HOST and PORT, or 127.0.0.1:8080, and creates its own tables.
+Another role that writes transfers needs to read and write `transfer_turn` and `lines_added` too.
 
 ## An example
 York has only small shirts, which don't sell there. Leeds has sold out of them. In another shell with
@@ -93,14 +94,15 @@ covers the calls that don't panic, and can't see what a SQL statement reads or w
 - On any route, what the ledger is told to take from a store for a transfer is exactly a parcel that
   the check accepted from that store, in the same transaction. The database checks what's then saved.
 
-**The database checks** these at each commit, whichever route made it. Any other program that writes
-to it has to use serializable transactions too.
+**The database checks** these at each commit, whichever route or other program made it.
 - Stock isn't negative and equals its movements, which are never changed or deleted.
-- When a transfer is approved, its donor still has each core size that it sends, or has nothing.
-- A transfer's pieces leave only its donor, on approval. They're shelved once, by its receiver, or by
-  its donor if it's canceled.
+- A transfer keeps its total, and its pieces stay between its own two stores, even when writers race
+  at read committed. They leave only its donor, on approval. They're shelved once, by its receiver, or
+  by its donor if it's canceled.
 - A transfer goes through its statuses in order, between the same two stores, and its stored margin
-  exceeds its shipping. Its lines can't change once it's approved.
+  exceeds its shipping.
+- When a transfer is approved, its donor still has each core size that it sends, or has nothing. From
+  then on its lines can't change. For these two, other programs have to use serializable transactions.
 - The first merchandiser has no token but ADMIN_TOKEN.
 
 **Only tested:**

@@ -245,8 +245,9 @@ pub Migrations is db.Schema {
         """,
     ).ignorable(),
 
-    // The rest replace two of the db_rules above with plain triggers of the same effect. Each of
-    // db_rules takes a turn for every transfer in a plan, and those collide with the tills' turns.
+    // The next six replace two of the db_rules above with plain triggers of the same effect. Each
+    // of db_rules takes a turn for every transfer in a plan, and those collide with the tills'
+    // turns.
     db.step(
       "check_transfer_line",
       """
@@ -331,5 +332,52 @@ pub Migrations is db.Schema {
     ).ignorable(),
     db_rules.drop("transfer_keeps_the_total").ignorable(),
     db_rules.drop("transfer_moves_between_its_stores").ignorable(),
+
+    // Writers that advance a transfer or add to its lines take turns to commit. A turn is a write,
+    // so the later one either sees what the earlier did, or is rolled back if it reads from a
+    // snapshot. Each transfer has its own, which no till takes. A movement needs none, since it can
+    // only change the total along with a new status or a new line.
+    db.step(
+      "transfer_writers_take_turns",
+      """
+        create table transfer_turn (transfer_id bigint primary key);
+        create function check_transfer_in_turn(checked_id bigint) returns void language plpgsql as $$
+        begin
+          insert into transfer_turn values (checked_id)
+          on conflict (transfer_id) do update set transfer_id = excluded.transfer_id;
+          if (select status from transfer where id = checked_id) <> 'proposed' then
+            perform check_transfer_line(line) from transfer_line line where transfer_id = checked_id;
+          end if;
+        end $$;
+        create or replace function check_advanced_lines() returns trigger language plpgsql as $$
+        begin
+          perform check_transfer_in_turn(new.id);
+          return null;
+        end $$
+        """,
+    ).ignorable(),
+
+    // Only a trigger for each row can wait for the commit, and a plan can have 100,000 lines. So
+    // they're noted in lines_added, and checked once for each transfer.
+    db.step(
+      "check_lines_when_they_are_added",
+      """
+        create table lines_added (transfer_id bigint not null);
+        create function note_added_lines() returns trigger language plpgsql as $$
+        begin
+          insert into lines_added select distinct transfer_id from added order by transfer_id;
+          return null;
+        end $$;
+        create trigger note_added_lines after insert on transfer_line
+          referencing new table as added for each statement execute function note_added_lines();
+        create function check_added_lines() returns trigger language plpgsql as $$
+        begin
+          perform check_transfer_in_turn(new.transfer_id);
+          return null;
+        end $$;
+        create constraint trigger check_lines_when_they_are_added after insert on lines_added
+          deferrable initially deferred for each row execute function check_added_lines()
+        """,
+    ).ignorable(),
   ]
 }
