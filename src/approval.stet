@@ -99,6 +99,8 @@ fn accept_today(
   receiver = markets.position_of(market, found.to_store_id)
   proposal.accept(edit market, Proposal { receiver, transfers }) catch refusal {
     fail match refusal {
+      proposal.Refusal(:cannot_receive) =>
+        outdated("The receiver no longer carries the style.", "cannot_receive")
       transfer.Refusal(:not_in_stock) =>
         outdated("A donor no longer has the pieces.", "not_in_stock")
       transfer.Refusal(:breaks_core_sizes) =>

@@ -49,6 +49,12 @@ fn assemble(
     }
   }
 
+  // A store can receive exactly when it has a net sale of some item.
+  claim every shop in result.shops {
+    surveys.get(shop.store_id) is some(items)
+      and shop.can_receive == any item in items { item.selling.net_sold > 0 }
+  }
+
   (range, terms) = (style.range.value, style.terms.value)
   activities = activities_in(under_way)
   is_core = List.filled_by(range.item_count(), item => range.is_core(item))
@@ -72,6 +78,7 @@ fn assemble(
       piece_cents: details.piece_cents,
       slots,
       activity: activities.get(store.id) else :idle,
+      can_receive: items.any(item => item.selling.net_sold > 0),
     })
   }
 

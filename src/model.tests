@@ -80,6 +80,7 @@ pub data Verdict { purpose: Text, extra_margin_cents: Int, shipping_cents: Int }
 // Returns the figures for each of a proposal's parcels, or none if it breaks a rule today.
 pub fn Chain.judge(self, parcels: [Parcel]) -> List<Verdict>? {
   (style, to) = (parcels[0].style, parcels[0].to)
+  if not @has_net_sale(style, to) { return none }
   if @is_expecting(style, to) or @is_sending(style, to) { return none }
 
   (shelves, terms) = (@shelves(style), @styles[style])
@@ -144,6 +145,10 @@ fn Chain.chain_sales(self, style: Int, shelves: [List<Shelf>], parcels: [Parcel]
 
 fn demand_over(days: Int, rate: F64) -> Int {
   (rate * F64(max(days, 0) * 1000)).round().to_int() else panic("a rate is a number")
+}
+
+pub fn Chain.has_net_sale(self, style: Int, store: Int) -> Bool {
+  @shelves(style)[store].any(shelf => shelf.net_sold > 0)
 }
 
 fn Chain.is_expecting(self, style: Int, store: Int) -> Bool {

@@ -46,7 +46,8 @@ fn gain(offers: [Offer]) -> Int { offers.sum(each => each.gain) }
 
 fn best_offers(market: Market, receiver: Size) -> List<Offer> {
   shop = market.shops[receiver]
-  if shop.activity is not :idle or shop.slots.all(slot => slot.unmet_demand() == 0) { return [] }
+  if not shop.can_receive or shop.activity is not :idle { return [] }
+  if shop.slots.all(slot => slot.unmet_demand() == 0) { return [] }
 
   (singly, _) = gather(market, receiver, :whole_sets)
   jointly = joint_offers(market, receiver)

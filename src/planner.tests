@@ -161,6 +161,26 @@ test "any of a plan's proposals can be accepted, in any order" (seed: Seed) {
   }
 }
 
+test "a barred store is sent nothing, and what it would have had goes to another" {
+  var shops: List<Shop> = [
+    shop(1, [0, 0, 0, 3], [0, 0, 0, 0]),
+    shop(2, [1, 1, 1, 0], [1, 1, 1, 2]),
+    shop(3, [1, 1, 1, 0], [1, 1, 1, 3]),
+  ]
+
+  expect moves(shops) == [(1, 3, [0, 0, 0, 3])]
+  shops[2].can_receive = false
+  expect moves(shops) == [(1, 2, [0, 0, 0, 3])]
+  shops[0].can_receive = false
+  expect moves(shops) == [(1, 2, [0, 0, 0, 3])]
+}
+
+test "no plan has a proposal to a barred store" (seed: Seed, can_receive: [Bool; 12]) {
+  var market = random_market(seed, 12, 8, [:idle])
+  for at, can in can_receive { market.shops[at].can_receive = can }
+  expect proposals_for(market).all(each => can_receive[each.to_store_id])
+}
+
 test "the search finds nothing that the rules refuse, in a style of any shape" {
   var planned = 0
   for seed in 0..3_000 {

@@ -1,8 +1,11 @@
+import json
 import keys
 import tasks
 import server/scenarios
 import server/test_db
-import ./scenes { admin, broken_runs, database_refuses, plan_shirt, record, shelf, with_server }
+import ./scenes {
+  admin, approve_as, broken_runs, database_refuses, plan_shirt, record, shelf, with_server,
+}
 
 with scenarios
 with Keys, keys.KeyChecks = scenes.test_keys()
@@ -82,5 +85,67 @@ test "saving a plan changes no table that a till changes" {
 
     expect by_plans.has("transfer_line") and by_tills.has("movement")
     expect by_plans.intersection(by_tills).keys() == []
+  })
+}
+
+// ## Who can receive a style
+// Plans the shirt for the stores A, B and C, and describes each transfer.
+fn planned() -> List<Text> {
+  var transfers = List<Text>()
+  for id in json.decode<List<Int>>(plan_shirt()) {
+    shown = json.parse(admin().get("/proposals/{id}").body)
+    to = ["A", "B", "C"][shown.at("to_store_id").int() - 1]
+    for each in shown.at("transfers").decode<List<TransferView>>() {
+      found = each.row.value
+      from = ["A", "B", "C"][found.from_store_id - 1]
+      lines = each.lines.map(line => "{line.quantity} {line.size}").join(", ")
+      cents = "{found.extra_margin_cents} less {found.shipping_cents}"
+      transfers.push("{found.purpose}: {lines} from {from} to {to}, for {cents}")
+    }
+  }
+
+  transfers
+}
+
+fn records(store_id: Int, kind: Str, lines: Str, day: Str? = none) {
+  expect record(admin(), store_id, kind, lines, day).status() == 204
+}
+
+fn stock_only_c() {
+  scenes.three_stores([
+    (3, "delivery", "blue S 20, blue L 20", "2027-01-31"),
+    (3, "sale", "blue S 6, blue L 6", "2027-02-19"),
+  ])
+}
+
+test "a stray piece doesn't get a store sent the style" {
+  (comes_by, goes_by) = each(("return", "sale"), ("delivery", "write_off"))
+  with_server(() => {
+    stock_only_c()
+    records(2, comes_by, "blue S 1")
+    expect planned() == []
+    records(2, goes_by, "blue S 1")
+    expect planned() == []
+  })
+}
+
+test "a store can receive a style only while it has a net sale of it" {
+  with_server(() => {
+    stock_only_c()
+    records(2, "delivery", "blue S 1")
+    records(2, "sale", "blue S 1")
+    expect planned() == ["complete_core_sizes: 8 S, 8 L from C to B, for 48000 less 1600"]
+    records(2, "return", "blue S 1")
+    refusal = approve_as(admin(), 1)
+    expect refusal.status() == 409 and refusal.text_at("code") == "cannot_receive"
+    expect shelf(3) == "blue S 14, blue L 14"
+    expect admin().get("/proposals/1").text_at("status") == "proposed"
+
+    // That reason comes ahead of any other. One size's net sale is enough, whatever another's is.
+    records(3, "write_off", "blue S 14")
+    expect approve_as(admin(), 1).text_at("code") == "cannot_receive"
+    records(2, "sale", "blue S 1")
+    records(2, "return", "blue L 2")
+    expect approve_as(admin(), 1).text_at("code") == "not_in_stock"
   })
 }

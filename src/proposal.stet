@@ -18,7 +18,7 @@ pub type Purpose = complete_core_sizes | clear_style
 pub Purpose is Json
 pub Purpose is Row
 
-pub type Refusal = store_is_busy | completes_nothing
+pub type Refusal = cannot_receive | store_is_busy | completes_nothing
 
 pub data AcceptedTransfer {
   from_store_id: Int,
@@ -40,6 +40,9 @@ pub fn accept(edit market: Market, proposal: Proposal) -> Accepted {
   // It's refused exactly when it breaks a rule, and then nothing changes.
   claim succeeds == is_allowed(old market, proposal)
   claim if fails { market == old market }
+
+  // Nothing is sent to a store that's barred, and that's the reason given, whatever else is wrong.
+  claim if not (old market).shops[proposal.receiver].can_receive { fails Refusal.cannot_receive }
 
   // What's accepted is what was proposed, with each transfer's true purpose and estimate.
   claim if succeeds { describes(result, old market, proposal) }
@@ -107,9 +110,11 @@ fn fits(market: Market, proposal: Proposal) -> Bool {
 fn judge(market: Market, proposal: Proposal) -> Accepted {
   proved require fits(market, proposal)
   claim succeeds == is_allowed(market, proposal)
+  claim if not market.shops[proposal.receiver].can_receive { fails Refusal.cannot_receive }
   claim if succeeds { describes(result, market, proposal) }
 
   var receiver = copy market.shops[proposal.receiver], transfers = List<AcceptedTransfer>()
+  if not receiver.can_receive { fail Refusal.cannot_receive }
   if receiver.activity is not :idle { fail Refusal.store_is_busy }
   for at, each in proposal.transfers {
     // Each transfer is judged with the earlier ones already on their way.
@@ -175,7 +180,8 @@ fn completes_a_color(slots: [Slot], size_count: SizeCount, parcel: Parcel) -> Bo
 // These share nothing with the code above, which is proved to agree with them.
 
 spec fn is_allowed(market: Market, proposal: Proposal) -> Bool {
-  market.shops[proposal.receiver].activity is :idle and every at in 0..proposal.transfers.size {
+  receiver = market.shops[proposal.receiver]
+  receiver.can_receive and receiver.activity is :idle and every at in 0..proposal.transfers.size {
     may_be_sent(market, proposal, at) and has_a_purpose(market, proposal, at)
   }
 }

@@ -12,7 +12,7 @@ pub fn shop(store_id: Int, on_hand: [Int], demand: [Int]) -> Shop {
     late_demand: demand[item] * per_piece,
   })
 
-  Shop { store_id, parcel_cents: 800, piece_cents: 50, slots }
+  Shop { store_id, parcel_cents: 800, piece_cents: 50, slots, can_receive: true }
 }
 
 // A piece earns $30 more if it's sold than if it's left.

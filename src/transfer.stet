@@ -26,6 +26,7 @@ pub data Shop {
   piece_cents: Cents,
   slots: List<Slot>,
   activity: Activity = :idle,
+  can_receive: Bool,  // whether it still carries the style
 }
 
 // How many of each item are in a transfer.
