@@ -115,6 +115,8 @@ pub fn chain_stock() -> sql.Rows<Stock> { Stock.rows().read_only() }
 pub type Movements {}
 Movements is tables.Shared { name = "movement" }
 
+pub fn all_movements(_: Merchandiser) -> sql.Rows<Movements> { Movements.rows().read_only() }
+
 pub fn movements(at: AtStore) -> sql.Rows<Movements> { movements_to_add(at).read_only() }
 
 // package.stet lets only ledger.stet call this or `stock`, so main's claim covers every movement.

@@ -379,5 +379,14 @@ pub Migrations is db.Schema {
           deferrable initially deferred for each row execute function check_added_lines()
         """,
     ).ignorable(),
+
+    // Tells whether a cleared store has been restocked, without reading its season's sales.
+    db.step(
+      "index_movement_by_arrival",
+      """
+        create index concurrently if not exists movement_by_arrival
+          on movement (style_id, store_id, day) where kind in ('delivery', 'transfer_in')
+        """,
+    ),
   ]
 }

@@ -21,7 +21,28 @@ pub fn load(merchandiser: Merchandiser, edit tx: Tx, style: Style, today: Date) 
     """)
 
   stores = tx.all<Store>("select * from {access.all_stores(merchandiser)} order by id")
-  assemble(style, today, stores, surveys, under_way)
+  given_up = stores_that_gave_up(merchandiser, edit tx, style.id)
+  assemble(style, today, stores, surveys, under_way, given_up)
+}
+
+// The stores that were cleared of the style, and haven't been restocked. An approval takes the
+// pieces out of stock, so those movements say when it was. Only a store that was cleared before
+// there was a bar can have had a parcel since, without a delivery first.
+fn stores_that_gave_up(merchandiser: Merchandiser, edit tx: Tx, style_id: Int) -> Set<Int> {
+  movements = access.all_movements(merchandiser)
+  Set.of(tx.all<Int>("""
+    select from_store_id
+    from {access.all_transfers(merchandiser)} clearance, lateral (
+      select day, max(id) as last_id from {movements}
+      where transfer_id = clearance.id and kind = 'transfer_out' group by day) approval
+    where style_id = {style_id} and purpose = 'clear_style'
+      and status in ('approved', 'sent', 'received')
+      and not exists (
+        select 1 from {movements} arrival
+        where arrival.style_id = clearance.style_id and arrival.store_id = clearance.from_store_id
+          and arrival.kind in ('delivery', 'transfer_in')
+          and arrival.day >= approval.day and arrival.id > approval.last_id)
+    """))
 }
 
 data UnderWay is Row { from_store_id: Int, to_store_id: Int, is_sent: Bool }
@@ -32,6 +53,7 @@ fn assemble(
   stores: [Store],
   surveys: Map<Int, List<ItemSurvey>>,
   under_way: [UnderWay],
+  given_up: Set<Int>,
 ) -> Market {
   claim result.piece_margin == style.terms.value.price_cents - style.terms.value.leftover_cents
   claim result.size_count == style.range.value.sizes.size
@@ -49,10 +71,11 @@ fn assemble(
     }
   }
 
-  // A store can receive exactly when it has a net sale of some item.
+  // A store can receive exactly when it hasn't given up the style, and has a net sale of some item.
   claim every shop in result.shops {
     surveys.get(shop.store_id) is some(items)
-      and shop.can_receive == any item in items { item.selling.net_sold > 0 }
+      and shop.can_receive
+        == (not given_up.has(shop.store_id) and any item in items { item.selling.net_sold > 0 })
   }
 
   (range, terms) = (style.range.value, style.terms.value)
@@ -78,7 +101,7 @@ fn assemble(
       piece_cents: details.piece_cents,
       slots,
       activity: activities.get(store.id) else :idle,
-      can_receive: items.any(item => item.selling.net_sold > 0),
+      can_receive: not given_up.has(store.id) and items.any(item => item.selling.net_sold > 0),
     })
   }
 

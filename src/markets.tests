@@ -85,7 +85,16 @@ fn Season.change_terms(edit self, style: Int) {
 }
 
 // Adds movements to the model alone. `sign` and `sold` are what one piece does.
-fn Chain.add(edit self, style: Int, store: Int, on: Int, counts: [Int], sign: Int, sold: Int = 0) {
+fn Chain.add(
+  edit self,
+  style: Int,
+  store: Int,
+  on: Int,
+  counts: [Int],
+  sign: Int,
+  sold: Int = 0,
+  is_delivery: Bool = false,
+) {
   for item, count in counts {
     if count > 0 {
       @movements.push(Movement {
@@ -95,6 +104,7 @@ fn Chain.add(edit self, style: Int, store: Int, on: Int, counts: [Int], sign: In
         day: on,
         change: sign * count,
         sold: sold * count,
+        is_delivery,
       })
     }
   }
@@ -114,7 +124,7 @@ fn Season.record(edit self, style: Int, store: Int, kind: Str, on: Int, counts: 
 
   var after = copy @chain
   match kind {
-    "delivery" => after.add(style, store, on, counts, 1)
+    "delivery" => after.add(style, store, on, counts, 1, is_delivery: true)
     "return" => after.add(style, store, on, counts, 1, sold: -1)
     "sale" => after.add(style, store, on, counts, -1, sold: 1)
     else => after.add(style, store, on, counts, -1)
@@ -124,6 +134,12 @@ fn Season.record(edit self, style: Int, store: Int, kind: Str, on: Int, counts: 
   body = json.object().put("kind", kind).put("day", date(on)).put("lines", lines)
   reply = admin().post("/stores/{store + 1}/styles/{style + 1}/movements", body.finish())
   expect reply.status() == if is_short { 409 } else { 204 }
+  if not is_short and @chain.has_given_up(style, store) {
+    @seen.add(
+      if after.has_given_up(style, store) { "still barred after a {kind}" } else { "restocked" }
+    )
+  }
+
   if is_short { @seen.add("short") } else { @chain = after }
 }
 
@@ -178,9 +194,12 @@ fn Season.plan(edit self, style: Int) {
 
 // The model says whether it's still allowed, so a valid proposal has to be approved.
 fn Season.approve(edit self, offered: Offered) {
-  status = approve_as(admin(), offered.id).status()
+  reply = approve_as(admin(), offered.id)
+  status = reply.status()
   verdicts = @chain.judge(offered.parcels) else {
-    expect status == 409
+    (style, to) = (offered.parcels[0].style, offered.parcels[0].to)
+    is_barred = @chain.has_given_up(style, to) or not @chain.has_net_sale(style, to)
+    expect status == 409 and (reply.text_at("code") == "cannot_receive") == is_barred
     @seen.add("outdated")
     return
   }
@@ -188,9 +207,13 @@ fn Season.approve(edit self, offered: Offered) {
   expect status == 204 and read_proposal(offered.id) == (offered.parcels, verdicts)
   for verdict in verdicts { @seen.add(verdict.purpose) }
   if verdicts.size > 1 { @seen.add("several donors") }
-  for parcel in offered.parcels {
+  for at, parcel in offered.parcels {
     @chain.add(parcel.style, parcel.from, @chain.today, parcel.counts, -1)
     @chain.under_way.push(parcel)
+    if verdicts[at].purpose == "clear_style" {
+      movement_count = @chain.movements.size
+      @chain.clearances.push(model.Clearance { parcel, day: @chain.today, movement_count })
+    }
   }
 }
 
@@ -208,6 +231,10 @@ fn Season.move_parcels(edit self) {
 
     expect handle(admin(), store + 1, action, parcel.id) == 204
     @seen.add(action)
+    if action == "cancel" {
+      @chain.clearances.retain(each => each.parcel.id != parcel.id)
+    }
+
     if action == "send" {
       @chain.under_way.push(model.Parcel { ..parcel, is_sent: true })
     } else {
@@ -263,7 +290,17 @@ test "stock, demand, margins and approvals all agree with a plain model" {
   var seen = Set<Text>()
   for seed in 0..6 { with_server(() => seen.add_all(play_season(seed))) }
   expect seen.keys().sorted() == [
-    "cancel", "clear_style", "complete_core_sizes", "outdated", "receive", "send", "several donors",
+    "cancel",
+    "clear_style",
+    "complete_core_sizes",
+    "outdated",
+    "receive",
+    "restocked",
+    "send",
+    "several donors",
     "short",
+    "still barred after a delivery",
+    "still barred after a return",
+    "still barred after a sale",
   ]
 }

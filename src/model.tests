@@ -10,7 +10,7 @@ pub data Store { parcel_cents: Int, piece_cents: Int, transit_days: Int }
 
 // Days are counted from 2027-03-01.
 pub data Style { core_sizes: List<Text>, price_cents: Int, leftover_cents: Int, last_day: Int }
-pub data Movement { style: Int, store: Int, item: Int, day: Int, change: Int, sold: Int = 0 }
+pub data Movement { style: Int, store: Int, item: Int, day: Int, change: Int, sold: Int, is_delivery: Bool }
 
 pub data Parcel {
   id: Int,
@@ -21,12 +21,16 @@ pub data Parcel {
   is_sent: Bool = false,
 }
 
+// An approved transfer that cleared its donor, and how many movements had been recorded by then.
+pub data Clearance { parcel: Parcel, day: Int, movement_count: Size }
+
 pub data Chain {
   stores: List<Store>,
   styles: List<Style>,
   today: Int = 0,
   movements: List<Movement> = [],
   under_way: List<Parcel> = [],
+  clearances: List<Clearance> = [],  // apart from those that were canceled
 }
 
 // ## Stock and demand
@@ -80,7 +84,7 @@ pub data Verdict { purpose: Text, extra_margin_cents: Int, shipping_cents: Int }
 // Returns the figures for each of a proposal's parcels, or none if it breaks a rule today.
 pub fn Chain.judge(self, parcels: [Parcel]) -> List<Verdict>? {
   (style, to) = (parcels[0].style, parcels[0].to)
-  if not @has_net_sale(style, to) { return none }
+  if @has_given_up(style, to) or not @has_net_sale(style, to) { return none }
   if @is_expecting(style, to) or @is_sending(style, to) { return none }
 
   (shelves, terms) = (@shelves(style), @styles[style])
@@ -145,6 +149,16 @@ fn Chain.chain_sales(self, style: Int, shelves: [List<Shelf>], parcels: [Parcel]
 
 fn demand_over(days: Int, rate: F64) -> Int {
   (rate * F64(max(days, 0) * 1000)).round().to_int() else panic("a rate is a number")
+}
+
+pub fn Chain.has_given_up(self, style: Int, store: Int) -> Bool {
+  @clearances.any(cleared => {
+    is_restocked = @movements[cleared.movement_count..].any(each => {
+      each.is_delivery and (each.style, each.store) == (style, store) and each.day >= cleared.day
+    })
+
+    (cleared.parcel.style, cleared.parcel.from) == (style, store) and not is_restocked
+  })
 }
 
 pub fn Chain.has_net_sale(self, style: Int, store: Int) -> Bool {

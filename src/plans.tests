@@ -4,7 +4,7 @@ import tasks
 import server/scenarios
 import server/test_db
 import ./scenes {
-  admin, approve_as, broken_runs, database_refuses, plan_shirt, record, shelf, with_server,
+  admin, approve_as, broken_runs, database_refuses, handle, plan_shirt, record, shelf, with_server,
 }
 
 with scenarios
@@ -147,5 +147,123 @@ test "a store can receive a style only while it has a net sale of it" {
     records(2, "sale", "blue S 1")
     records(2, "return", "blue L 2")
     expect approve_as(admin(), 1).text_at("code") == "not_in_stock"
+  })
+}
+
+// Approves a proposal of one transfer, which has the same id, and has that sent and received.
+fn carry_out(id: Int, from: Int, to: Int) {
+  expect approve_as(admin(), id).status() == 204
+  expect handle(admin(), from, "send", id) == 204 and handle(admin(), to, "receive", id) == 204
+}
+
+// C has 5 large that don't sell there, and that only B could sell.
+fn stock_c_with_large() { records(3, "delivery", "blue L 5", "2027-01-31") }
+
+const large_to_b: Str = "clear_style: 5 L from C to B, for 15000 less 1050"
+const small_to_a: Str = "clear_style: 1 S from B to A, for 3000 less 850"
+
+fn is_b_sent_any() -> Bool { planned().any(each => each.contains("to B")) }
+
+test "a store that gives up a style stays out of it until a delivery, and can still be a donor" {
+  with_server(() => {
+    scenes.propose_clearing_b()
+    carry_out(1, 2, 1)
+    stock_c_with_large()
+    expect planned() == []
+
+    records(2, "return", "blue S 1")
+    expect planned() == [small_to_a]
+    records(2, "delivery", "blue S 1", "2027-02-28")
+    expect not is_b_sent_any()
+    records(2, "delivery", "blue S 1")
+    expect planned() == [large_to_b]
+  })
+}
+
+test "a clearance that's canceled bars nobody" {
+  with_server(() => {
+    scenes.propose_clearing_b()
+    expect approve_as(admin(), 1).status() == 204 and handle(admin(), 2, "cancel", 1) == 204
+    stock_c_with_large()
+    records(1, "delivery", "blue S 40")
+    expect planned() == [large_to_b]
+  })
+}
+
+test "only a delivery of that style, recorded after the approval, lifts the bar" {
+  with_server(() => {
+    scenes.propose_clearing_b()
+    records(2, "delivery", "blue S 1, blue L 1")
+    records(2, "write_off", "blue S 1, blue L 1")
+    carry_out(1, 2, 1)
+    stock_c_with_large()
+
+    // A second clearance is canceled, which leaves the first.
+    records(2, "return", "blue S 1")
+    expect planned() == [small_to_a]
+    expect approve_as(admin(), 2).status() == 204 and handle(admin(), 2, "cancel", 2) == 204
+    records(1, "delivery", "blue S 40")
+    records(2, "return", "blue S 1")
+    records(2, "sale", "blue S 1")
+    records(2, "write_off", "blue S 1")
+    _ = admin().post("/styles", scenes.shirt_body.replace("Oxford", "Linen"))
+    expect record(admin(), 2, "delivery", "blue S 1", style_id: 2).status() == 204
+    scenarios.move_clock(scenarios.day * 2)
+    expect planned() == []
+
+    records(2, "delivery", "blue S 1", "2027-03-01")
+    expect is_b_sent_any()
+  })
+}
+
+// Stores proposal 2, of C's large to B, as a plan from before the bar would have.
+fn propose_large_to_b() {
+  expect not database_refuses("""
+    with proposed as (
+      insert into proposal (style_id, to_store_id, status) values (1, 2, 'proposed') returning id
+    ), parcel as (
+      insert into transfer (proposal_id, style_id, from_store_id, to_store_id, status, purpose,
+        extra_margin_cents, shipping_cents)
+      select id, 1, 3, 2, 'proposed', 'clear_style', 15000, 1050 from proposed returning id)
+    insert into transfer_line select id, 0, 'blue', 'L', 5 from parcel
+    """)
+}
+
+test "a proposal to a cleared store can't be approved, wherever its own parcel has got to" {
+  with_server(() => {
+    scenes.propose_clearing_b()
+    stock_c_with_large()
+    propose_large_to_b()
+    for path in [
+      "/proposals/1/approve", "/stores/2/transfers/1/send", "/stores/1/transfers/1/receive",
+    ] {
+      expect admin().post(path, "").status() == 204
+      changed =
+        tables_changed_by(() => expect approve_as(admin(), 2).text_at("code") == "cannot_receive")
+      expect changed.is_empty()
+    }
+
+    records(2, "delivery", "blue S 1")
+    expect approve_as(admin(), 2).status() == 204
+  })
+}
+
+test "a parcel that was approved before the bar is still received, and that lifts it" {
+  with_server(() => {
+    scenes.propose_clearing_b()
+    carry_out(1, 2, 1)
+    stock_c_with_large()
+    propose_large_to_b()
+    expect not database_refuses("""
+      with approved as (update transfer set status = 'approved' where id = 2),
+        shelf as (update stock set on_hand = 0 where store_id = 3)
+      insert into movement
+        (style_id, store_id, color, size, day, kind, change, net_sold, account_id, transfer_id)
+      values (1, 3, 'blue', 'L', current_date, 'transfer_out', -5, 0, 1, 2)
+      """)
+    expect handle(admin(), 3, "send", 2) == 204 and handle(admin(), 2, "receive", 2) == 204
+    records(2, "sale", "blue L 5")
+    stock_c_with_large()
+    expect planned() == [large_to_b]
   })
 }
