@@ -1,8 +1,6 @@
 // Each test writes straight to the tables, as a faulty route would.
 import keys
-import settings
 import sql
-import system
 import tasks
 import server/scenarios
 import server/test_db
@@ -166,21 +164,6 @@ test "a transfer can't be rewritten, or a movement be the opposite of its kind" 
 }
 
 // ## Writers that race
-// Another program writes, and commits after a pause. Returns whether it could.
-fn commits_after(pause: Duration, level: db.Isolation, statements: [sql.Statement]) -> Bool {
-  url = settings.parse_postgres(system.any_setting(test_db.url)) else panic("that's an address")
-  with db.Pool = db.new_pool(), db.Db = db.open(url, level) {
-    db.transaction_no_retry(tx => {
-      for statement in statements { _ = tx.execute_and_count(statement) }
-      scenarios.wait(pause)
-    }) catch _ {
-      return false
-    }
-  }
-
-  true
-}
-
 // The inner writer, at read committed, runs after the outer has written and before it commits.
 fn overlap(
   outer_level: db.Isolation,
@@ -188,9 +171,9 @@ fn overlap(
   inner: [sql.Statement],
 ) -> List<Bool> {
   tasks.map_index(2, writer => {
-    if writer == 0 { return commits_after(2s, outer_level, outer) }
+    if writer == 0 { return scenes.commits_after(2s, outer_level, outer) }
     scenarios.wait(1s)
-    commits_after(0s, db.all_read_committed(), inner)
+    scenes.commits_after(0s, db.all_read_committed(), inner)
   })
 }
 

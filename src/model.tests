@@ -10,7 +10,16 @@ pub data Store { parcel_cents: Int, piece_cents: Int, transit_days: Int }
 
 // Days are counted from 2027-03-01.
 pub data Style { core_sizes: List<Text>, price_cents: Int, leftover_cents: Int, last_day: Int }
-pub data Movement { style: Int, store: Int, item: Int, day: Int, change: Int, sold: Int, is_delivery: Bool }
+
+pub data Movement {
+  style: Int,
+  store: Int,
+  item: Int,
+  day: Int,
+  change: Int,
+  sold: Int,
+  is_delivery: Bool,
+}
 
 pub data Parcel {
   id: Int,

@@ -216,6 +216,33 @@ test "only a delivery of that style, recorded after the approval, lifts the bar"
   })
 }
 
+// The piece's movement has a lower id than the approval's, though the approval never saw it.
+test "a piece that comes in during the approval counts as coming after it" {
+  (kind, net_sold, lifts_the_bar) = each(("delivery", 0, true), ("return", -1, false))
+  with_server(() => {
+    scenes.propose_clearing_b()
+    records(2, "delivery", "blue L 1")
+    records(2, "sale", "blue L 1")
+    (is_saved, _) = tasks.all(
+      () => scenes.commits_after(2s, db.all_read_committed(), [
+        """
+          with shelf as (
+            update stock set on_hand = 1, net_sold = net_sold + {net_sold} where store_id = 2 and size = 'L')
+          insert into movement (style_id, store_id, color, size, day, kind, change, net_sold, account_id)
+          values (1, 2, 'blue', 'L', current_date, {kind}, 1, {net_sold}, 1)
+          """,
+      ]),
+      () => {
+        scenarios.wait(1s)
+        carry_out(1, 2, 1)
+      },
+    )
+
+    stock_c_with_large()
+    expect is_saved and is_b_sent_any() == lifts_the_bar
+  })
+}
+
 // Stores proposal 2, of C's large to B, as a plan from before the bar would have.
 fn propose_large_to_b() {
   expect not database_refuses("""

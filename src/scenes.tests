@@ -2,9 +2,11 @@
 // clock. The clock starts on 2027-03-01.
 import json
 import keys { FakeKeys }
+import settings
 import sql
+import system
 import server/db { Schema }
-import server/scenarios { Reply, TestClient, as_user }
+import server/scenarios { Reply, TestClient, as_user, wait }
 import server/test_db
 import ./database
 import ./main
@@ -92,6 +94,21 @@ pub fn database_refuses(statement: sql.Statement) -> Bool {
   }
 
   false
+}
+
+// Another program writes, and commits after a pause. Returns whether it could.
+pub fn commits_after(pause: Duration, level: db.Isolation, statements: [sql.Statement]) -> Bool {
+  url = settings.parse_postgres(system.any_setting(test_db.url)) else panic("that's an address")
+  with db.Pool = db.new_pool(), db.Db = db.open(url, level) {
+    db.transaction_no_retry(tx => {
+      for statement in statements { _ = tx.execute_and_count(statement) }
+      wait(pause)
+    }) catch _ {
+      return false
+    }
+  }
+
+  true
 }
 
 // Leeds (1) has sold out of blue small and medium, at one a day, and has only large left. York (2)
