@@ -3,7 +3,8 @@
 An HTTP service, on Postgres, that gathers leftover clothing into stores that can sell it. Staff
 record deliveries, sales and returns. The service estimates each store's demand by size, and proposes
 transfers that complete a set of core sizes or clear a style out of a store. A merchandiser approves
-them, and each store gets a packing list. NOTES.md has the open questions and the finer rules.
+them, and each store gets a packing list. A store is barred from receiving a style if it has no net
+sale of it, or was cleared of it and has had no delivery since. NOTES.md has the finer rules.
 
 ## Running it
 Postgres 14 or later has to be installed. This starts a development database beside the server:
@@ -58,7 +59,7 @@ returns `items` and `next`. A failure has an `error`, and a conflict has a `code
 | `POST /styles`, `PATCH /styles/:id` | `price_cents`, `leftover_cents` (what an unsold piece fetches) and `season_ends` can be changed |
 | `POST /styles/:id/plan` | Replaces the style's open proposals. Each is the transfers to one store |
 | `GET /proposals`, `GET /proposals/:id` | Filter by `style_id`, or `status`: `proposed`, `approved`, `rejected` or `superseded` |
-| `POST /proposals/:id/approve`, `/reject` | Approval is 409 if the proposal breaks a rule on today's figures |
+| `POST /proposals/:id/approve`, `/reject` | Approval is 409 if the proposal breaks a rule on today's figures. Its `code` is `cannot_receive` if the receiver is barred |
 
 | For a store's staff, or a merchandiser | |
 |-|-|
@@ -81,8 +82,10 @@ covers the calls that don't panic, and can't see what a SQL statement reads or w
   transfers, less those that the donor loses. It exceeds the donor's charge for the parcel.
 - Each transfer clears its donor, or brings a missing core size in at least one color that the
   proposal completes. Its `purpose` is `clear_style` exactly when it clears the donor.
-- A proposal is accepted if it keeps those rules, its pieces are in stock, it has no donor twice, and
-  no parcel under way rules out one of its stores. One that's refused changes nothing.
+- A proposal is accepted if it keeps those rules, its pieces are in stock, it has no donor twice, its
+  receiver isn't barred, and no parcel under way rules out one of its stores. One that's refused
+  changes nothing.
+- A proposal to a barred store is refused, and for that reason, whatever else is wrong with it.
 
 **Proved of what goes into the check, and what comes out:**
 - An item's stock is the sum of its days' movements, and a history that ends any day below zero is
@@ -90,6 +93,8 @@ covers the calls that don't panic, and can't see what a SQL statement reads or w
 - The step that builds the check's figures keeps the stock, core sizes, prices, shipping costs and
   parcels under way that it's given, each at its own store. Its demand runs over the days that are left
   in the season. Giving it the right rows and date, the daily rate and the forecast are only tested.
+- That step bars a store exactly if none of its items has a net sale, or it's among those that were
+  found to have given up the style. Finding those, and whether they've been restocked, is only tested.
 - Approval checks those figures, unchanged, against the stores and lines of the proposal that it read.
 - On any route, what the ledger is told to take from a store for a transfer is exactly a parcel that
   the check accepted from that store, in the same transaction. The database checks what's then saved.
@@ -107,8 +112,8 @@ covers the calls that don't panic, and can't see what a SQL statement reads or w
 
 **Only tested:**
 - The demand estimate, the queries, and saving the check's margins and purposes. Seasons of random
-  trading are compared with a plain model, which has to agree on stock, days, demand, margins and
-  which approvals succeed.
+  trading are compared with a plain model, which has to agree on stock, days, demand, margins,
+  which approvals succeed, and which are refused for a barred store.
 - Who may do what. Store staff can't see a margin: the rows that their routes are given don't have
   one, and every reply to them is compared between two chains whose margins differ.
 - Retries, races and crashes. Recording a sale, planning, approving, rejecting, sending, canceling and
@@ -117,7 +122,9 @@ covers the calls that don't panic, and can't see what a SQL statement reads or w
 - The planner. It's greedy, so a better plan may exist. It's tested against trying every parcel
   between two stores, and that the check refuses nothing that it finds.
 - That a till doesn't wait for staff who are looking at stock, and that a plan is saved while stores
-  take deliveries.
+  take deliveries. A look that has waited 25 seconds for its turn gets 429.
+- That the database keeps a transfer's total when two writers race. Pairs of whole and partial steps
+  are overlapped while it's proposed, approved and sent.
 
 With 1,000 stores and 200 pairs of a color and a size, which are the limits, a plan took 12 to 18
 seconds on four cores. An approval took half a second, or up to two while tills were selling. Staff
