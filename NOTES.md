@@ -9,15 +9,20 @@ None.
    when two writers race.
 3. No transfer is proposed or approved unless its estimated extra margin exceeds its shipping cost.
 4. Every transfer helps to complete a set of core sizes, or clears the style out of a store.
-5. A day on which a size was sold out never counts against its demand.
+5. A day on which a size was sold out never counts against its demand, whatever its percent.
 6. No store's stock is ever below zero, and nothing is recorded twice by a retry with the same key
    within a day.
 7. Nothing moves until a merchandiser approves it, and staff see and change only their own store.
 8. Store staff never see a transfer's margin.
 9. An account has at most one token that works, which is its newest.
 10. Looking at stock doesn't hold up the tills, and busy tills don't keep a plan from being saved.
+    Reading a trend, or reading or setting a forecast, neither holds them up nor fails because of them.
 11. No transfer is proposed or approved to a store that has given up the style and not been restocked,
     or that has no net sale of any color and size of it.
+12. Demand depends only on the movements and the forecast as they now stand, whichever was recorded
+    first, and whatever forecasts came before.
+13. With `enough_days` at 7 and every day at 100, every answer is as it is with no forecast set.
+14. A forecast never changes the trend, and setting one changes no proposal or parcel.
 
 ## Other rules
 - Stock is gathered into fewer shops, each with a full range. The aim isn't fewer full ranges.
@@ -28,11 +33,22 @@ None.
   the other store's. They may also work out a margin from what they see. Rules 7 and 8 allow both.
 - Days are dates in UTC, from 2000 on. A movement may be recorded for an earlier day, but not a later.
 - A size is available on a day if the store began the day with some, or any came in.
-- Demand is sales less returns, and never below zero, over all the days that the size was available.
-- A size with under 7 such days has the rest filled in from the chain's rate for it, at that store's
-  pace.
-- Demand is taken to hold steady from tomorrow to the season's last day. A parcel meets only the part
-  that comes after its days in transit.
+- A forecast has `enough_days`, from 1 to 365, and a curve of at most 60 steps, with rising dates and
+  percents from 0 to 1000. A style starts with 7 and no steps. A step holds until the next, or for good,
+  and days before the first are at 100. A day at 200 is two ordinary days, and one at 50 is half of one.
+- A size's rate is its sales less returns, in full and never below zero, over all the ordinary days that
+  it was available. The chain's rate and a store's pace count ordinary days too.
+- A size with under `enough_days` such days has the rest filled in from the chain's rate for it, at that
+  store's pace. A chain rate over no ordinary days is zero. A store that never had the style has no
+  demand for it, but one that had it only on days at 0 has had it.
+- Demand is that rate times the ordinary days from tomorrow to the season's last day. A parcel meets only
+  the part that comes after its calendar days in transit. Approval goes by the forecast as it then stands.
+- `weekly_demand` is for the seven days from tomorrow, even past the season's end. `days_available` is in
+  calendar days.
+- A trend has the 26 weeks that end yesterday. A week's usual sales are its available days times the
+  chain's rate and the store's pace, over every store and item, all as with no curve. That rate and pace
+  come from all history, including today's. Its `percent` is its net sales over those, with a half
+  rounded up. It's never below zero, and null if the usual sales are zero.
 - A return needn't match a sale at that store. A mistake is put right by an opposite movement, and a
   piece that's missing from a parcel is received and then written off. Give the correction the
   mistake's own day, or the days between count as available.
