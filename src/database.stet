@@ -388,5 +388,92 @@ pub Migrations is db.Schema {
           on movement (style_id, store_id, day) where kind in ('delivery', 'transfer_in')
         """,
     ),
+
+    // The days that days_available counts, as history.Spell has them.
+    db.step(
+      "add_stock_spells",
+      """
+        alter table stock
+          add spell_starts integer[] not null default array[]::integer[],
+          add spell_ends integer[] not null default array[]::integer[]
+        """,
+    ).ignorable(),
+
+    // The ledger saves a row's spells with it. This is for the rows that an older build wrote.
+    db.step(
+      "spells_from_movements",
+      """
+        create function spells_from_movements(shelf stock, out starts integer[], out ends integer[])
+        language plpgsql stable as $$
+        begin
+          select array_agg(number order by number) filter (where is_first),
+            array_agg(number + 1 order by number) filter (where is_last)
+          into starts, ends
+          from (
+            select day - date '1970-01-01' as number,
+              (lag(closing) over by_day = 0 and lag(day) over by_day < day - 1) is not false as is_first,
+              lead(day) over by_day is null or (closing = 0 and lead(day) over by_day > day + 1) as is_last
+            from (
+              select day, sum(sum(change)) over (order by day) as closing from movement
+              where style_id = shelf.style_id and store_id = shelf.store_id
+                and color = shelf.color and size = shelf.size
+              group by day) totals
+            window by_day as (order by day)) marked;
+        end $$
+        """,
+    ).ignorable(),
+
+    // An older build may still be serving, and leaves the spells alone. One entry only adds days or
+    // only takes them away, so they're out of date exactly if it changed their count or their last.
+    db.step(
+      "mend_spells_left_behind",
+      """
+        create function mend_spells() returns trigger language plpgsql as $$
+        begin
+          update stock set (spell_starts, spell_ends) = (select * from spells_from_movements(new))
+          where style_id = new.style_id and store_id = new.store_id
+            and color = new.color and size = new.size;
+          return null;
+        end $$;
+        create constraint trigger mend_spells_left_out after insert on stock
+          deferrable initially deferred
+          for each row when (cardinality(new.spell_starts) = 0) execute function mend_spells();
+        create constraint trigger mend_spells_left_behind after update on stock
+          deferrable initially deferred
+          for each row when (
+            (new.days_available, new.last_day) <> (old.days_available, old.last_day)
+            and (new.spell_starts, new.spell_ends) = (old.spell_starts, old.spell_ends))
+          execute function mend_spells()
+        """,
+    ).ignorable(),
+    db.step(
+      "create_spells_filled",
+      """
+        create table spells_filled (
+          after_style bigint, after_store bigint, last_style bigint, last_store bigint);
+        insert into spells_filled values (0, 0, 0, 0)
+        """,
+    ).ignorable(),
+    db.step(
+      "fill_spells",
+      """
+        with batch as (
+          update spells_filled set after_style = last_style, after_store = last_store,
+            (last_style, last_store) = (
+              select * from (
+                select style_id, store_id from stock where (style_id, store_id) > (last_style, last_store)
+                order by style_id, store_id limit 1000) ahead
+              order by style_id desc, store_id desc limit 1)
+          where (last_style, last_store) < (
+            select style_id, store_id from stock order by style_id desc, store_id desc limit 1)
+          returning *)
+        update stock set (spell_starts, spell_ends) = (select * from spells_from_movements(stock))
+        where (style_id, store_id) > ((select after_style from batch), (select after_store from batch))
+          and (style_id, store_id) <= ((select last_style from batch), (select last_store from batch))
+        """,
+    )
+      .repeat_until_done()
+      .ignorable(),
+    db.step("drop_spells_filled", "drop table spells_filled").ignorable(),
   ]
 }

@@ -4,6 +4,7 @@ import sql
 import tasks
 import server/scenarios
 import server/test_db
+import ./main
 import ./scenes { admin, approve_as, broken_runs, handle, plan_shirt, record, shelf, with_server }
 
 with scenarios
@@ -260,5 +261,60 @@ test "no two writers can lose a piece, invent one or move it at the wrong store"
 
     // The first of the writes is the usual next step, so refusing both writers won't do.
     if outer == 0 or inner == 0 { expect ends.has(true) }
+  })
+}
+
+// ## Rows that an older build wrote
+// Each distinct list of spells, with how many rows have it. Days are counted from 2027-02-01.
+fn saved_spells() -> List<Text> {
+  test_db.rows("""
+    select count(*) || ' with ' || spells from (
+      select (
+        select string_agg((start_day - 20850) || '..' || (end_day - 20850), ' ')
+        from unnest(spell_starts, spell_ends) spell (start_day, end_day)) as spells
+      from stock) shelf
+    group by spells order by spells
+    """)
+    .map(row => row[0] else "some with none")
+}
+
+// Two styles at 700 stores, which is more than one batch. Each row has the same history.
+const old_rows: Sql = """
+  insert into store (name, parcel_cents, piece_cents, transit_days)
+  select number, 800, 50, 2 from generate_series(1, 700) number;
+  insert into style (name, colors, sizes, core_sizes, price_cents, leftover_cents, season_ends)
+  select number, array['blue'], array['M'], array['M'], 4000, 1000, '2027-12-31'
+  from generate_series(1, 2) number;
+  with stocked as (
+    insert into stock select style.id, store.id, 'blue', 'M', 1, 0, 11, '2027-02-24' from style, store)
+  insert into movement (style_id, store_id, color, size, day, kind, change, net_sold, account_id)
+  select style.id, store.id, 'blue', 'M', date '2027-02-01' + days,
+    case when change > 0 then 'delivery' else 'write_off' end, change, 0, 1
+  from style, store,
+    (values (20, 2), (23, -1), (0, 2), (3, -2), (4, 1), (5, -1), (7, 1), (7, -1)) moved (days, change)
+  """
+
+test "an older build's rows get the spells that the ledger would give them" {
+  set_time_limit(5m)
+  steps = Migrations.steps
+  upgrade = steps.find_where(step => step.statement().with_placeholders().contains("spell_starts"))
+    else panic("a step adds them")
+
+  // It wrote them before the upgrade, or while it was still serving afterward.
+  test_db.run(main.main, steps[..each(upgrade, steps.size)], inserts: [old_rows], () => {
+    expect saved_spells() == ["1400 with 0..6 7..8 20..24"]
+    expect record(admin(), 1, "delivery", "blue M 1", "2027-02-24").status() == 204
+    expect saved_spells() == ["1400 with 0..6 7..8 20..24"]
+
+    // Each build records the same late delivery, at a store of its own.
+    expect record(admin(), 1, "delivery", "blue M 1", "2027-02-16").status() == 204
+    expect outcome_of([
+      """
+        insert into movement (style_id, store_id, color, size, day, kind, change, net_sold, account_id)
+        values (1, 2, 'blue', 'M', '2027-02-16', 'delivery', 1, 0, 1)
+        """,
+      "update stock set on_hand = 2, days_available = 16 where style_id = 1 and store_id = 2",
+    ]) == "saved"
+    expect saved_spells() == ["2 with 0..6 7..8 15..24", "1398 with 0..6 7..8 20..24"]
   })
 }

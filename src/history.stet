@@ -69,6 +69,29 @@ pub fn summarize(totals: [DayTotal]) -> Summary {
   summary
 }
 
+// An unbroken run of days on which an item was available. These are day numbers, and `end` is the
+// one after its last.
+pub data Spell { start: Int, end: Int }
+
+// Which days `summarize` counted, so that they can be weighed by any curve that's set later.
+pub fn spells_of(totals: [DayTotal]) -> List<Spell> {
+  require is_in_order(totals)
+
+  var spells = List<Spell>(), on_hand = 0
+  for total in totals {
+    day = total.day.day_number()
+    if spells.last() is some(latest) and (on_hand > 0 or latest.end == day) {
+      spells[spells.size - 1].end = day + 1
+    } else {
+      spells.push(Spell { start: day, end: day + 1 })
+    }
+
+    on_hand += total.change
+  }
+
+  spells
+}
+
 fn is_in_order(totals: [DayTotal]) -> Bool {
   claim result == is_rising(totals)
 

@@ -41,3 +41,20 @@ test "it agrees with looking at the shelf every day" (calendar: List<Trade>) {
     expect summary.days_available_by(march(day)) == days_on_shelf
   }
 }
+
+test "spells have just the days on the shelf, up to the last movement" (calendar: List<Trade>) {
+  var totals = List<DayTotal>(), shelf = 0, days_on_shelf = List<Int>()
+  for day, trade in calendar {
+    shelf += trade.delivered
+    if shelf > 0 { days_on_shelf.push(march(day).day_number()) }
+    sold = min(shelf, trade.wanted)
+    shelf -= sold
+    if trade.delivered + sold == 0 { continue }
+
+    totals.push(moved(day, trade.delivered - sold, sold))
+    spells = spells_of(totals)
+    expect days_on_shelf
+      == spells.flat_map(spell => List.filled_by(spell.end - spell.start, at => spell.start + at))
+    for at in 1..spells.size { expect spells[at - 1].end < spells[at].start }
+  }
+}

@@ -66,6 +66,8 @@ data ItemDay is Row { color: Text, size: Text, total: DayTotal }
 
 pub data StockRow is Row { store_id: Int, style_id: Int, color: Text, size: Text, summary: Summary }
 
+data SavedStock is Row { row: StockRow, spell_starts: List<Int>, spell_ends: List<Int> }
+
 fn refresh_stock(edit tx: Tx, at: AtStore, style_id: Int, lines: [Line]) {
   (colors, sizes) = (lines.map(line => line.color), lines.map(line => line.size))
   item_days = tx.all<ItemDay>("""
@@ -76,22 +78,29 @@ fn refresh_stock(edit tx: Tx, at: AtStore, style_id: Int, lines: [Line]) {
     group by color, size, day order by color, size, day
     """)
 
-  var rows = List<StockRow>()
+  var rows = List<SavedStock>()
   for days in item_days.chunks_by(each => (each.color[..], each.size[..])) {
     (color, size) = (days[0].color, days[0].size)
-    summary = history.summarize(days.map(each => each.total)) catch problem {
+    totals = days.map(each => each.total)
+    summary = history.summarize(totals) catch problem {
       index = lines.find_where(line => line.color == color and line.size == size)
         else panic("only the lines' items were read")
       fail refusal(problem, index + 1)
     }
 
-    rows.push(StockRow { store_id: at.store_id, style_id, color, size, summary })
+    spells = history.spells_of(totals)
+    rows.push(SavedStock {
+      row: StockRow { store_id: at.store_id, style_id, color, size, summary },
+      spell_starts: spells.map(spell => spell.start),
+      spell_ends: spells.map(spell => spell.end),
+    })
   }
 
   _ = tx.insert_all(access.stock(at), rows, on_conflict: """
     (style_id, store_id, color, size) do update set
       on_hand = excluded.on_hand, net_sold = excluded.net_sold,
-      days_available = excluded.days_available, last_day = excluded.last_day
+      days_available = excluded.days_available, last_day = excluded.last_day,
+      spell_starts = excluded.spell_starts, spell_ends = excluded.spell_ends
     """)
 }
 

@@ -1,5 +1,6 @@
 // Reads one style's stock across the chain, and estimates each store's demand for it.
 import error
+import sql
 import time { Date }
 import server/db { Tx }
 import server/http
@@ -17,13 +18,17 @@ pub const route_options = http.Options { cpu: 2s }
 // Each holds a connection to the database, so this leaves most of those for the tills.
 const max_looks_at_once = 3
 
+// This leaves out a row's spells, which grow with its history.
+const stock_columns: Sql =
+  "store_id, style_id, color, size, on_hand, net_sold, days_available, last_day"
+
 pub data ItemSurvey { on_hand: Pieces, selling: Selling, daily_demand: F64 }
 
 // Returns every item of the style, in the order of `Range.item`, for each store that has ever had
 // any. The stores are in order of their ids.
 pub fn of_style(edit tx: Tx, style: Style, today: Date) -> Map<Int, List<ItemSurvey>> {
   rows = tx.all<StockRow>(
-    "select * from {access.chain_stock()} where style_id = {style.id} order by store_id"
+    "select {stock_columns} from {access.chain_stock()} where style_id = {style.id} order by store_id"
   )
 
   of_rows(style.range.value, rows, today)
@@ -48,14 +53,15 @@ pub fn of_store(at: AtStore, style_id: Int, today: Date) -> (Range, List<ItemSur
 // and those totals as the rows of a store 0.
 fn rows_for(at: AtStore, edit tx: Tx, style_id: Int, today: Date) -> List<StockRow> {
   stock = access.chain_stock().where("style_id = {style_id}")
-  tx.all<StockRow>("select * from {stock} where store_id = {at.store_id}") + tx.all<StockRow>("""
-    select 0 as store_id, style_id, color, size, 0 as on_hand, max(last_day) as last_day,
-      sum(greatest(net_sold, 0))::bigint as net_sold,
-      sum(days_available
-        + case when on_hand > 0 then greatest({today}::date - last_day, 0) else 0 end
-      )::bigint as days_available
-    from {stock} where store_id <> {at.store_id} group by style_id, color, size
-    """)
+  tx.all<StockRow>("select {stock_columns} from {stock} where store_id = {at.store_id}")
+    + tx.all<StockRow>("""
+      select 0 as store_id, style_id, color, size, 0 as on_hand, max(last_day) as last_day,
+        sum(greatest(net_sold, 0))::bigint as net_sold,
+        sum(days_available
+          + case when on_hand > 0 then greatest({today}::date - last_day, 0) else 0 end
+        )::bigint as days_available
+      from {stock} where store_id <> {at.store_id} group by style_id, color, size
+      """)
 }
 
 fn of_rows(range: Range, rows: [StockRow], today: Date) -> Map<Int, List<ItemSurvey>> {
