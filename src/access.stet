@@ -103,6 +103,14 @@ pub fn styles() -> sql.Rows<Styles> { Styles.rows().read_only() }
 
 pub fn styles_to_change(_: Merchandiser) -> Table<Styles> { Styles.rows() }
 
+pub type Forecasts {}
+Forecasts is tables.Shared { name = "forecast" }
+
+// Staff aren't shown a forecast, but their look at stock follows it.
+pub fn forecasts() -> sql.Rows<Forecasts> { Forecasts.rows().read_only() }
+
+pub fn forecasts_to_change(_: Merchandiser) -> Table<Forecasts> { Forecasts.rows() }
+
 pub type Stock {}
 Stock is tables.Shared { name = "stock" }
 

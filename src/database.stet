@@ -475,5 +475,17 @@ pub Migrations is db.Schema {
       .repeat_until_done()
       .ignorable(),
     db.step("drop_spells_filled", "drop table spells_filled").ignorable(),
+
+    // It's apart from `style`, which every till reads. A style has no row until its forecast is
+    // set.
+    db.step(
+      "create_forecast",
+      """
+        create table forecast (
+          style_id bigint primary key references style,
+          enough_days bigint not null check (enough_days between 1 and 365),
+          curve jsonb not null)
+        """,
+    ),
   ]
 }

@@ -10,6 +10,7 @@ import server/db { Db, Tx }
 import server/http
 import ./access { Role }
 import ./database
+import ./forecasts
 import ./ledger
 import ./markets
 import ./proposal
@@ -42,6 +43,7 @@ fn add_routes(edit router: http.Router<Text>) {
   stores.add_routes(edit router)
   accounts.add_routes(edit router)
   styles.add_routes(edit router)
+  forecasts.add_routes(edit router)
   stock.add_routes(edit router)
   plans.add_routes(edit router)
   approval.add_routes(edit router)

@@ -151,6 +151,7 @@ fn set_up_stores(name: Str) -> Customer {
   (north, south) = (hire("{name} north", donor), hire("{name} south", receiver))
   _ = admin().post("/accounts", `{"name":"max","role":"merchandiser"}`)
   _ = admin().patch("/styles/1", `{"price_cents":3900}`)
+  scenes.set_curve([(1, 90)])
   _ = record(south, receiver, "delivery", "blue M 22", "2027-02-01")
   _ = record(south, receiver, "sale", "blue M 20", "2027-02-20")
   _ = record(south, receiver, "return", "blue M 1")
@@ -178,6 +179,7 @@ fn set_up_stores(name: Str) -> Customer {
       "POST /styles",
       "PATCH /styles/:style_id",
       "/styles/:style_id/plan",
+      "/styles/:style_id/forecast",
     ],
   }
 }

@@ -8,7 +8,7 @@ import ./proposal { Market }
 import ./stores { Store }
 import ./styles { Range, Style }
 import ./survey { ItemSurvey }
-import ./transfer { Activity, Forecast, Parcel, Shop, Slot, per_piece }
+import ./transfer { Activity, Demand, Parcel, Shop, Slot, per_piece }
 import ./values { Pieces, max_pieces }
 
 // Has a shop for each store that has ever had the style.
@@ -100,8 +100,8 @@ fn assemble(
     slots = List.filled_by(items.size, item => Slot {
       is_core: is_core[item],
       on_hand: items[item].on_hand,
-      demand: forecast(items[item].daily_demand, days_left),
-      late_demand: forecast(items[item].daily_demand, late_days),
+      demand: demand_over(items[item].daily_demand, days_left),
+      late_demand: demand_over(items[item].daily_demand, late_days),
     })
 
     shops.push(Shop {
@@ -123,7 +123,7 @@ fn assemble(
 }
 
 // Demand beyond what a store can hold is left out, since no transfer could meet it.
-fn forecast(daily_demand: F64, days: Size) -> Forecast {
+fn demand_over(daily_demand: F64, days: Size) -> Demand {
   (daily_demand * F64(days * per_piece)).round().to_int_clamped(0, max_pieces * per_piece)
 }
 
@@ -178,9 +178,9 @@ spec fn is_shop_of(
       slot.is_core == range.core_sizes.has(range.sizes[item % range.sizes.size])
         and slot.on_hand == items[item].on_hand
         and slot.arriving == 0
-        and slot.demand == forecast(items[item].daily_demand, max(days, 0))
+        and slot.demand == demand_over(items[item].daily_demand, max(days, 0))
         and slot.late_demand
-          == forecast(items[item].daily_demand, max(days - details.transit_days, 0))
+          == demand_over(items[item].daily_demand, max(days - details.transit_days, 0))
     }
 }
 

@@ -3,10 +3,9 @@
 import json
 import keys
 import random
-import time
 import server/scenarios { day, move_clock }
 import ./model { Chain, Movement, Verdict, colors, item_count, sizes }
-import ./scenes { admin, approve_as, handle, with_server }
+import ./scenes { admin, approve_as, date, handle, with_server }
 
 with scenarios
 with Keys, keys.KeyChecks = scenes.test_keys()
@@ -15,10 +14,6 @@ data Offered { id: Int, parcels: List<model.Parcel> }
 
 // `seen` has each kind of thing that has happened, so that dull seasons can't pass.
 type Season { chain: Chain, rng: random.Rng, open: List<Offered> = [], seen: Set<Text> = Set() }
-
-fn date(day_number: Int) -> Text {
-  "{time.Date { year: 2027, month: 3, day: 1 }.plus_days(day_number) else panic("that's a date")}"
-}
 
 fn Season.begin(seed: Int) -> Season {
   var season = Season { chain: Chain { stores: [], styles: [] }, rng: random.new(seed) }

@@ -124,6 +124,7 @@ test "nothing that staff are sent depends on a transfer's margin" {
       "POST /accounts/:id/token",
       "POST /styles",
       "PATCH /styles/:style_id",
+      "POST /styles/:style_id/forecast",
       "POST /styles/:style_id/plan",
       "POST /proposals/:id/approve",
       "POST /proposals/:id/reject",

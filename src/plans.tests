@@ -88,6 +88,13 @@ test "saving a plan changes no table that a till changes" {
   })
 }
 
+test "setting a forecast changes no other table" {
+  with_server(() => {
+    scenes.propose_clearing_b()
+    expect tables_changed_by(() => scenes.set_curve([(-25, 0)])).keys() == ["forecast"]
+  })
+}
+
 // ## Who can receive a style
 // Plans the shirt for the stores A, B and C, and describes each transfer.
 fn planned() -> List<Text> {

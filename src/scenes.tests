@@ -5,6 +5,7 @@ import keys { FakeKeys }
 import settings
 import sql
 import system
+import time
 import server/db { Schema }
 import server/scenarios { Reply, TestClient, as_user, wait }
 import server/test_db
@@ -164,4 +165,22 @@ pub fn approve_as(client: TestClient, id: Int) -> Reply {
 // Sends, cancels or receives a transfer, and returns the status.
 pub fn handle(client: TestClient, store_id: Int, action: Str, transfer_id: Int) -> Int {
   client.post("/stores/{store_id}/transfers/{transfer_id}/{action}", "").status()
+}
+
+// The date that's this many days after 2027-03-01.
+pub fn date(days: Int) -> Text {
+  "{time.Date { year: 2027, month: 3, day: 1 }.plus_days(days) else panic("that's a date")}"
+}
+
+data SentStep is json.Json { from: Text, percent: Int }
+
+// Each step is a day, as `date` counts them, and a percent.
+pub fn forecast_body(steps: [(Int, Int)], enough_days: Int = 7) -> Text {
+  curve = steps.map(((day, percent)) => SentStep { from: date(day), percent })
+  json.object().put("enough_days", enough_days).put("curve", curve).finish()
+}
+
+pub fn set_curve(steps: [(Int, Int)], enough_days: Int = 7, style_id: Int = 1) {
+  body = forecast_body(steps, enough_days)
+  expect admin().post("/styles/{style_id}/forecast", body).status() == 204
 }

@@ -2,18 +2,18 @@
 // Planning and approval both go through `send`.
 import ./values { Cents, Pieces, max_pieces }
 
-// Forecasts are in thousandths of a piece, since a slow size may sell less than one in a season.
+// Demand is in thousandths of a piece, since a slow size may sell less than one in a season.
 pub const per_piece = 1_000
 
-pub type Forecast = Int where 0 <= it <= max_pieces * per_piece
+pub type Demand = Int where 0 <= it <= max_pieces * per_piece
 
 // One item at one store.
 pub data Slot {
   is_core: Bool,
   on_hand: Pieces,
-  arriving: Size = 0,     // in the transfers that have been worked out so far
-  demand: Forecast,       // for the rest of the season
-  late_demand: Forecast,  // the part of that which comes after a parcel could arrive
+  arriving: Size = 0,   // in the transfers that have been worked out so far
+  demand: Demand,       // for the rest of the season
+  late_demand: Demand,  // the part of that which comes after a parcel could arrive
 }
 
 // Whether a store has a parcel of the style still to send, or one that hasn't yet arrived.
