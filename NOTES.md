@@ -1,7 +1,11 @@
 # Notes
 
 ## Open questions about the spec
-None.
+- Should a plan clear a donor even if its last pieces add no margin? The forecast ticket says that "the
+  transfer" clears B's 8 S, for shipping of 1200. But in its cases 2 and 3, A can sell only 7 and 3. A new
+  plan has the ticket's margins, 21000 and 9000, and sends just those pieces, for 1150 and 950. It has
+  always done so for that demand, so sending 8 would break rule 13. A clearance that was planned before
+  the curve was set is approved with all 8, at those same margins.
 
 ## Rules that must always hold
 1. A donor store keeps every core size that it had, or gives up the style entirely.

@@ -21,3 +21,22 @@ fn is_rising(steps: [Step]) -> Bool {
 
   true
 }
+
+// Some days' percents, added up. So it counts ordinary days exactly, in hundredths.
+pub type Weight = Size
+
+// The weight of the days that are numbered from `start`, up to but not including `end`.
+pub fn weight(curve: [Step], start: Int, end: Int) -> Weight {
+  var total = 0, until = max(start, end)
+  for step in reverse curve {
+    from = max(step.from.day_number(), start)
+    if from < until {
+      total += step.percent * (until - from)
+      until = from
+    }
+  }
+
+  total + ordinary * (until - start)
+}
+
+pub fn ordinary_days(days: Weight) -> F64 { F64(days) / F64(ordinary) }

@@ -76,3 +76,156 @@ test "two forecasts and a delivery at once all succeed, and one forecast is left
     expect statuses == [204, 204, 204] and bodies.has(admin().get(path).body)
   })
 }
+
+// ## Following a forecast
+// A and B were stocked 29 days ago. A sold its 10 small, and B its 2 large, 20 days ago.
+fn with_a_and_b(scene: fn()) {
+  with_server(() => {
+    scenes.sell_out_a_and_b()
+    scene()
+  })
+}
+
+// A store's weekly demand for small and for large.
+fn weekly(store_id: Int) -> List<Text> {
+  look = admin().get("/stores/{store_id}/styles/1")
+  [0, 1].map(item => look.json_at("items.{item}.weekly_demand"))
+}
+
+fn small_at_a() -> Text {
+  days = admin().get("/stores/1/styles/1").int_at("items.0.days_available")
+  "{days} days, {weekly(1)[0]} a week"
+}
+
+// Plans the style, and describes its one transfer, which is of B's small to A.
+fn planned() -> Text {
+  plan = admin().post("/styles/1/plan", "")
+  if plan.int_at("proposal_ids.size") == 0 { return "nothing" }
+  expect plan.int_at("proposal_ids.size") == 1
+  transfer_of(plan.int_at("proposal_ids.0"))
+}
+
+fn transfer_of(proposal_id: Int) -> Text {
+  shown = admin().get("/proposals/{proposal_id}")
+  expect shown.int_at("to_store_id") == 1 and shown.int_at("transfers.size") == 1
+  expect shown.int_at("transfers.0.lines.size") == 1
+  expect shown.text_at("transfers.0.lines.0.size") == "S"
+  count = shown.int_at("transfers.0.lines.0.quantity")
+  margin = shown.int_at("transfers.0.extra_margin_cents")
+  "{count} for {margin} less {shown.int_at("transfers.0.shipping_cents")}"
+}
+
+const fading: [(Int, Int)] = [(-29, 200), (-19, 50)]
+
+test "days at 100 change nothing" {
+  with_a_and_b(() => {
+    set_curve(if each(false, true) { [(-25, 100)] } else { [] })
+    expect small_at_a() == "10 days, 7 a week" and planned() == "8 for 24000 less 1200"
+  })
+}
+
+// So a plan under a curve may send fewer than the 8 that would clear B, too.
+test "with no curve, a plan doesn't pay to ship a piece that wouldn't sell" {
+  with_a_and_b(() => {
+    _ = admin().patch("/styles/1", `{"season_ends":"2027-03-10"}`)
+    expect planned() == "7 for 21000 less 1150"
+  })
+}
+
+test "stored days are weighed by the curve, and sold-out days don't count at any percent" {
+  with_a_and_b(() => {
+    set_curve(if each(false, true) { [(-29, 200), (-19, 1000), (1, 50)] } else { fading })
+    expect small_at_a() == "10 days, 1.75 a week" and weekly(2)[1] == "0.35"
+    expect planned() == "7 for 21000 less 1150"
+    expect hire("ann", 1).get("/stores/1/styles/1").json_at("items.0.weekly_demand") == "1.75"
+  })
+}
+
+test "a parcel misses the demand of its days in transit" {
+  with_a_and_b(() => {
+    set_curve([(1, 300), (4, 0)])
+    expect weekly(1)[0] == "9" and planned() == "3 for 9000 less 950"
+    set_curve([(1, 300), (3, 0)])
+    expect weekly(1)[0] == "6" and planned() == "nothing"
+  })
+}
+
+test "a plan stops at the season's last day, and weekly demand doesn't" {
+  with_a_and_b(() => {
+    set_curve([(1, 0), (4, 200), (5, 1000)])
+    _ = admin().patch("/styles/1", `{"season_ends":"2027-03-05"}`)
+    expect weekly(1)[0] == "32" and planned() == "2 for 6000 less 900"
+    _ = admin().patch("/styles/1", `{"season_ends":"2027-02-01"}`)
+    expect weekly(1)[0] == "32" and planned() == "nothing"
+    _ = admin().patch("/styles/1", `{"season_ends":"9999-12-31"}`)
+    expect weekly(1)[0] == "32" and planned() == "8 for 24000 less 1200"
+  })
+}
+
+test "a size that's short of enough ordinary days has the rest filled in" {
+  with_a_and_b(() => {
+    set_curve([], 40)
+    expect weekly(1) == ["4.64", "0.19"] and weekly(2) == ["0.15", "0.44"]
+    expect planned() == "8 for 22125 less 1200"
+    set_curve([(-29, 50), (-19, 100)])
+    expect weekly(1)[0] == "11.69"
+    set_curve([(-29, 0), (1, 100)])
+    expect weekly(1)[0] == "10" and weekly(3) == ["0", "0"]
+  })
+}
+
+test "it doesn't matter whether a movement or the forecast came first" {
+  is_set_first = each(false, true)
+  with_a_and_b(() => {
+    if is_set_first { set_curve(fading) }
+    expect scenes.record(admin(), 1, "delivery", "blue S 1", scenes.date(-25)).status() == 204
+    if not is_set_first { set_curve(fading) }
+    expect small_at_a() == "30 days, 1.17 a week"
+    expect scenes.record(admin(), 1, "write_off", "blue S 1", scenes.date(-25)).status() == 204
+    expect small_at_a() == "10 days, 1.75 a week"
+    set_curve([])
+    expect small_at_a() == "10 days, 7 a week"
+  })
+}
+
+test "a forecast leaves a proposal alone, and approval goes by the latest" {
+  (curve, margin) = each(([(-29, 200), (-19, 50)], 21_000), ([(1, 300), (4, 0)], 9000))
+  with_server(() => {
+    scenes.propose_clearing_b()
+    set_curve([(1, 0)])
+    expect admin().get("/proposals/1").text_at("status") == "proposed"
+    expect transfer_of(1) == "8 for 24000 less 1200"
+    refusal = scenes.approve_as(admin(), 1)
+    expect refusal.status() == 409 and refusal.text_at("code") == "does_not_pay"
+    expect scenes.shelf(2) == "blue S 8"
+    set_curve(curve)
+    expect scenes.approve_as(admin(), 1).status() == 204
+    expect transfer_of(1) == "8 for {margin} less 1200"
+  })
+}
+
+test "a curve works with no stock at all, and with history from the earliest day" {
+  with_server(() => {
+    scenes.three_stores([])
+    _ = admin().post(path, `{"enough_days":1,"curve":[{"from":"2000-01-02","percent":300}]}`)
+    expect small_at_a() == "0 days, 0 a week" and planned() == "nothing"
+    _ = scenes.record(admin(), 1, "delivery", "blue S 4", "2000-01-01")
+    _ = scenes.record(admin(), 1, "sale", "blue S 4", "2000-01-02")
+    expect small_at_a() == "2 days, 21 a week"
+  })
+}
+
+test "a day that a server with a faster clock recorded counts, as it does with no curve" {
+  with_a_and_b(() => {
+    expect not scenes.database_refuses("""
+      with shelf as (
+        update stock set on_hand = 1, days_available = 11, last_day = current_date + 1
+        where store_id = 1 and size = 'S')
+      insert into movement (style_id, store_id, color, size, day, kind, change, net_sold, account_id)
+      values (1, 1, 'blue', 'S', current_date + 1, 'delivery', 1, 0, 1)
+      """)
+    expect small_at_a() == "11 days, 6.36 a week"
+    set_curve([(-25, 100)])
+    expect small_at_a() == "11 days, 6.36 a week"
+  })
+}

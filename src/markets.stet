@@ -3,6 +3,8 @@ import sql { Row }
 import time { Date }
 import server/db { Tx }
 import ./access { Merchandiser }
+import ./curves { Step, Weight }
+import ./forecasts
 import ./ledger { Line }
 import ./proposal { Market }
 import ./stores { Store }
@@ -13,7 +15,8 @@ import ./values { Pieces, max_pieces }
 
 // Has a shop for each store that has ever had the style.
 pub fn load(merchandiser: Merchandiser, edit tx: Tx, style: Style, today: Date) -> Market {
-  surveys = survey.of_style(edit tx, style, today)
+  forecast = forecasts.of_style(edit tx, style.id)
+  surveys = survey.of_style(edit tx, style, forecast, today)
   under_way = tx.all<UnderWay>("""
     select from_store_id, to_store_id, status = 'sent' as is_sent
     from {access.all_transfers(merchandiser)}
@@ -22,7 +25,7 @@ pub fn load(merchandiser: Merchandiser, edit tx: Tx, style: Style, today: Date) 
 
   stores = tx.all<Store>("select * from {access.all_stores(merchandiser)} order by id")
   given_up = stores_that_gave_up(merchandiser, edit tx, style.id)
-  assemble(style, today, stores, surveys, under_way, given_up)
+  assemble(style, forecast.curve, today, stores, surveys, under_way, given_up)
 }
 
 // The stores that were cleared of the style, and haven't been restocked. An approval takes the
@@ -58,6 +61,7 @@ data UnderWay is Row { from_store_id: Int, to_store_id: Int, is_sent: Bool }
 
 fn assemble(
   style: Style,
+  curve: [Step],
   today: Date,
   stores: [Store],
   surveys: Map<Int, List<ItemSurvey>>,
@@ -76,7 +80,7 @@ fn assemble(
 
   claim every shop in result.shops {
     shop.activity == activity_of(shop.store_id, under_way) and any store in stores {
-      surveys.get(store.id) is some(items) and is_shop_of(shop, store, items, style, today)
+      surveys.get(store.id) is some(items) and is_shop_of(shop, store, items, style, curve, today)
     }
   }
 
@@ -90,13 +94,14 @@ fn assemble(
   (range, terms) = (style.range.value, style.terms.value)
   activities = activities_in(under_way)
   is_core = List.filled_by(range.item_count(), item => range.is_core(item))
-  days_left = max(time.days_between(today, terms.season_ends), 0)
+  (tomorrow, end) = (today.day_number() + 1, terms.season_ends.day_number() + 1)
+  days_left = curves.weight(curve, tomorrow, end)
 
   var shops = List<Shop>()
   for store in stores {
     items = surveys.get(store.id) else continue
     details = store.details.value
-    late_days = max(days_left - details.transit_days, 0)
+    late_days = curves.weight(curve, tomorrow + details.transit_days, end)
     slots = List.filled_by(items.size, item => Slot {
       is_core: is_core[item],
       on_hand: items[item].on_hand,
@@ -123,8 +128,9 @@ fn assemble(
 }
 
 // Demand beyond what a store can hold is left out, since no transfer could meet it.
-fn demand_over(daily_demand: F64, days: Size) -> Demand {
-  (daily_demand * F64(days * per_piece)).round().to_int_clamped(0, max_pieces * per_piece)
+fn demand_over(daily_demand: F64, days: Weight) -> Demand {
+  (daily_demand * F64(days * per_piece / curves.ordinary)).round()
+    .to_int_clamped(0, max_pieces * per_piece)
 }
 
 fn activities_in(under_way: [UnderWay]) -> Map<Int, Activity> {
@@ -166,10 +172,11 @@ spec fn is_shop_of(
   store: Store,
   items: [ItemSurvey],
   style: Style,
+  curve: [Step],
   today: Date,
 ) -> Bool {
   (range, details) = (style.range.value, store.details.value)
-  days = style.terms.value.season_ends.day_number() - today.day_number()
+  (tomorrow, end) = (today.day_number() + 1, style.terms.value.season_ends.day_number() + 1)
   shop.store_id == store.id
     and shop.parcel_cents == details.parcel_cents
     and shop.piece_cents == details.piece_cents
@@ -178,9 +185,12 @@ spec fn is_shop_of(
       slot.is_core == range.core_sizes.has(range.sizes[item % range.sizes.size])
         and slot.on_hand == items[item].on_hand
         and slot.arriving == 0
-        and slot.demand == demand_over(items[item].daily_demand, max(days, 0))
-        and slot.late_demand
-          == demand_over(items[item].daily_demand, max(days - details.transit_days, 0))
+        and slot.demand
+          == demand_over(items[item].daily_demand, curves.weight(curve, tomorrow, end))
+        and slot.late_demand == demand_over(
+          items[item].daily_demand,
+          curves.weight(curve, tomorrow + details.transit_days, end),
+        )
     }
 }
 

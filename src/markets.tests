@@ -79,6 +79,19 @@ fn Season.change_terms(edit self, style: Int) {
   expect admin().patch("/styles/{style + 1}", body.finish()).status() == 204
 }
 
+fn Season.change_forecast(edit self, style: Int) {
+  edit terms = @chain.styles[style]
+  terms.enough_days = 1 + @rng.below(30)
+  terms.curve = []
+  var from = @chain.today - 35
+  for _ in 0..@rng.below(9) {
+    from += 1 + @rng.below(16)
+    terms.curve.push((from, max(@rng.below(300) - 50, 0)))
+  }
+
+  scenes.set_curve(terms.curve, terms.enough_days, style + 1)
+}
+
 // Adds movements to the model alone. `sign` and `sold` are what one piece does.
 fn Chain.add(
   edit self,
@@ -239,7 +252,8 @@ fn Season.move_parcels(edit self) {
 }
 
 fn Season.compare_stock(self, style: Int) {
-  shelves = @chain.shelves(style)
+  (shelves, terms) = (@chain.shelves(style), @chain.styles[style])
+  week = terms.hundredths(@chain.today + 1, @chain.today + 7)
   for store, items in shelves {
     shown = json.parse(admin().get("/stores/{store + 1}/styles/{style + 1}").body)
     for item, shelf in items {
@@ -250,19 +264,20 @@ fn Season.compare_stock(self, style: Int) {
         found.at("days_available").int(),
       ] == [shelf.on_hand, shelf.net_sold, shelf.days_available]
       expect found.at("weekly_demand").float()
-        == (model.daily_demand(shelves, store, item) * 700.0).round() / 100.0
+        == (model.daily_demand(shelves, store, item, terms.enough_days) * F64(week)).round() / 100.0
     }
   }
 }
 
 // Returns the kinds of thing that happened.
-fn play_season(seed: Int) -> Set<Text> {
+fn play_season(seed: Int, has_forecasts: Bool) -> Set<Text> {
   var season = Season.begin(seed)
   for round in 0..12 {
     season.plan(round % 2)
     for _ in 0..5 { season.trade() }
     if season.rng.below(3) == 0 { season.change_costs(season.rng.below(5)) }
     if season.rng.below(3) == 0 { season.change_terms(season.rng.below(2)) }
+    if has_forecasts and season.rng.below(2) == 0 { season.change_forecast(round % 2) }
 
     // Some proposals are approved at once, and others days later.
     for offered in replace(edit season.open, []) {
@@ -283,7 +298,7 @@ fn play_season(seed: Int) -> Set<Text> {
 test "stock, demand, margins and approvals all agree with a plain model" {
   set_time_limit(5m)
   var seen = Set<Text>()
-  for seed in 0..6 { with_server(() => seen.add_all(play_season(seed))) }
+  for seed in 0..6 { with_server(() => seen.add_all(play_season(seed, false))) }
   expect seen.keys().sorted() == [
     "cancel",
     "clear_style",
@@ -298,4 +313,13 @@ test "stock, demand, margins and approvals all agree with a plain model" {
     "still barred after a return",
     "still barred after a sale",
   ]
+}
+
+test "they still agree while the forecasts keep changing" {
+  set_time_limit(5m)
+  var seen = Set<Text>()
+  for seed in 6..12 { with_server(() => seen.add_all(play_season(seed, true))) }
+  for kind in ["cancel", "clear_style", "complete_core_sizes", "outdated", "receive"] {
+    expect seen.has(kind)
+  }
 }

@@ -8,8 +8,27 @@ pub const item_count = 6
 
 pub data Store { parcel_cents: Int, piece_cents: Int, transit_days: Int }
 
-// Days are counted from 2027-03-01.
-pub data Style { core_sizes: List<Text>, price_cents: Int, leftover_cents: Int, last_day: Int }
+// Days are counted from 2027-03-01. Each step of the curve is a day and a percent.
+pub data Style {
+  core_sizes: List<Text>,
+  price_cents: Int,
+  leftover_cents: Int,
+  last_day: Int,
+  enough_days: Int = 7,
+  curve: List<(Int, Int)> = [],
+}
+
+fn Style.percent_on(self, day: Int) -> Int {
+  (_, percent) = @curve.last_where(((from, _)) => from <= day) else return 100
+  percent
+}
+
+// The ordinary days from the first to the last, in hundredths.
+pub fn Style.hundredths(self, first: Int, last: Int) -> Int {
+  var total = 0
+  for day in first..=last { total += @percent_on(day) }
+  total
+}
 
 pub data Movement {
   style: Int,
@@ -43,19 +62,36 @@ pub data Chain {
 }
 
 // ## Stock and demand
-pub data Shelf { on_hand: Int, net_sold: Int, days_available: Int, is_ever_short: Bool }
+// `hundredths` counts the same days as `days_available`, in hundredths of an ordinary day.
+pub data Shelf {
+  on_hand: Int,
+  net_sold: Int,
+  days_available: Int,
+  hundredths: Int,
+  is_ever_short: Bool,
+}
 
 pub fn Chain.shelf(self, style: Int, store: Int, item: Int) -> Shelf {
   moved = @movements.filter(each => (each.style, each.store, each.item) == (style, store, item))
-  var on_hand = 0, days_available = 0, is_ever_short = false
+  var on_hand = 0, days_available = 0, hundredths = 0, is_ever_short = false
   for day in (moved.map(each => each.day).min() else @today)..=@today {
     changes = moved.filter(each => each.day == day).map(each => each.change)
-    if on_hand > 0 or changes.any(change => change > 0) { days_available += 1 }
+    if on_hand > 0 or changes.any(change => change > 0) {
+      days_available += 1
+      hundredths += @styles[style].percent_on(day)
+    }
+
     on_hand += changes.sum()
     if on_hand < 0 { is_ever_short = true }
   }
 
-  Shelf { on_hand, net_sold: moved.sum(each => each.sold), days_available, is_ever_short }
+  Shelf {
+    on_hand,
+    net_sold: moved.sum(each => each.sold),
+    days_available,
+    hundredths,
+    is_ever_short,
+  }
 }
 
 // One style's shelves, by store and then by item.
@@ -69,22 +105,23 @@ pub fn Chain.shelves(self, style: Int) -> List<List<Shelf>> {
 fn sold(shelf: Shelf) -> F64 { F64(max(shelf.net_sold, 0)) }
 
 fn chain_rate(shelves: [List<Shelf>], item: Int) -> F64 {
-  days = shelves.sum(store => store[item].days_available)
-  if days == 0 { 0.0 } else { shelves.sum(store => sold(store[item])) / F64(days) }
+  days = F64(shelves.sum(store => store[item].hundredths)) / 100.0
+  if days == 0.0 { 0.0 } else { shelves.sum(store => sold(store[item])) / days }
 }
 
-pub fn daily_demand(shelves: [List<Shelf>], store: Int, item: Int) -> F64 {
+pub fn daily_demand(shelves: [List<Shelf>], store: Int, item: Int, enough_days: Int) -> F64 {
   own = shelves[store][item]
-  if own.days_available >= 7 { return sold(own) / F64(own.days_available) }
+  if own.hundredths >= enough_days * 100 { return sold(own) / (F64(own.hundredths) / 100.0) }
   if shelves[store].all(shelf => shelf.days_available == 0) { return 0.0 }
 
   var actual = 1.0, usual = 1.0
   for other, shelf in shelves[store] {
     actual += sold(shelf)
-    usual += chain_rate(shelves, other) * F64(shelf.days_available)
+    usual += chain_rate(shelves, other) * (F64(shelf.hundredths) / 100.0)
   }
 
-  (sold(own) + F64(7 - own.days_available) * (chain_rate(shelves, item) * (actual / usual))) / 7.0
+  rest = F64(enough_days * 100 - own.hundredths) / 100.0
+  (sold(own) + rest * (chain_rate(shelves, item) * (actual / usual))) / F64(enough_days)
 }
 
 // ## The rules
@@ -140,24 +177,26 @@ pub fn Chain.judge(self, parcels: [Parcel]) -> List<Verdict>? {
 // What the whole chain would sell by the season's end with these parcels, in thousandths of a
 // piece.
 fn Chain.chain_sales(self, style: Int, shelves: [List<Shelf>], parcels: [Parcel]) -> Int {
-  days_left = @styles[style].last_day - @today
+  terms = @styles[style]
+  left = terms.hundredths(@today + 1, terms.last_day)
   var total = 0
   for store, items in shelves {
+    after_transit = terms.hundredths(@today + 1 + @stores[store].transit_days, terms.last_day)
     for item, shelf in items {
-      rate = daily_demand(shelves, store, item)
+      rate = daily_demand(shelves, store, item, terms.enough_days)
       kept =
         shelf.on_hand - parcels.filter(each => each.from == store).sum(each => each.counts[item])
       arriving = parcels.filter(each => each.to == store).sum(each => each.counts[item])
-      in_time = min(arriving * 1000, demand_over(days_left - @stores[store].transit_days, rate))
-      total += min(kept * 1000 + in_time, demand_over(days_left, rate))
+      in_time = min(arriving * 1000, demand_over(after_transit, rate))
+      total += min(kept * 1000 + in_time, demand_over(left, rate))
     }
   }
 
   total
 }
 
-fn demand_over(days: Int, rate: F64) -> Int {
-  (rate * F64(max(days, 0) * 1000)).round().to_int() else panic("a rate is a number")
+fn demand_over(hundredths: Int, rate: F64) -> Int {
+  (rate * F64(hundredths * 10)).round().to_int() else panic("a rate is a number")
 }
 
 pub fn Chain.has_given_up(self, style: Int, store: Int) -> Bool {

@@ -142,16 +142,19 @@ pub fn three_stores(movements: [(Int, Str, Str, Str)]) {
   }
 }
 
-// Of those three, A has sold out of small and has 1 large, and B has sold out of large. Proposal 1
-// has one transfer, which clears B's 8 small to A.
-pub fn propose_clearing_b() {
+// Of those three, A has sold out of small and has 1 large, and B has sold out of large.
+pub fn sell_out_a_and_b() {
   three_stores([
     (1, "delivery", "blue S 10, blue L 1", "2027-01-31"),
     (2, "delivery", "blue S 8, blue L 2", "2027-01-31"),
     (1, "sale", "blue S 10", "2027-02-09"),
     (2, "sale", "blue L 2", "2027-02-09"),
   ])
+}
 
+// Proposal 1 has one transfer, which clears B's 8 small to A.
+pub fn propose_clearing_b() {
+  sell_out_a_and_b()
   expect plan_shirt() == "[1]"
 }
 

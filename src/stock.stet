@@ -7,6 +7,7 @@ import server/db { Page, Tx }
 import server/http
 import server/verbs { Verbs }
 import ./access { AtStore }
+import ./curves
 import ./ledger { Entry, Kind, Line }
 import ./styles
 import ./survey
@@ -78,7 +79,10 @@ data ItemView is Json {
 data StockView is Json { items: List<ItemView> }
 
 fn show_stock(at: AtStore, style_id: Int) -> StockView {
-  (range, items) = survey.of_store(at, style_id, ledger.today())
+  today = ledger.today()
+  (range, forecast, items) = survey.of_store(at, style_id, today)
+  tomorrow = today.day_number() + 1
+  week = curves.weight(forecast.curve, tomorrow, tomorrow + 7)
   StockView {
     items: List.filled_by(items.size, item => ItemView {
       color: range.color_of(item),
@@ -87,7 +91,7 @@ fn show_stock(at: AtStore, style_id: Int) -> StockView {
       on_hand: items[item].on_hand,
       net_sold: items[item].selling.net_sold,
       days_available: items[item].selling.days_available,
-      weekly_demand: (items[item].daily_demand * 700.0).round() / 100.0,  // to two places
+      weekly_demand: (items[item].daily_demand * F64(week)).round() / 100.0,  // to two places
     }),
   }
 }

@@ -1,12 +1,14 @@
 // Reads one style's stock across the chain, and estimates each store's demand for it.
 import error
-import sql
+import sql { Row }
 import time { Date }
 import server/db { Tx }
 import server/http
 import server/slots
 import ./access { AtStore }
+import ./curves { Step, Weight }
 import ./demand { Selling }
+import ./forecasts { EnoughDays, Forecast }
 import ./history { Summary }
 import ./ledger { StockRow }
 import ./styles { Range, Style }
@@ -26,27 +28,46 @@ pub data ItemSurvey { on_hand: Pieces, selling: Selling, daily_demand: F64 }
 
 // Returns every item of the style, in the order of `Range.item`, for each store that has ever had
 // any. The stores are in order of their ids.
-pub fn of_style(edit tx: Tx, style: Style, today: Date) -> Map<Int, List<ItemSurvey>> {
+pub fn of_style(
+  edit tx: Tx,
+  style: Style,
+  forecast: Forecast,
+  today: Date,
+) -> Map<Int, List<ItemSurvey>> {
   rows = tx.all<StockRow>(
     "select {stock_columns} from {access.chain_stock()} where style_id = {style.id} order by store_id"
   )
 
-  of_rows(style.range.value, rows, today)
+  weights = weigh(edit tx, style.id, forecast.curve, today, "store_id")
+  of_rows(style.range.value, rows, weights, forecast.enough_days, today)
 }
 
 // One store's part of a survey. Any of its staff may ask for this, so callers take turns.
-pub fn of_store(at: AtStore, style_id: Int, today: Date) -> (Range, List<ItemSurvey>) {
-  (style, rows) = slots.run_when_free("looks", () => max_looks_at_once, 25s, () => {
-    db.snapshot(tx => {
-      (error.found(styles.find(edit tx, style_id)), rows_for(at, edit tx, style_id, today))
-    })
-  })
-    else fail error.new(429, "Too many stores are looking at their stock. Try again.", code: "busy")
+pub fn of_store(at: AtStore, style_id: Int, today: Date) -> (Range, Forecast, List<ItemSurvey>) {
+  (style, forecast, rows, weights) = slots.run_when_free(
+    "looks",
+    () => max_looks_at_once,
+    25s,
+    () => {
+      db.snapshot(tx => {
+        found = error.found(styles.find(edit tx, style_id))
+        current = forecasts.of_style(edit tx, style_id)
+        own_or_others: sql.Fragment<WeightRow> =
+          "case when store_id = {at.store_id} then store_id else 0 end"
+        (
+          found,
+          current,
+          rows_for(at, edit tx, style_id, today),
+          weigh(edit tx, style_id, current.curve, today, own_or_others),
+        )
+      })
+    },
+  ) else fail error.new(429, "Too many stores are looking at their stock. Try again.", code: "busy")
 
   range = style.range.value
-  items =
-    of_rows(range, rows, today).swap_remove(at.store_id) else never_stocked(range.item_count())
-  (range, items)
+  items = of_rows(range, rows, weights, forecast.enough_days, today).swap_remove(at.store_id)
+    else never_stocked(range.item_count())
+  (range, forecast, items)
 }
 
 // A store's demand depends only on the others' total sales and days. So this returns its own rows,
@@ -64,7 +85,55 @@ fn rows_for(at: AtStore, edit tx: Tx, style_id: Int, today: Date) -> List<StockR
       """)
 }
 
-fn of_rows(range: Range, rows: [StockRow], today: Date) -> Map<Int, List<ItemSurvey>> {
+// Makes a row of stock into one for each of its spells, with a `start_day` and an `end_day`. If it
+// has stock, its last spell has gone on through today.
+fn spells_by(today: Date) -> sql.Fragment<history.Spell> {
+  """
+    unnest(spell_starts) as start_day,
+    unnest(case when on_hand = 0 then spell_ends else trim_array(spell_ends, 1)
+      || greatest(spell_ends[cardinality(spell_ends)], {today.day_number() + 1}::int) end) as end_day
+    """
+}
+
+data WeightRow is Row { store_id: Int, color: Text, size: Text, weight: Weight }
+data Span is Row { first: Int, last: Date }
+
+// Weighs the days on which each item was available, and adds up the stores that `counted_as` gives
+// the same id. With no curve it returns nothing, since the rows' own counts of days are enough.
+fn weigh(
+  edit tx: Tx,
+  style_id: Int,
+  curve: [Step],
+  today: Date,
+  counted_as: sql.Fragment<WeightRow>,
+) -> List<WeightRow> {
+  if curve.is_empty() { return [] }
+  stock = access.chain_stock().where("style_id = {style_id}")
+  Span { first, last } = tx.one<Span>("""
+    select min(spell_starts[1]) as first, greatest(max(last_day), {today}::date) as last
+    from {stock} group by style_id
+    """)
+    else return []
+
+  // A chain can have millions of spells. With these, each takes two lookups, whatever the curve.
+  running =
+    List.filled_by(last.day_number() + 2 - first, days => curves.weight(curve, first, first + days))
+  tx.all<WeightRow>("""
+    select store_id, color, size, sum(
+      ({running}::int[])[end_day - {first - 1}::int] - ({running}::int[])[start_day - {first - 1}::int]
+    ) as weight
+    from (select {counted_as} as store_id, color, size, {spells_by(today)} from {stock}) spell
+    group by store_id, color, size
+    """)
+}
+
+fn of_rows(
+  range: Range,
+  rows: [StockRow],
+  weights: [WeightRow],
+  enough_days: EnoughDays,
+  today: Date,
+) -> Map<Int, List<ItemSurvey>> {
   // No store is left out, and each item has the stock, sales and days of its own row.
   claim is_survey_of(result, range, rows, today)
 
@@ -82,13 +151,25 @@ fn of_rows(range: Range, rows: [StockRow], today: Date) -> Map<Int, List<ItemSur
 
     edit items = stores.get_or_insert_by(row.store_id, () => never_stocked(count))
     items[item].on_hand = row.summary.on_hand
+    days_available = row.summary.days_available_by(today)
     items[item].selling = Selling {
       net_sold: row.summary.net_sold,
-      days_available: row.summary.days_available_by(today),
+      days_available,
+      weight: days_available * curves.ordinary,
     }
   }
 
-  rates = demand.daily_rates(stores.map((_, items) => items.map(item => item.selling)), count)
+  for row in weights {
+    item = range.item(row.color, row.size) else panic("stock is only recorded for a style's items")
+    edit items = stores.get(row.store_id) else panic("the same rows of stock were weighed")
+    items[item].selling.weight = row.weight
+  }
+
+  rates = demand.daily_rates(
+    stores.map((_, items) => items.map(item => item.selling)),
+    count,
+    enough_days,
+  )
   for index, store_id in stores.keys() {
     invariant is_survey_of(stores, range, rows, today)
 
