@@ -21,6 +21,7 @@ import ./stock
 import ./styles
 import ./accounts
 import ./stores
+import ./trends
 
 // Whichever route takes pieces out of a store for a transfer, they're exactly a parcel that the
 // rules accepted from that store, in the same transaction.
@@ -44,6 +45,7 @@ fn add_routes(edit router: http.Router<Text>) {
   accounts.add_routes(edit router)
   styles.add_routes(edit router)
   forecasts.add_routes(edit router)
+  trends.add_routes(edit router)
   stock.add_routes(edit router)
   plans.add_routes(edit router)
   approval.add_routes(edit router)

@@ -180,6 +180,7 @@ fn set_up_stores(name: Str) -> Customer {
       "PATCH /styles/:style_id",
       "/styles/:style_id/plan",
       "/styles/:style_id/forecast",
+      "/styles/:style_id/trend",
     ],
   }
 }

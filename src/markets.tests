@@ -269,6 +269,17 @@ fn Season.compare_stock(self, style: Int) {
   }
 }
 
+fn Season.compare_trend(self, style: Int) {
+  shown = json.parse(admin().get("/styles/{style + 1}/trend").body)
+  for week in 0..26 {
+    (found, first) = (shown.at("weeks").item(week), @chain.today - 182 + 7 * week)
+    (net_sold, usual) = @chain.week(style, first)
+    expect found.at("from").text() == date(first) and found.at("net_sold").int() == net_sold
+    expect found.at("percent").opt_int()
+      == if usual == 0.0 { none } else { (F64(max(net_sold, 0)) / usual * 100.0).round().to_int() }
+  }
+}
+
 // Returns the kinds of thing that happened.
 fn play_season(seed: Int, has_forecasts: Bool) -> Set<Text> {
   var season = Season.begin(seed)
@@ -292,6 +303,7 @@ fn play_season(seed: Int, has_forecasts: Bool) -> Set<Text> {
   }
 
   season.compare_stock(0)
+  for style in 0..2 { season.compare_trend(style) }
   season.seen
 }
 

@@ -109,19 +109,42 @@ fn chain_rate(shelves: [List<Shelf>], item: Int) -> F64 {
   if days == 0.0 { 0.0 } else { shelves.sum(store => sold(store[item])) / days }
 }
 
-pub fn daily_demand(shelves: [List<Shelf>], store: Int, item: Int, enough_days: Int) -> F64 {
-  own = shelves[store][item]
-  if own.hundredths >= enough_days * 100 { return sold(own) / (F64(own.hundredths) / 100.0) }
-  if shelves[store].all(shelf => shelf.days_available == 0) { return 0.0 }
-
+fn pace(shelves: [List<Shelf>], store: Int) -> F64 {
   var actual = 1.0, usual = 1.0
   for other, shelf in shelves[store] {
     actual += sold(shelf)
     usual += chain_rate(shelves, other) * (F64(shelf.hundredths) / 100.0)
   }
 
+  actual / usual
+}
+
+pub fn daily_demand(shelves: [List<Shelf>], store: Int, item: Int, enough_days: Int) -> F64 {
+  own = shelves[store][item]
+  if own.hundredths >= enough_days * 100 { return sold(own) / (F64(own.hundredths) / 100.0) }
+  if shelves[store].all(shelf => shelf.days_available == 0) { return 0.0 }
   rest = F64(enough_days * 100 - own.hundredths) / 100.0
-  (sold(own) + rest * (chain_rate(shelves, item) * (actual / usual))) / F64(enough_days)
+  (sold(own) + rest * (chain_rate(shelves, item) * pace(shelves, store))) / F64(enough_days)
+}
+
+// The net sales and the usual sales of the seven days from `first`.
+pub fn Chain.week(self, style: Int, first: Int) -> (Int, F64) {
+  var plain = copy self
+  plain.styles[style].curve = []
+  shelves = plain.shelves(style)
+  plain.today = first - 1
+  before = plain.shelves(style)
+  plain.today = first + 6
+  var usual = 0.0
+  for store, items in plain.shelves(style) {
+    for item, after in items {
+      days = after.days_available - before[store][item].days_available
+      usual += F64(days) * chain_rate(shelves, item) * pace(shelves, store)
+    }
+  }
+
+  moved = @movements.filter(each => each.style == style and first <= each.day <= first + 6)
+  (moved.sum(each => each.sold), usual)
 }
 
 // ## The rules

@@ -5,7 +5,7 @@ import time { Date }
 import server/db { Tx }
 import server/http
 import server/slots
-import ./access { AtStore }
+import ./access { AtStore, Merchandiser }
 import ./curves { Step, Weight }
 import ./demand { Selling }
 import ./forecasts { EnoughDays, Forecast }
@@ -78,11 +78,14 @@ fn rows_for(at: AtStore, edit tx: Tx, style_id: Int, today: Date) -> List<StockR
     + tx.all<StockRow>("""
       select 0 as store_id, style_id, color, size, 0 as on_hand, max(last_day) as last_day,
         sum(greatest(net_sold, 0))::bigint as net_sold,
-        sum(days_available
-          + case when on_hand > 0 then greatest({today}::date - last_day, 0) else 0 end
-        )::bigint as days_available
+        sum({days_available_by(today)})::bigint as days_available
       from {stock} where store_id <> {at.store_id} group by style_id, color, size
       """)
+}
+
+// Summary.days_available_by, for a row of stock.
+fn days_available_by(today: Date) -> sql.Fragment<Summary> {
+  "(days_available + case when on_hand > 0 then greatest({today}::date - last_day, 0) else 0 end)"
 }
 
 // Makes a row of stock into one for each of its spells, with a `start_day` and an `end_day`. If it
@@ -124,6 +127,36 @@ fn weigh(
     ) as weight
     from (select {counted_as} as store_id, color, size, {spells_by(today)} from {stock}) spell
     group by store_id, color, size
+    """)
+}
+
+// What would usually be sold in a day, of all the stores' items that have this spell.
+pub data UsualSales is Row { start_day: Int, end_day: Int, daily: F64 }
+
+// Covers the days from `first` on. The chain's rate and a store's pace are those of demand.stet
+// with no curve. The database works them out, since reading every store's rows would hold up a
+// core's tills.
+pub fn usual_sales(
+  _: Merchandiser,
+  edit tx: Tx,
+  style_id: Int,
+  first: Date,
+  today: Date,
+) -> List<UsualSales> {
+  tx.all<UsualSales>("""
+    with shelf as (
+      select store_id, color, size, on_hand, spell_starts, spell_ends,
+        greatest(net_sold, 0)::float8 as sold, {days_available_by(today)}::float8 as days
+      from {access.chain_stock()} where style_id = {style_id}
+    ), rated as (
+      select *, sum(sold) over by_item / sum(days) over by_item as rate
+      from shelf window by_item as (partition by color, size)
+    ), paced as (
+      select *, (1 + sum(sold) over by_store) / (1 + sum(rate * days) over by_store) as pace
+      from rated window by_store as (partition by store_id))
+    select greatest(start_day, {first.day_number()}) as start_day, end_day, sum(daily) as daily
+    from (select rate * pace as daily, {spells_by(today)} from paced) spell
+    where end_day > {first.day_number()} group by 1, 2 order by 1, 2
     """)
 }
 

@@ -1,0 +1,65 @@
+// Shows a merchandiser how a style's season has gone, week by week.
+import error
+import json { Json }
+import sql { Row }
+import time { Date }
+import server/db { Tx }
+import server/http
+import server/slots
+import server/verbs { Verbs }
+import ./access { Merchandiser }
+import ./ledger
+import ./styles
+import ./survey
+
+pub fn add_routes(edit router: http.Router<Text>) {
+  router.with(http.Options { time_limit: 1m }, group => {
+    group.read("GET /styles/:style_id/trend", show_trend)
+  })
+}
+
+const week_count = 26
+
+// Each holds a connection to the database for seconds, so callers take turns.
+const max_trends_at_once = 2
+
+data Week { from: Date, net_sold: Int, percent: F64? }
+Week is Json { writes_null = true }
+
+data Trend is Json { weeks: List<Week> }
+
+fn show_trend(merchandiser: Merchandiser, style_id: Int) -> Trend {
+  slots.run_when_free("trends", () => max_trends_at_once, 25s, () => {
+    db.snapshot(tx => trend_of(merchandiser, edit tx, style_id, ledger.today()))
+  }) else fail error.new(429, "Too many trends are being read. Try again.", code: "busy")
+}
+
+data DaySales is Row { day: Date, net_sold: Int }
+
+fn trend_of(merchandiser: Merchandiser, edit tx: Tx, style_id: Int, today: Date) -> Trend {
+  _ = error.found(styles.find(edit tx, style_id))
+  first = Date.from_day_number(today.day_number() - 7 * week_count)
+  spells = survey.usual_sales(merchandiser, edit tx, style_id, first, today)
+  sales = tx.all<DaySales>("""
+    select day, sum(net_sold)::bigint as net_sold from {access.all_movements(merchandiser)}
+    where style_id = {style_id} and day >= {first}::date group by day
+    """)
+
+  Trend {
+    weeks: List.filled_by(week_count, week => {
+      start = first.day_number() + 7 * week
+      end = start + 7
+      net_sold =
+        sales.filter(each => start <= each.day.day_number() < end).sum(each => each.net_sold)
+      usual = spells.sum(
+        each => each.daily * F64(max(min(each.end_day, end) - max(each.start_day, start), 0))
+      )
+      Week { from: Date.from_day_number(start), net_sold, percent: percent_of(net_sold, usual) }
+    }),
+  }
+}
+
+// It's a whole number, but tiny usual sales could make it too large for an Int.
+fn percent_of(net_sold: Int, usual: F64) -> F64? {
+  if usual == 0.0 { none } else { (F64(max(net_sold, 0)) * 100.0 / usual).round() }
+}

@@ -1,0 +1,75 @@
+import keys
+import tasks
+import server/scenarios { wait }
+import ./scenes { admin, date, record, with_server }
+
+with scenarios
+with Keys, keys.KeyChecks = scenes.test_keys()
+with slots.Slots = slots.SlotTable.new()  // The server shares these, so a test can take its turns.
+
+const path: Str = "/styles/1/trend"
+
+// The weeks before these have no sales, and no usual sales.
+fn expect_last_weeks(last: [(Int, Str)]) {
+  weeks = List.filled_by(26, week => {
+    (net_sold, percent) = last.get(week + last.size - 26) else (0, "null")
+    "\{\"from\":\"{date(7 * week - 182)}\",\"net_sold\":{net_sold},\"percent\":{percent}}"
+  })
+
+  expect admin().get(path).json_at("weeks") == "[{weeks.join(",")}]"
+}
+
+test "a trend compares each week's sales with its usual ones, whatever the forecast" {
+  with_server(() => {
+    scenes.sell_out_a_and_b()
+    if each(false, true) { scenes.set_curve([(-29, 200), (-19, 0), (-3, 50)], 40) }
+    expect_last_weeks([(0, "0"), (0, "0"), (12, "483"), (0, "0"), (0, "0")])
+    expect record(admin(), 2, "return", "blue S 1", date(-1)).status() == 204
+    expect_last_weeks([(0, "0"), (0, "0"), (12, "483"), (0, "0"), (-1, "0")])
+  })
+}
+
+test "sales outside the weeks count only toward the usual rate, and a sold-out week is null" {
+  with_server(() => {
+    scenes.three_stores([])
+    expect_last_weeks([])
+    for (day, count) in [(-183, 20), (-182, 1), (-1, 8), (0, 3)] {
+      for kind in ["delivery", "sale"] {
+        expect record(admin(), 1, kind, "blue S {count}", date(day)).status() == 204
+      }
+    }
+
+    // That's 8 a day, so the first week is at 12.5%.
+    var weeks: List<(Int, Str)> = List.filled(26, (0, "null"))
+    weeks[0] = (1, "13")
+    weeks[25] = (8, "100")
+    expect_last_weeks(weeks)
+  })
+}
+
+test "a trend is for merchandisers, and for a style that exists" {
+  with_server(() => {
+    expect admin().get(path).status() == 404
+    scenes.three_stores([])
+    expect scenes.hire("ann", 1).get(path).status() == 403
+  })
+}
+
+test "trends take turns, and tills and looks at stock don't wait for them" {
+  with_server(() => {
+    scenes.three_stores([])
+    _ = tasks.map_index(max_trends_at_once + 1, at => {
+      if at < max_trends_at_once {
+        _ = slots.run_when_free("trends", () => max_trends_at_once, 1s, () => wait(2m))
+      } else {
+        wait(1s)
+        began = Clock.now()
+        expect record(admin(), 1, "delivery", "blue S 1").status() == 204
+        expect admin().get("/stores/1/styles/1").status() == 200 and Clock.now() - began < 1s
+        expect admin().get(path).text_at("code") == "busy" and 25s <= Clock.now() - began < 26s
+      }
+    })
+
+    expect admin().get(path).status() == 200
+  })
+}
