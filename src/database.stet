@@ -404,7 +404,7 @@ pub Migrations is db.Schema {
       "spells_from_movements",
       """
         create function spells_from_movements(shelf stock, out starts integer[], out ends integer[])
-        language plpgsql stable as $$
+        language plpgsql stable set plan_cache_mode = force_generic_plan as $$
         begin
           select array_agg(number order by number) filter (where is_first),
             array_agg(number + 1 order by number) filter (where is_last)
@@ -449,27 +449,27 @@ pub Migrations is db.Schema {
     db.step(
       "create_spells_filled",
       """
-        create table spells_filled (
-          after_style bigint, after_store bigint, last_style bigint, last_store bigint);
-        insert into spells_filled values (0, 0, 0, 0)
+        create table spells_filled (last_style bigint, last_store bigint);
+        insert into spells_filled values (0, 0)
         """,
     ).ignorable(),
+
+    // Each batch is one style at one store. It can't see a movement that's committed meanwhile, so
+    // it leaves alone a row that has been given its spells.
     db.step(
       "fill_spells",
       """
         with batch as (
-          update spells_filled set after_style = last_style, after_store = last_store,
-            (last_style, last_store) = (
-              select * from (
-                select style_id, store_id from stock where (style_id, store_id) > (last_style, last_store)
-                order by style_id, store_id limit 1000) ahead
-              order by style_id desc, store_id desc limit 1)
-          where (last_style, last_store) < (
-            select style_id, store_id from stock order by style_id desc, store_id desc limit 1)
-          returning *)
+          update spells_filled set last_style = style_id, last_store = store_id
+          from (
+            select style_id, store_id from stock
+            where (style_id, store_id)
+              > ((select last_style from spells_filled), (select last_store from spells_filled))
+            order by style_id, store_id limit 1) ahead
+          returning style_id, store_id)
         update stock set (spell_starts, spell_ends) = (select * from spells_from_movements(stock))
-        where (style_id, store_id) > ((select after_style from batch), (select after_store from batch))
-          and (style_id, store_id) <= ((select last_style from batch), (select last_store from batch))
+        where style_id = (select style_id from batch) and store_id = (select store_id from batch)
+          and cardinality(spell_starts) = 0
         """,
     )
       .repeat_until_done()

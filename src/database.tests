@@ -278,10 +278,10 @@ fn saved_spells() -> List<Text> {
     .map(row => row[0] else "some with none")
 }
 
-// Two styles at 700 stores, which is more than one batch. Each row has the same history.
+// Two styles at three stores, which is six batches. Each row has the same history.
 const old_rows: Sql = """
   insert into store (name, parcel_cents, piece_cents, transit_days)
-  select number, 800, 50, 2 from generate_series(1, 700) number;
+  select number, 800, 50, 2 from generate_series(1, 3) number;
   insert into style (name, colors, sizes, core_sizes, price_cents, leftover_cents, season_ends)
   select number, array['blue'], array['M'], array['M'], 4000, 1000, '2027-12-31'
   from generate_series(1, 2) number;
@@ -294,6 +294,16 @@ const old_rows: Sql = """
     (values (20, 2), (23, -1), (0, 2), (3, -2), (4, 1), (5, -1), (7, 1), (7, -1)) moved (days, change)
   """
 
+fn late_delivery() -> List<sql.Statement> {
+  [
+    """
+      insert into movement (style_id, store_id, color, size, day, kind, change, net_sold, account_id)
+      values (1, 2, 'blue', 'M', '2027-02-16', 'delivery', 1, 0, 1)
+      """,
+    "update stock set on_hand = 2, days_available = 16 where style_id = 1 and store_id = 2",
+  ]
+}
+
 test "an older build's rows get the spells that the ledger would give them" {
   set_time_limit(5m)
   steps = Migrations.steps
@@ -302,19 +312,35 @@ test "an older build's rows get the spells that the ledger would give them" {
 
   // It wrote them before the upgrade, or while it was still serving afterward.
   test_db.run(main.main, steps[..each(upgrade, steps.size)], inserts: [old_rows], () => {
-    expect saved_spells() == ["1400 with 0..6 7..8 20..24"]
+    expect saved_spells() == ["6 with 0..6 7..8 20..24"]
     expect record(admin(), 1, "delivery", "blue M 1", "2027-02-24").status() == 204
-    expect saved_spells() == ["1400 with 0..6 7..8 20..24"]
+    expect saved_spells() == ["6 with 0..6 7..8 20..24"]
 
     // Each build records the same late delivery, at a store of its own.
     expect record(admin(), 1, "delivery", "blue M 1", "2027-02-16").status() == 204
+    expect outcome_of(late_delivery()) == "saved"
+    expect saved_spells() == ["2 with 0..6 7..8 15..24", "4 with 0..6 7..8 20..24"]
+  })
+}
+
+test "the upgrade doesn't overwrite the spells of a row that's written while it waits for it" {
+  set_time_limit(5m)
+  test_db.run(main.main, Migrations.steps, inserts: [old_rows], () => {
     expect outcome_of([
-      """
-        insert into movement (style_id, store_id, color, size, day, kind, change, net_sold, account_id)
-        values (1, 2, 'blue', 'M', '2027-02-16', 'delivery', 1, 0, 1)
-        """,
-      "update stock set on_hand = 2, days_available = 16 where style_id = 1 and store_id = 2",
+      "update stock set spell_starts = array[]::int[], spell_ends = array[]::int[]",
     ]) == "saved"
-    expect saved_spells() == ["2 with 0..6 7..8 15..24", "1398 with 0..6 7..8 20..24"]
+
+    // The server fills them again as it restarts.
+    scenarios.kill()
+    expect refusal_of("delete from st_step where name ~ 'spells_filled|fill_spells'") == "saved"
+    (is_saved, _) = tasks.all(
+      () => scenes.commits_after(2s, db.all_serializable(), late_delivery()),
+      () => {
+        scenarios.wait(1s)
+        scenarios.start([])
+      },
+    )
+
+    expect is_saved and saved_spells() == ["1 with 0..6 7..8 15..24", "5 with 0..6 7..8 20..24"]
   })
 }
