@@ -466,10 +466,12 @@ pub Migrations is db.Schema {
             where (style_id, store_id)
               > ((select last_style from spells_filled), (select last_store from spells_filled))
             order by style_id, store_id limit 1) ahead
-          returning style_id, store_id)
-        update stock set (spell_starts, spell_ends) = (select * from spells_from_movements(stock))
-        where style_id = (select style_id from batch) and store_id = (select store_id from batch)
-          and cardinality(spell_starts) = 0
+          returning style_id, store_id
+        ), filled as (
+          update stock set (spell_starts, spell_ends) = (select * from spells_from_movements(stock))
+          where style_id = (select style_id from batch) and store_id = (select store_id from batch)
+            and cardinality(spell_starts) = 0)
+        select * from batch
         """,
     )
       .repeat_until_done()

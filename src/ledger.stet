@@ -64,9 +64,15 @@ data NewMovement is Row {
 
 data ItemDay is Row { color: Text, size: Text, total: DayTotal }
 
-pub data StockRow is Row { store_id: Int, style_id: Int, color: Text, size: Text, summary: Summary }
-
-data SavedStock is Row { row: StockRow, spell_starts: List<Int>, spell_ends: List<Int> }
+data StockRow is Row {
+  store_id: Int,
+  style_id: Int,
+  color: Text,
+  size: Text,
+  summary: Summary,
+  spell_starts: List<Int>,
+  spell_ends: List<Int>,
+}
 
 fn refresh_stock(edit tx: Tx, at: AtStore, style_id: Int, lines: [Line]) {
   (colors, sizes) = (lines.map(line => line.color), lines.map(line => line.size))
@@ -78,7 +84,7 @@ fn refresh_stock(edit tx: Tx, at: AtStore, style_id: Int, lines: [Line]) {
     group by color, size, day order by color, size, day
     """)
 
-  var rows = List<SavedStock>()
+  var rows = List<StockRow>()
   for days in item_days.chunks_by(each => (each.color[..], each.size[..])) {
     (color, size) = (days[0].color, days[0].size)
     totals = days.map(each => each.total)
@@ -89,8 +95,12 @@ fn refresh_stock(edit tx: Tx, at: AtStore, style_id: Int, lines: [Line]) {
     }
 
     spells = history.spells_of(totals)
-    rows.push(SavedStock {
-      row: StockRow { store_id: at.store_id, style_id, color, size, summary },
+    rows.push(StockRow {
+      store_id: at.store_id,
+      style_id,
+      color,
+      size,
+      summary,
       spell_starts: spells.map(spell => spell.start),
       spell_ends: spells.map(spell => spell.end),
     })

@@ -4,13 +4,13 @@ import sql { Row }
 import time { Date }
 import server/db { Tx }
 import server/http
+import server/row { required }
 import server/slots
 import ./access { AtStore, Merchandiser }
 import ./curves { Step, Weight }
 import ./demand { Selling }
 import ./forecasts { EnoughDays, Forecast }
 import ./history { Summary }
-import ./ledger { StockRow }
 import ./styles { Range, Style }
 import ./values { Pieces }
 
@@ -21,8 +21,9 @@ pub const route_options = http.Options { cpu: 2s }
 const max_looks_at_once = 3
 
 // This leaves out a row's spells, which grow with its history.
-const stock_columns: Sql =
-  "store_id, style_id, color, size, on_hand, net_sold, days_available, last_day"
+const stock_columns: Sql = "store_id, color, size, on_hand, net_sold, days_available, last_day"
+
+data WeighedRow is Row { store_id: Int, color: Text, size: Text, summary: Summary, weight: Weight }
 
 pub data ItemSurvey { on_hand: Pieces, selling: Selling, daily_demand: F64 }
 
@@ -34,53 +35,52 @@ pub fn of_style(
   forecast: Forecast,
   today: Date,
 ) -> Map<Int, List<ItemSurvey>> {
-  rows = tx.all<StockRow>(
-    "select {stock_columns} from {access.chain_stock()} where style_id = {style.id} order by store_id"
-  )
+  weight = weight_by(edit tx, style.id, forecast.curve, today)
+  rows = tx.all<WeighedRow>("""
+    select {stock_columns}, {weight} as weight from {access.chain_stock()}
+    where style_id = {style.id} order by store_id
+    """)
 
-  weights = weigh(edit tx, style.id, forecast.curve, today, "store_id")
-  of_rows(style.range.value, rows, weights, forecast.enough_days, today)
+  of_rows(style.range.value, rows, forecast.enough_days, today)
 }
 
 // One store's part of a survey. Any of its staff may ask for this, so callers take turns.
 pub fn of_store(at: AtStore, style_id: Int, today: Date) -> (Range, Forecast, List<ItemSurvey>) {
-  (style, forecast, rows, weights) = slots.run_when_free(
-    "looks",
-    () => max_looks_at_once,
-    25s,
-    () => {
-      db.snapshot(tx => {
-        found = error.found(styles.find(edit tx, style_id))
-        current = forecasts.of_style(edit tx, style_id)
-        own_or_others: sql.Fragment<WeightRow> =
-          "case when store_id = {at.store_id} then store_id else 0 end"
-        (
-          found,
-          current,
-          rows_for(at, edit tx, style_id, today),
-          weigh(edit tx, style_id, current.curve, today, own_or_others),
-        )
-      })
-    },
-  ) else fail error.new(429, "Too many stores are looking at their stock. Try again.", code: "busy")
+  found = slots.run_when_free("looks", () => max_looks_at_once, 25s, () => {
+    db.snapshot(tx => {
+      style = error.found(styles.find(edit tx, style_id))
+      forecast = forecasts.of_style(edit tx, style_id)
+      (style.range.value, forecast, rows_for(at, edit tx, style_id, forecast.curve, today))
+    })
+  })
+    else fail error.new(429, "Too many stores are looking at their stock. Try again.", code: "busy")
 
-  range = style.range.value
-  items = of_rows(range, rows, weights, forecast.enough_days, today).swap_remove(at.store_id)
+  (range, forecast, rows) = found
+  items = of_rows(range, rows, forecast.enough_days, today).swap_remove(at.store_id)
     else never_stocked(range.item_count())
   (range, forecast, items)
 }
 
 // A store's demand depends only on the others' total sales and days. So this returns its own rows,
 // and those totals as the rows of a store 0.
-fn rows_for(at: AtStore, edit tx: Tx, style_id: Int, today: Date) -> List<StockRow> {
+fn rows_for(
+  at: AtStore,
+  edit tx: Tx,
+  style_id: Int,
+  curve: [Step],
+  today: Date,
+) -> List<WeighedRow> {
   stock = access.chain_stock().where("style_id = {style_id}")
-  tx.all<StockRow>("select {stock_columns} from {stock} where store_id = {at.store_id}")
-    + tx.all<StockRow>("""
-      select 0 as store_id, style_id, color, size, 0 as on_hand, max(last_day) as last_day,
-        sum(greatest(net_sold, 0))::bigint as net_sold,
-        sum({days_available_by(today)})::bigint as days_available
-      from {stock} where store_id <> {at.store_id} group by style_id, color, size
-      """)
+  weight = weight_by(edit tx, style_id, curve, today)
+  own = tx.all<WeighedRow>(
+    "select {stock_columns}, {weight} as weight from {stock} where store_id = {at.store_id}"
+  )
+  own + tx.all<WeighedRow>("""
+    select 0 as store_id, color, size, 0 as on_hand, max(last_day) as last_day,
+      sum(greatest(net_sold, 0))::bigint as net_sold,
+      sum({days_available_by(today)})::bigint as days_available, sum({weight})::bigint as weight
+    from {stock} where store_id <> {at.store_id} group by color, size
+    """)
 }
 
 // Summary.days_available_by, for a row of stock.
@@ -92,42 +92,34 @@ fn days_available_by(today: Date) -> sql.Fragment<Summary> {
 // has stock, its last spell has gone on through today.
 fn spells_by(today: Date) -> sql.Fragment<history.Spell> {
   """
-    unnest(spell_starts) as start_day,
-    unnest(case when on_hand = 0 then spell_ends else trim_array(spell_ends, 1)
-      || greatest(spell_ends[cardinality(spell_ends)], {today.day_number() + 1}::int) end) as end_day
+    unnest(stock.spell_starts) as start_day,
+    unnest(case when stock.on_hand = 0 then stock.spell_ends else trim_array(stock.spell_ends, 1)
+      || greatest(stock.spell_ends[cardinality(stock.spell_ends)], {today.day_number() + 1}::int)
+    end) as end_day
     """
 }
 
-data WeightRow is Row { store_id: Int, color: Text, size: Text, weight: Weight }
 data Span is Row { first: Int, last: Date }
 
-// Weighs the days on which each item was available, and adds up the stores that `counted_as` gives
-// the same id. With no curve it returns nothing, since the rows' own counts of days are enough.
-fn weigh(
-  edit tx: Tx,
-  style_id: Int,
-  curve: [Step],
-  today: Date,
-  counted_as: sql.Fragment<WeightRow>,
-) -> List<WeightRow> {
-  if curve.is_empty() { return [] }
-  stock = access.chain_stock().where("style_id = {style_id}")
-  Span { first, last } = tx.one<Span>("""
-    select min(spell_starts[1]) as first, greatest(max(last_day), {today}::date) as last
-    from {stock} group by style_id
-    """)
-    else return []
+// The weight of the days on which a row of the style's stock was available.
+fn weight_by(edit tx: Tx, style_id: Int, curve: [Step], today: Date) -> sql.Fragment<WeighedRow> {
+  if curve.is_empty() { return "{days_available_by(today)} * {curves.ordinary}" }
+  Span { first, last } = required(tx.one<Span>("""
+    select least(min(spell_starts[1]), {today.day_number()}) as first,
+      greatest(max(last_day), {today}::date) as last
+    from {access.chain_stock()} where style_id = {style_id}
+    """))
 
-  // A chain can have millions of spells. With these, each takes two lookups, whatever the curve.
-  running =
+  // A chain can have millions of spells. With these running totals, which SQL numbers from 1, each
+  // takes two lookups, whatever the curve.
+  totals =
     List.filled_by(last.day_number() + 2 - first, days => curves.weight(curve, first, first + days))
-  tx.all<WeightRow>("""
-    select store_id, color, size, sum(
-      ({running}::int[])[end_day - {first - 1}::int] - ({running}::int[])[start_day - {first - 1}::int]
-    ) as weight
-    from (select {counted_as} as store_id, color, size, {spells_by(today)} from {stock}) spell
-    group by store_id, color, size
-    """)
+  """
+    coalesce((
+      select sum(
+        ({totals}::int[])[end_day - {first - 1}::int] - ({totals}::int[])[start_day - {first - 1}::int])
+      from (select {spells_by(today)}) spell), 0)
+    """
 }
 
 // What would usually be sold in a day, of all the stores' items that have this spell.
@@ -155,15 +147,14 @@ pub fn usual_sales(
       select *, (1 + sum(sold) over by_store) / (1 + sum(rate * days) over by_store) as pace
       from rated window by_store as (partition by store_id))
     select greatest(start_day, {first.day_number()}) as start_day, end_day, sum(daily) as daily
-    from (select rate * pace as daily, {spells_by(today)} from paced) spell
+    from (select rate * pace as daily, {spells_by(today)} from paced stock) spell
     where end_day > {first.day_number()} group by 1, 2 order by 1, 2
     """)
 }
 
 fn of_rows(
   range: Range,
-  rows: [StockRow],
-  weights: [WeightRow],
+  rows: [WeighedRow],
   enough_days: EnoughDays,
   today: Date,
 ) -> Map<Int, List<ItemSurvey>> {
@@ -184,18 +175,11 @@ fn of_rows(
 
     edit items = stores.get_or_insert_by(row.store_id, () => never_stocked(count))
     items[item].on_hand = row.summary.on_hand
-    days_available = row.summary.days_available_by(today)
     items[item].selling = Selling {
       net_sold: row.summary.net_sold,
-      days_available,
-      weight: days_available * curves.ordinary,
+      days_available: row.summary.days_available_by(today),
+      weight: row.weight,
     }
-  }
-
-  for row in weights {
-    item = range.item(row.color, row.size) else panic("stock is only recorded for a style's items")
-    edit items = stores.get(row.store_id) else panic("the same rows of stock were weighed")
-    items[item].selling.weight = row.weight
   }
 
   rates = demand.daily_rates(
@@ -220,13 +204,15 @@ fn never_stocked(item_count: Size) -> List<ItemSurvey> {
 spec fn is_survey_of(
   stores: Map<Int, List<ItemSurvey>>,
   range: Range,
-  rows: [StockRow],
+  rows: [WeighedRow],
   today: Date,
 ) -> Bool {
   (every row in rows { stores.has(row.store_id) }) and every store_id, items in stores {
     items.size == range.colors.size * range.sizes.size and every item, found in items {
       (any row in rows {
-        is_row_of(row, range, store_id, item) and has_figures(found, row.summary, today)
+        is_row_of(row, range, store_id, item)
+          and has_figures(found, row.summary, today)
+          and found.selling.weight == row.weight
       })
         or (found.on_hand == 0
           and found.selling == Selling {}
@@ -235,7 +221,7 @@ spec fn is_survey_of(
   }
 }
 
-spec fn is_row_of(row: StockRow, range: Range, store_id: Int, item: Size) -> Bool {
+spec fn is_row_of(row: WeighedRow, range: Range, store_id: Int, item: Size) -> Bool {
   row.store_id == store_id and row.color == range.color_of(item) and row.size == range.size_of(item)
 }
 
