@@ -90,7 +90,10 @@ fn accept_today(
       }
   }
 
-  var market = markets.load(merchandiser, edit tx, style, today)
+  // The longer this takes, the likelier it is to lose to the tills, so it reads only its own
+  // stores.
+  store_ids = stored.map(each => each.row.value.from_store_id) + [found.to_store_id]
+  var market = markets.load(merchandiser, edit tx, style, today, only: store_ids)
   transfers = stored.map(each => Transfer {
     donor: markets.position_of(market, each.row.value.from_store_id),
     parcel: markets.parcel_of(style.range.value, each.lines),

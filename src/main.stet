@@ -27,7 +27,7 @@ import ./trends
 // rules accepted from that store, in the same transaction.
 claim before ledger.record(_, at, entry) inside db.change {
   if entry.kind is :transfer_out {
-    any markets.load(_, _, style, today) returned _ {
+    any markets.load(_, _, style, today, _) returned _ {
       entry.style_id == style.id
         and entry.day == today
         and any proposal.accept(_, _) returned accepted {

@@ -13,10 +13,16 @@ import ./survey { ItemSurvey }
 import ./transfer { Activity, Demand, Parcel, Shop, Slot, per_piece }
 import ./values { Pieces, max_pieces }
 
-// Has a shop for each store that has ever had the style.
-pub fn load(merchandiser: Merchandiser, edit tx: Tx, style: Style, today: Date) -> Market {
+// Has a shop for each store that has ever had the style, or `only` for some of those.
+pub fn load(
+  merchandiser: Merchandiser,
+  edit tx: Tx,
+  style: Style,
+  today: Date,
+  only: List<Int>? = none,
+) -> Market {
   forecast = forecasts.of_style(edit tx, style.id)
-  surveys = survey.of_style(edit tx, style, forecast, today)
+  surveys = survey.of_style(edit tx, style, forecast, today, only)
   under_way = tx.all<UnderWay>("""
     select from_store_id, to_store_id, status = 'sent' as is_sent
     from {access.all_transfers(merchandiser)}

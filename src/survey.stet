@@ -28,20 +28,27 @@ data WeighedRow is Row { store_id: Int, color: Text, size: Text, summary: Summar
 pub data ItemSurvey { on_hand: Pieces, selling: Selling, daily_demand: F64 }
 
 // Returns every item of the style, in the order of `Range.item`, for each store that has ever had
-// any. The stores are in order of their ids.
+// any, or `only` for some of those. The stores are in order of their ids.
 pub fn of_style(
   edit tx: Tx,
   style: Style,
   forecast: Forecast,
   today: Date,
+  only: List<Int>?,
 ) -> Map<Int, List<ItemSurvey>> {
-  weight = weight_by(edit tx, style.id, forecast.curve, today)
-  rows = tx.all<WeighedRow>("""
-    select {stock_columns}, {weight} as weight from {access.chain_stock()}
-    where style_id = {style.id} order by store_id
-    """)
+  rows = if only is some(store_ids) {
+    rows_for(store_ids, edit tx, style.id, forecast.curve, today)
+  } else {
+    weight = weight_by(edit tx, style.id, forecast.curve, today)
+    tx.all<WeighedRow>("""
+      select {stock_columns}, {weight} as weight from {access.chain_stock()}
+      where style_id = {style.id} order by store_id
+      """)
+  }
 
-  of_rows(style.range.value, rows, forecast.enough_days, today)
+  var stores = of_rows(style.range.value, rows, forecast.enough_days, today)
+  _ = stores.swap_remove(0)  // the other stores' totals, which come last
+  stores
 }
 
 // One store's part of a survey. Any of its staff may ask for this, so callers take turns.
@@ -50,7 +57,11 @@ pub fn of_store(at: AtStore, style_id: Int, today: Date) -> (Range, Forecast, Li
     db.snapshot(tx => {
       style = error.found(styles.find(edit tx, style_id))
       forecast = forecasts.of_style(edit tx, style_id)
-      (style.range.value, forecast, rows_for(at, edit tx, style_id, forecast.curve, today))
+      (
+        style.range.value,
+        forecast,
+        rows_for([at.store_id], edit tx, style_id, forecast.curve, today),
+      )
     })
   })
     else fail error.new(429, "Too many stores are looking at their stock. Try again.", code: "busy")
@@ -61,10 +72,10 @@ pub fn of_store(at: AtStore, style_id: Int, today: Date) -> (Range, Forecast, Li
   (range, forecast, items)
 }
 
-// A store's demand depends only on the others' total sales and days. So this returns its own rows,
-// and those totals as the rows of a store 0.
+// A store's demand depends only on the others' total sales and days. So this returns these stores'
+// rows, and those totals as the rows of a store 0.
 fn rows_for(
-  at: AtStore,
+  store_ids: [Int],
   edit tx: Tx,
   style_id: Int,
   curve: [Step],
@@ -73,13 +84,13 @@ fn rows_for(
   stock = access.chain_stock().where("style_id = {style_id}")
   weight = weight_by(edit tx, style_id, curve, today)
   own = tx.all<WeighedRow>(
-    "select {stock_columns}, {weight} as weight from {stock} where store_id = {at.store_id}"
+    "select {stock_columns}, {weight} as weight from {stock} where store_id = any({store_ids}) order by store_id"
   )
   own + tx.all<WeighedRow>("""
     select 0 as store_id, color, size, 0 as on_hand, max(last_day) as last_day,
       sum(greatest(net_sold, 0))::bigint as net_sold,
       sum({days_available_by(today)})::bigint as days_available, sum({weight})::bigint as weight
-    from {stock} where store_id <> {at.store_id} group by color, size
+    from {stock} where store_id <> all({store_ids}) group by color, size
     """)
 }
 
