@@ -71,6 +71,10 @@ pub fn main() {
   // Transactions behave as if they ran one at a time, across all copies of the server. So what a
   // handler has checked is still true when it commits.
   var opened = db.open_from_settings(db.all_serializable())
+
+  // An approval that keeps losing to the tills gets a try alone, but only if its tries are shorter
+  // than this. With a curve and a long history, they can take over the usual 2 s.
+  opened.max_write_pause = 5s
   opened.migrate<database.Migrations>()
 
   // Up to four cores serve requests. They share what's created above, and the database's
