@@ -1,7 +1,9 @@
 #!/usr/bin/env python3
 """Runs a chain through the built server: stock it, plan, approve while the tills ring, and deliver.
+Then give it a longer history and the longest curve, and plan and approve again.
 
-STORES sets the chain's size. The style always has the most items that one can have.
+STORES sets the chain's size. The style always has the most items that one can have. SELL_OUTS
+sets how many more times each item has sold out in that longer history.
 """
 import collections
 import concurrent.futures
@@ -17,6 +19,7 @@ import urllib.error
 import urllib.request
 
 STORES = int(os.environ.get("STORES", 40))
+SELL_OUTS = int(os.environ.get("SELL_OUTS", 2))
 LOOKS = 400 if STORES < 200 else 60  # enough to keep the server busy for a second or more
 TOKEN = "a token for the chain script"
 COLORS = [f"color {n}" for n in range(20)]
@@ -66,10 +69,11 @@ def shelf(store):
     return collections.Counter({(i["color"], i["size"]): i["on_hand"] for i in stock["items"]})
 
 
-def timed(label, work):
+def timed(label, work, limit=float("inf")):
     began = time.monotonic()
     result = work()
     print(f"{label}: {time.monotonic() - began:.2f} s", flush=True)
+    assert time.monotonic() - began < limit, f"{label} took over {limit} s"
     return result
 
 
@@ -127,7 +131,7 @@ def approve_while_selling(proposals, shelves):
     with concurrent.futures.ThreadPoolExecutor(8) as tills:
         rung = [tills.submit(record, store, "sale", {item: 1}) for store, item in sales]
         for p in proposals:
-            timed("approve", lambda: call("POST", f"/proposals/{p['id']}/approve"))
+            timed("approve", lambda: call("POST", f"/proposals/{p['id']}/approve"), 30)
         for sale in rung:
             sale.result()
     for store, item in sales:
@@ -151,6 +155,36 @@ def deliver(proposals, shelves):
         assert +shelf(p["to_store_id"]) == +shelves[p["to_store_id"]]
 
 
+def sell_out_earlier(store):
+    for n in range(SELL_OUTS):
+        record(store, "delivery", dict.fromkeys(ITEMS, 1), -70 - 9 * n - store % 4)
+        record(store, "sale", dict.fromkeys(ITEMS, 1), -68 - 9 * n)
+
+
+def forecast_while_delivering(shelves):
+    """Stores take in the same style meanwhile, and neither side may be turned away or held up."""
+    forecast = {
+        "enough_days": 120,
+        "curve": [{"from": day(4 * n - 200), "percent": 50 + n * 37 % 200} for n in range(60)],
+    }
+
+    def work():
+        trend = timed("trend", lambda: call("GET", "/styles/1/trend")[1], 30)
+        assert len(trend["weeks"]) == 26 and any(week["percent"] for week in trend["weeks"])
+        timed("set the forecast", lambda: call("POST", "/styles/1/forecast", forecast), 30)
+        assert call("GET", "/styles/1/forecast")[1] == forecast
+        timed("one store's demand, with a curve", lambda: shelf(1), 2)
+
+    with concurrent.futures.ThreadPoolExecutor(1) as merchandiser:
+        done = merchandiser.submit(work)
+        while not done.done():
+            store, item, began = rng.randint(1, STORES), rng.choice(ITEMS), time.monotonic()
+            record(store, "delivery", {item: 1})
+            assert time.monotonic() - began < 2, "a till was held up"
+            shelves[store][item] += 1
+        done.result()
+
+
 def run():
     shelves = timed("stock", stock_the_chain)
     if STORES == 1000:
@@ -168,6 +202,14 @@ def run():
     assert all(t["extra_margin_cents"] > t["shipping_cents"] for t in transfers)
     approve_while_selling(proposals[:5], shelves)
     timed("deliver", lambda: deliver(proposals[:5], shelves))
+
+    timed("a longer history", lambda: [sell_out_earlier(store) for store in shelves])
+    forecast_while_delivering(shelves)
+    _, plan = timed("plan, with a curve", lambda: call("POST", "/styles/1/plan"), 30)
+    proposals = [call("GET", f"/proposals/{number}")[1] for number in plan["proposal_ids"][:3]]
+    assert len(proposals) == 3
+    approve_while_selling(proposals, shelves)
+    timed("deliver", lambda: deliver(proposals, shelves))
 
 
 def wait_until_up():
