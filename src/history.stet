@@ -75,15 +75,49 @@ pub data Spell { start: Int, end: Int }
 
 // Which days `summarize` counted, so that they can be weighed by any curve that's set later.
 pub fn spells_of(totals: [DayTotal]) -> List<Spell> {
-  require is_in_order(totals)
+  require not totals.is_empty(), is_in_order(totals)
+
+  // Each available day up to the last movement is in a spell, no sold-out day is, and none is in
+  // two.
+  claim every day: Int {
+    has_day(result, day)
+      == (day <= totals[totals.size - 1].day.day_number() and is_available(totals, day))
+  }
+
+  claim are_apart(result)
 
   var spells = List<Spell>(), on_hand = 0
-  for total in totals {
+  for at, total in totals {
+    invariant on_hand == stock_after(totals[..at]) and are_apart(spells)
+    invariant spells.is_empty() == (at == 0)
+    invariant if at > 0 {
+      spells[spells.size - 1].end == totals[at - 1].day.day_number() + 1
+    }
+
+    invariant every each: Int {
+      has_day(spells, each)
+        == (at > 0 and each <= totals[at - 1].day.day_number() and is_available(totals, each))
+    }
+
     day = total.day.day_number()
+    prove every each: Int {
+      if each <= day and (at == 0 or each > totals[at - 1].day.day_number()) {
+        opening_stock(totals, each) == on_hand
+      }
+    }
+
+    spec before = spells
     if spells.last() is some(latest) and (on_hand > 0 or latest.end == day) {
       spells[spells.size - 1].end = day + 1
     } else {
       spells.push(Spell { start: day, end: day + 1 })
+    }
+
+    prove every each: Int {
+      has_day(spells, each)
+        == (has_day(before, each)
+          or each == day
+          or (at > 0 and on_hand > 0 and totals[at - 1].day.day_number() < each < day))
     }
 
     on_hand += total.change
@@ -133,6 +167,16 @@ spec fn opening_stock(totals: [DayTotal], day: Int) -> Int {
 // Stock is never below zero, so if a day begins with none and anything moves, some came in.
 spec fn is_available(totals: [DayTotal], day: Int) -> Bool {
   opening_stock(totals, day) > 0 or any total in totals { total.day.day_number() == day }
+}
+
+spec fn has_day(spells: [Spell], day: Int) -> Bool {
+  any spell in spells { spell.start <= day < spell.end }
+}
+
+spec fn are_apart(spells: [Spell]) -> Bool {
+  every later, spell in spells {
+    spell.start < spell.end and every earlier in 0..later { spells[earlier].end < spell.start }
+  }
 }
 
 spec fn available_days(totals: [DayTotal], last: Int) -> Int {
