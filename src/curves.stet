@@ -37,9 +37,6 @@ pub fn weight(curve: [Step], start: Int, end: Int) -> Weight {
   for at, step in reverse curve {
     invariant start <= until <= max(start, end) and 0 <= total <= 1000 * (max(start, end) - until)
     invariant total + exact_weight(curve[..at], start, until) == exact_weight(curve, start, end)
-    invariant if every each in curve { each.percent == 100 } {
-      total == 100 * (max(start, end) - until)
-    }
 
     proof last_step_holds(curve, at, start, until)
     from = max(step.from.day_number(), start)

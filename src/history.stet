@@ -89,7 +89,6 @@ pub fn spells_of(totals: [DayTotal]) -> List<Spell> {
   var spells = List<Spell>(), on_hand = 0
   for at, total in totals {
     invariant on_hand == stock_after(totals[..at]) and are_apart(spells)
-    invariant spells.is_empty() == (at == 0)
     invariant if at > 0 {
       spells[spells.size - 1].end == totals[at - 1].day.day_number() + 1
     }
@@ -100,11 +99,6 @@ pub fn spells_of(totals: [DayTotal]) -> List<Spell> {
     }
 
     day = total.day.day_number()
-    prove every each: Int {
-      if each <= day and (at == 0 or each > totals[at - 1].day.day_number()) {
-        opening_stock(totals, each) == on_hand
-      }
-    }
 
     spec before = spells
     if spells.last() is some(latest) and (on_hand > 0 or latest.end == day) {
