@@ -4,7 +4,8 @@ An HTTP service, on Postgres, that gathers leftover clothing into stores that ca
 record deliveries, sales and returns. The service estimates each store's demand by size, and proposes
 transfers that complete a set of core sizes or clear a style out of a store. A merchandiser approves
 them, and each store gets a packing list. A store is barred from receiving a style if it has no net
-sale of it, or was cleared of it and has had no delivery since. NOTES.md has the finer rules.
+sale of it, or was cleared of it and has had no delivery since. A merchandiser can also see a style's
+trend, and give it a forecast for the estimate to follow. NOTES.md has the finer rules.
 
 ## Running it
 Postgres 14 or later has to be installed. This starts a development database beside the server:
@@ -16,6 +17,10 @@ Postgres 14 or later has to be installed. This starts a development database bes
 In production, build it with `stet release`, and set DATABASE_URL, ADMIN_TOKEN and HOSTS (the names
 that it answers to). It listens on HOST and PORT, or 127.0.0.1:8080, and creates its own tables.
 Another role that writes transfers needs to read and write `transfer_turn` and `lines_added` too.
+
+On a database from before forecasts, the first start works out which days each item was available.
+That took about half a minute for a style at the limits, and the older build can serve meanwhile.
+It ignores forecasts, so stop it before you set one.
 
 ## An example
 York has only small shirts, which don't sell there. Leeds has sold out of them. In another shell with
@@ -46,6 +51,46 @@ api /stores/1/transfers/1/receive ''
 api /stores/1/styles/1          # Leeds has 8 small and 5 large
 ```
 
+## From the trend to a forecast
+With no forecast, a size is taken to sell as fast until the season ends as it has so far. If sales are
+fading, that promises too much. Start with the trend:
+
+```sh
+api /styles/1/trend
+```
+
+It has the last 26 weeks. Each `percent` compares the week's sales with what the stock on the shelves
+would usually have sold, so a week isn't marked down for sizes that were sold out. Say that it ends:
+
+| `from` | `net_sold` | `percent` |
+|-|-:|-:|
+| 35 days ago | 0 | null |
+| 28 days ago | 410 | 130 |
+| 21 days ago | 300 | 104 |
+| 14 days ago | 205 | 83 |
+| 7 days ago | 140 | 66 |
+
+1. Copy each week's `from` and `percent` as a step of the curve. Do copy the past, since that's what
+   discounts a size that sold out in a busy week. Leave out the null weeks, and use 1000 for any above
+   that. Days before the first step are at 100.
+2. Add steps for how you expect the rest to go. Here each week is a fifth down on the last. The last
+   step holds for good, and there can be 60.
+3. Choose `enough_days`, from 1 to 365. A size with fewer ordinary days than that at a store has the
+   rest filled in from the chain, where a day at 200 is two ordinary days. It starts at 7. Raise it if
+   stores sell only a few of each size, so that a few quick sales count for less.
+
+```sh
+step() { echo '{"from":"'$(day $1)'","percent":'$2'}'; }
+api /styles/1/forecast '{"enough_days":120,"curve":['"
+  $(step -28 130), $(step -21 104), $(step -14 83), $(step -7 66),
+  $(step 0 53), $(step 7 42), $(step 14 34), $(step 21 27)"']}'
+api /stores/1/styles/1          # weekly_demand follows it at once
+api /styles/1/plan ''           # open proposals keep their old figures, so plan again
+```
+
+Approval always goes by the latest forecast. A forecast never changes the trend, so come back each
+week and put the real figure in place of your guess.
+
 ## Routes
 Send a token as `Authorization: Bearer …`. ADMIN_TOKEN is the first merchandiser's. Send a write with
 an `Idempotency-Key` header to make it safe to retry for a day. A list takes `limit` and `after`, and
@@ -57,6 +102,8 @@ returns `items` and `next`. A failure has an `error`, and a conflict has a `code
 | `POST /accounts/:id/token` | Returns a new token, and ends the last. For the first merchandiser it's 409: change ADMIN_TOKEN and restart |
 | `POST /stores`, `GET /stores`, `PATCH /stores/:id` | `parcel_cents` and `piece_cents` are what it costs to send from the store. `transit_days` is how long a parcel takes to reach it |
 | `POST /styles`, `PATCH /styles/:id` | `price_cents`, `leftover_cents` (what an unsold piece fetches) and `season_ends` can be changed |
+| `POST`, `GET /styles/:id/forecast` | `enough_days`, and a `curve` of steps with rising `from` dates and a whole `percent` from 0 to 1000. Both are needed |
+| `GET /styles/:id/trend` | The 26 `weeks` that end yesterday. Callers take turns, and get 429 after waiting 25 s |
 | `POST /styles/:id/plan` | Replaces the style's open proposals. Each is the transfers to one store |
 | `GET /proposals`, `GET /proposals/:id` | Filter by `style_id`, or `status`: `proposed`, `approved`, `rejected` or `superseded` |
 | `POST /proposals/:id/approve`, `/reject` | Approval is 409 if the proposal breaks a rule on today's figures. Its `code` is `cannot_receive` if the receiver is barred |
@@ -90,9 +137,12 @@ covers the calls that don't panic, and can't see what a SQL statement reads or w
 **Proved of what goes into the check, and what comes out:**
 - An item's stock is the sum of its days' movements, and a history that ends any day below zero is
   refused. Its available days are exactly those that began with stock or on which any moved.
+- The spells that are worked out for a curve to weigh have just those days, up to the last movement,
+  and each day once. Saving them, and the query that weighs them, are only tested.
 - The step that builds the check's figures keeps the stock, core sizes, prices, shipping costs and
   parcels under way that it's given, each at its own store. Its demand runs over the days that are left
-  in the season. Giving it the right rows and date, the daily rate and the forecast are only tested.
+  in the season, each at the curve's percent, and a parcel misses its calendar days in transit. Giving
+  it the right rows, curve and date, the daily rate, and multiplying that by the days are only tested.
 - That step bars a store exactly if none of its items has a net sale, or it's among those that were
   found to have given up the style. Finding those, and whether they've been restocked, is only tested.
 - Approval checks those figures, unchanged, against the stores and lines of the proposal that it read.
@@ -113,7 +163,9 @@ covers the calls that don't panic, and can't see what a SQL statement reads or w
 **Only tested:**
 - The demand estimate, the queries, and saving the check's margins and purposes. Seasons of random
   trading are compared with a plain model, which has to agree on stock, days, demand, margins,
-  which approvals succeed, and which are refused for a barred store.
+  which approvals succeed, and which are refused for a barred store. That's done with no forecast and
+  with changing ones, and the trend is compared too.
+- That rows which an older build wrote, before or during the upgrade, get the right spells.
 - Who may do what. Store staff can't see a margin: the rows that their routes are given don't have
   one, and every reply to them is compared between two chains whose margins differ.
 - Retries, races and crashes. Recording a sale, planning, approving, rejecting, sending, canceling and
@@ -122,10 +174,16 @@ covers the calls that don't panic, and can't see what a SQL statement reads or w
 - The planner. It's greedy, so a better plan may exist. It's tested against trying every parcel
   between two stores, and that the check refuses nothing that it finds.
 - That a till doesn't wait for staff who are looking at stock, and that a plan is saved while stores
-  take deliveries. A look that has waited 25 seconds for its turn gets 429.
+  take deliveries. A look that has waited 25 seconds for its turn gets 429. That a trend is read and a
+  forecast set while stores take deliveries.
 - That the database keeps a transfer's total when two writers race. Pairs of whole and partial steps
   are overlapped while it's proposed, approved and sent.
 
-With 1,000 stores and 200 pairs of a color and a size, which are the limits, a plan took 12 to 18
-seconds on four cores. An approval took half a second, or up to two while tills were selling. Staff
-could look at that style's stock about 25 times a second in all (slow/largest-chain.sh).
+With 1,000 stores and 200 pairs of a color and a size, which are the limits, a plan took 11 to 18
+seconds on four cores. An approval took under half a second while tills were selling. Staff could
+look at that style's stock about 25 times a second in all. With 60 steps, and five spells in stock for
+each item, a look took 0.7 s, a trend 1.3 s and an approval 1 to 3 s (slow/largest-chain.sh).
+
+With a curve, those times grow with how often items sell out and come back. At 20 spells each, which is
+8 million movements, a look took 1 to 1.5 s. With the tills flat out, an approval then took 8 to 21 s,
+and they waited about 2 s for its last try.
