@@ -1,11 +1,11 @@
 # Notes
 
 ## Open questions about the spec
-- Should a plan clear a donor even if its last pieces add no margin? The forecast ticket says that "the
-  transfer" clears B's 8 S, for shipping of 1200. But in its cases 2 and 3, A can sell only 7 and 3. A new
-  plan has the ticket's margins, 21000 and 9000, and sends just those pieces, for 1150 and 950. It has
-  always done so for that demand, so sending 8 would break rule 13. A clearance that was planned before
-  the curve was set is approved with all 8, at those same margins.
+- What should a count do about parcels? Staff count "every piece that's in the building", but a
+  transfer's pieces leave the donor's stock on approval, before they're sent. Calling those `found` would
+  have them at both stores, against rule 2. So a count is compared with the stock plus the parcels still
+  to send. If it's short even of those parcels, rule 6 leaves nothing to write off, so it's 409 and the
+  donor cancels the transfer first. The ticket has no case for either.
 
 ## Rules that must always hold
 1. A donor store keeps every core size that it had, or gives up the style entirely.
@@ -27,6 +27,10 @@
     first, and whatever forecasts came before.
 13. With `enough_days` at 7 and every day at 100, every answer is as it is with no forecast set.
 14. A forecast never changes the trend, and setting one changes no proposal or parcel.
+15. A count is recorded whole or not at all, and changes no proposal or parcel.
+16. A count never changes what a store has sold, or the earlier days on which a size was available.
+17. The same count again, with nothing moved in between, records nothing.
+18. Only a count records a `found`.
 
 ## Other rules
 - Stock is gathered into fewer shops, each with a full range. The aim isn't fewer full ranges.
@@ -56,9 +60,16 @@
 - A return needn't match a sale at that store. A mistake is put right by an opposite movement, and a
   piece that's missing from a parcel is received and then written off. Give the correction the
   mistake's own day, or the days between count as available.
+- A count's `change` is what was counted, less the store's stock and its approved parcels that aren't yet
+  sent. Missing pieces are a `write_off` and extra ones a `found`, dated today. A change of 0 records
+  nothing, so counting 0 doesn't mean that a store has had the style.
+- A count with fewer of an item than those parcels hold is 409 `not_enough_stock`.
+- A parcel that's been sent is in neither store's count until it's received. A count takes the records
+  as complete, so a sale, delivery or receipt that's recorded after it moves the stock again.
 - A store has given up a style if it's the donor of a `clear_style` transfer that was approved and
   isn't canceled. It's restocked by a delivery of the style that's recorded after the approval, and
-  dated that day or later. A return, a sale, a write-off or another parcel's canceling doesn't restock it.
+  dated that day or later. A return, a sale, a write-off, a `found` or another parcel's canceling
+  doesn't restock it.
 - Clearances from before that rule count too, unless the store has since received a parcel of the style,
   even one that was still on its way at the upgrade.
 - A store can receive a style only while its `net_sold` is above zero for at least one color and size.
@@ -68,6 +79,7 @@
   would have had free for others. If a store is barred after that, approval refuses its proposal.
 - A plan asks a donor that keeps the style only for colors that the proposal completes: the missing
   core sizes, and any others of that color that pay.
+- A plan needn't clear a donor whose last pieces add no margin.
 - A proposal has one receiver and at most 10 donors, each with one transfer. It's approved or rejected
   as a whole. Each of its transfers has to pay by itself, on the demand that the earlier ones leave.
 - A plan's proposals can be approved in any order. One that's rejected may be proposed again.
