@@ -489,5 +489,20 @@ pub Migrations is db.Schema {
           curve jsonb not null)
         """,
     ),
+
+    // An older build can't list movements that include a `found`, so this isn't ignorable.
+    db.step(
+      "movement_may_be_found",
+      """
+        alter table movement drop constraint movement_suits_its_kind,
+          add constraint movement_suits_its_kind check (
+            (change > 0) = (kind in ('delivery', 'return', 'found', 'transfer_in', 'transfer_back'))
+            and net_sold = case when kind in ('sale', 'return') then -change else 0 end) not valid
+        """,
+    ),
+    db.step(
+      "validate_movement_may_be_found",
+      "alter table movement validate constraint movement_suits_its_kind",
+    ).ignorable(),
   ]
 }

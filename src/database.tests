@@ -154,7 +154,13 @@ test "a transfer can't be rewritten, or a movement be the opposite of its kind" 
       values (1, 1, 2, 1, 'approved', 'clear_style', 2, 1)
       """)
       .contains("transfer_begins_as_proposed")
-    for (kind, change, net_sold) in [("sale", 1, -1), ("sale", -1, 0), ("write_off", -1, 1)] {
+    for (kind, change, net_sold) in [
+      ("sale", 1, -1),
+      ("sale", -1, 0),
+      ("write_off", -1, 1),
+      ("found", -1, 0),
+      ("found", 1, -1),
+    ] {
       expect refusal_of("""
         insert into movement (style_id, store_id, color, size, day, kind, change, net_sold, account_id)
         values (1, 2, 'blue', 'S', current_date, {kind}, {change}, {net_sold}, 1)
@@ -320,6 +326,24 @@ test "an older build's rows get the spells that the ledger would give them" {
     expect record(admin(), 1, "delivery", "blue M 1", "2027-02-16").status() == 204
     expect outcome_of(late_delivery()) == "saved"
     expect saved_spells() == ["2 with 0..6 7..8 15..24", "4 with 0..6 7..8 20..24"]
+  })
+}
+
+test "a database from before counts keeps its movements, and takes a piece that's found" {
+  steps = Migrations.steps
+  upgrade = steps.find_where(step => step.statement().with_placeholders().contains("'found'"))
+    else panic("a step allows it")
+  test_db.run(main.main, steps[..upgrade], inserts: [old_rows], () => {
+    expect outcome_of([
+      """
+        insert into movement (style_id, store_id, color, size, day, kind, change, net_sold, account_id)
+        values (1, 2, 'blue', 'M', '2027-02-24', 'found', 1, 0, 1)
+        """,
+      "update stock set on_hand = 2 where style_id = 1 and store_id = 2",
+    ]) == "saved"
+
+    listed = admin().get("/stores/2/styles/1/movements")
+    expect listed.int_at("items.size") == 9 and listed.text_at("items.8.kind") == "found"
   })
 }
 

@@ -15,6 +15,7 @@ pub table Kind  | stock: Int | sold: Int {
   sale          | -1         | 1
   returned      | 1          | -1
   write_off     | -1         | 0
+  found         | 1          | 0
   transfer_out  | -1         | 0
   transfer_in   | 1          | 0
   transfer_back | 1          | 0

@@ -26,7 +26,7 @@ pub fn add_routes(edit router: http.Router<Text>) {
 
 type Lines = List<Line> where not it.is_empty(), "can't be empty"
 
-// The other kinds are only recorded for a transfer.
+// The other kinds are only recorded for a transfer or a count.
 table StaffKind | in_ledger: Kind {
   delivery      | :delivery
   sale          | :sale

@@ -31,7 +31,7 @@ test "a request with one bad line records nothing" {
     expect record(ann, 1, "sale", "blue S 1", "2027-03-02").status() == 400
     expect record(ann, 1, "sale", "blue S 1, red S 1").status() == 400
     expect record(ann, 1, "sale", "blue S -1").status() == 400
-    for kind in ["transfer_out", "transfer_in", "transfer_back"] {
+    for kind in ["found", "transfer_out", "transfer_in", "transfer_back"] {
       expect record(ann, 1, kind, "blue S 1").status() == 400
     }
 
