@@ -12,4 +12,5 @@ limits src/main.stet
   // That reads every store's rows, which is too slow for a route that all staff may call.
   only src/markets may use src/survey.of_style
   only src/ledger may use src/access.stock, src/access.movements_to_add
+  only src/counts may use src/ledger.correct
   nobody may use db.unchecked

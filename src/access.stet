@@ -127,7 +127,8 @@ pub fn all_movements(_: Merchandiser) -> sql.Rows<Movements> { Movements.rows().
 
 pub fn movements(at: AtStore) -> sql.Rows<Movements> { movements_to_add(at).read_only() }
 
-// package.stet lets only ledger.stet call this or `stock`, so main's claim covers every movement.
+// package.stet lets only ledger.stet call this or `stock`, so main's claim covers every movement
+// but a count's.
 pub fn movements_to_add(at: AtStore) -> Table<Movements> {
   Movements.rows().restrict_to("store_id = {at.store_id}")
 }

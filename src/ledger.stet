@@ -29,25 +29,49 @@ pub data Entry { style_id: Int, kind: Kind, day: Date, lines: List<Line>, transf
 
 pub fn today() -> Date { time.date(Clock.now()) }
 
+// Has a line for each item that's in stock.
+pub fn on_hand(edit tx: Tx, at: AtStore, style_id: Int) -> List<Line> {
+  tx.all<Line>("""
+    select color, size, on_hand as quantity from {access.stock(at)}
+    where style_id = {style_id} and on_hand > 0
+    """)
+}
+
 // Records all of the entry's lines, or fails the transaction with 409.
 pub fn record(edit tx: Tx, at: AtStore, entry: Entry) {
-  _ = tx.insert_all(
-    access.movements_to_add(at),
-    entry.lines.map(line => NewMovement {
-      store_id: at.store_id,
-      style_id: entry.style_id,
-      color: line.color,
-      size: line.size,
-      day: entry.day,
-      kind: entry.kind,
-      change: line.quantity * entry.kind.stock,
-      net_sold: line.quantity * entry.kind.sold,
-      account_id: at.account_id,
-      transfer_id: entry.transfer_id,
-    }),
-  )
+  save(edit tx, at, entry.style_id, entry.lines.map(line => NewMovement {
+    store_id: at.store_id,
+    style_id: entry.style_id,
+    color: line.color,
+    size: line.size,
+    day: entry.day,
+    kind: entry.kind,
+    change: line.quantity * entry.kind.stock,
+    net_sold: line.quantity * entry.kind.sold,
+    account_id: at.account_id,
+    transfer_id: entry.transfer_id,
+  }))
+}
 
-  refresh_stock(edit tx, at, entry.style_id, entry.lines)
+// How far an item's stock is from what was counted.
+pub data Correction { color: Name, size: Name, change: Int }
+
+// Writes off the missing pieces and adds the extra ones, or fails the transaction with 409. As two
+// entries, they'd lock the stock's rows in another order than a till does, and could deadlock.
+pub fn correct(edit tx: Tx, at: AtStore, style_id: Int, lines: [Correction]) {
+  day = today()
+  save(edit tx, at, style_id, lines.map(line => NewMovement {
+    store_id: at.store_id,
+    style_id,
+    color: line.color,
+    size: line.size,
+    day,
+    kind: if line.change < 0 { :write_off } else { :found },
+    change: line.change,
+    net_sold: 0,
+    account_id: at.account_id,
+    transfer_id: none,
+  }))
 }
 
 data NewMovement is Row {
@@ -75,8 +99,13 @@ data StockRow is Row {
   spell_ends: List<Int>,
 }
 
-fn refresh_stock(edit tx: Tx, at: AtStore, style_id: Int, lines: [Line]) {
-  (colors, sizes) = (lines.map(line => line.color), lines.map(line => line.size))
+// Adds the lines that change anything, and works out their items' stock again.
+fn save(edit tx: Tx, at: AtStore, style_id: Int, lines: [NewMovement]) {
+  moved = lines.filter(line => line.change != 0)
+  if moved.is_empty() { return }
+  _ = tx.insert_all(access.movements_to_add(at), moved)
+
+  (colors, sizes) = (moved.map(line => line.color), moved.map(line => line.size))
   item_days = tx.all<ItemDay>("""
     select color, size, day, sum(change)::bigint as change, sum(net_sold)::bigint as net_sold
     from {access.movements(at)}

@@ -9,6 +9,7 @@ import server/config
 import server/db { Db, Tx }
 import server/http
 import ./access { Role }
+import ./counts
 import ./database
 import ./forecasts
 import ./ledger
@@ -47,6 +48,7 @@ fn add_routes(edit router: http.Router<Text>) {
   forecasts.add_routes(edit router)
   trends.add_routes(edit router)
   stock.add_routes(edit router)
+  counts.add_routes(edit router)
   plans.add_routes(edit router)
   approval.add_routes(edit router)
   packing.add_routes(edit router)

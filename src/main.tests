@@ -156,6 +156,7 @@ fn set_up_stores(name: Str) -> Customer {
   _ = record(south, receiver, "sale", "blue M 20", "2027-02-20")
   _ = record(south, receiver, "return", "blue M 1")
   _ = record(south, receiver, "write_off", "blue M 1")
+  _ = scenes.send_count(south, receiver, "blue M 1, blue XL 0")
   _ = record(north, donor, "delivery", "blue M 1", "2027-02-01")
 
   expect handle(north, donor, "cancel", clear_out(north, donor)) == 204

@@ -64,17 +64,29 @@ pub fn record(
   day: Str? = none,
   style_id: Int = 1,
 ) -> Reply {
-  var parts = List<Text>()
-  for line in lines.split(',') {
-    [color, size, quantity] = line.words().list() else panic("a line has three words")
-    parts.push("\{\"color\":\"{color}\",\"size\":\"{size}\",\"quantity\":{quantity}}")
-  }
-
   when = if day is some(date) { json.quote(date) } else { "null" }
   client.post(
     "/stores/{store_id}/styles/{style_id}/movements",
-    "\{\"kind\":\"{kind}\",\"day\":{when},\"lines\":[{parts.join(",")}]}",
+    "\{\"kind\":\"{kind}\",\"day\":{when},\"lines\":{lines_json(lines, "quantity")}}",
   )
+}
+
+// Sends a count of the shirt, whose `lines` are written as for `record`.
+pub fn send_count(client: TestClient, store_id: Int, lines: Str, style_id: Int = 1) -> Reply {
+  client.post(
+    "/stores/{store_id}/styles/{style_id}/count",
+    "\{\"lines\":{lines_json(lines, "counted")}}",
+  )
+}
+
+fn lines_json(lines: Str, field: Str) -> Text {
+  var parts = List<Text>()
+  for line in lines.split(',') {
+    [color, size, number] = line.words().list() else panic("a line has three words")
+    parts.push("\{\"color\":\"{color}\",\"size\":\"{size}\",\"{field}\":{number}}")
+  }
+
+  "[{parts.join(",")}]"
 }
 
 // Returns what a store has of the shirt, in the form that `record` takes.

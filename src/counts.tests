@@ -1,0 +1,160 @@
+import keys
+import tasks
+import server/scenarios { Reply }
+import ./scenes { admin, approve_as, hire, plan_shirt, record, send_count, shelf, with_server }
+
+with scenarios
+with Keys, keys.KeyChecks = scenes.test_keys()
+
+// A (1) has sold its 10 small and has 1 large. B (2) has sold its 2 large and has 8 small. C (3)
+// has never had the style.
+fn with_a_and_b(scene: fn()) {
+  with_server(() => {
+    scenes.sell_out_a_and_b()
+    scene()
+  })
+}
+
+fn changes_in(reply: Reply) -> List<Int> {
+  expect reply.status() == 200
+  List.filled_by(reply.int_at("lines.size"), at => reply.int_at("lines.{at}.change"))
+}
+
+fn changes(store_id: Int, lines: Str) -> List<Int> {
+  changes_in(send_count(admin(), store_id, lines))
+}
+
+// A store's movements that are dated today, each as in "write_off S -2".
+fn moved_today(store_id: Int) -> List<Text> {
+  json.parse(admin().get("/stores/{store_id}/styles/1/movements").body)
+    .at("items")
+    .items()
+    .filter(each => each.at("day").text() == scenes.date(0))
+    .map(each => "{each.at("kind").text()} {each.at("size").text()} {each.at("change").int()}")
+}
+
+fn look(store_id: Int, path: Str) -> Text {
+  admin().get("/stores/{store_id}/styles/1").json_at("items.{path}")
+}
+
+test "missing pieces are written off once, and a plan goes by what's left" {
+  with_a_and_b(() => {
+    expect send_count(hire("bea", 2), 2, "blue L 0, blue S 6").body
+      == `{"lines":[{"color":"blue","size":"L","counted":0,"change":0},{"color":"blue","size":"S","counted":6,"change":-2}]}`
+    expect changes(2, "blue L 0, blue S 6") == [0, 0] and shelf(2) == "blue S 6"
+
+    listed = admin().get("/stores/2/styles/1/movements")
+    expect listed.int_at("items.size") == 4
+      and listed.json_at("items.3")
+        == `{"id":7,"day":"2027-03-01","kind":"write_off","color":"blue","size":"S","change":-2,"account_id":2}`
+
+    expect plan_shirt() == "[1]"
+    shown = admin().get("/proposals/1")
+    expect shown.int_at("to_store_id") == 1 and shown.int_at("transfers.0.from_store_id") == 2
+    expect shown.text_at("transfers.0.purpose") == "clear_style"
+    expect shown.json_at("transfers.0.lines") == `[{"color":"blue","size":"S","quantity":6}]`
+    expect shown.int_at("transfers.0.extra_margin_cents") == 18000
+    expect shown.int_at("transfers.0.shipping_cents") == 1100
+  })
+}
+
+test "extra pieces are found today, and a size that's left out stays as it is" {
+  with_a_and_b(() => {
+    expect changes(1, "blue S 2") == [2] and moved_today(1) == ["found S 2"]
+    expect look(1, "0")
+      == `{"color":"blue","size":"S","is_core":true,"on_hand":2,"net_sold":10,"days_available":11,"weekly_demand":6.36}`
+    expect shelf(1) == "blue S 2, blue L 1"
+  })
+}
+
+test "one count can find the most of one size, and write off all of another" {
+  with_a_and_b(() => {
+    expect changes(2, "blue L 100000, blue S 0") == [100000, -8]
+    expect moved_today(2) == ["found L 100000", "write_off S -8"] and shelf(2) == "blue L 100000"
+    expect [look(2, "0.net_sold"), look(2, "0.days_available")] == ["0", "30"]
+    expect [look(2, "1.net_sold"), look(2, "1.days_available")] == ["2", "11"]
+  })
+}
+
+test "a count changes no proposal, and approval goes by the stock as it then stands" {
+  with_a_and_b(() => {
+    expect plan_shirt() == "[1]"
+    planned = admin().get("/proposals/1")
+    expect planned.text_at("status") == "proposed"
+    expect planned.int_at("transfers.0.lines.0.quantity") == 8
+    expect changes(2, "blue S 7") == [-1] and admin().get("/proposals/1").body == planned.body
+
+    refused = approve_as(admin(), 1)
+    expect refused.status() == 409 and refused.text_at("code") == "not_in_stock"
+    expect changes(2, "blue S 8") == [1] and approve_as(admin(), 1).status() == 204
+    expect admin().get("/proposals/1").int_at("transfers.0.extra_margin_cents") == 24000
+  })
+}
+
+test "a store that never had the style hasn't had it until it counts a piece" {
+  with_a_and_b(() => {
+    expect changes(3, "blue S 0") == [0]
+    expect admin().get("/stores/3/styles/1/movements").int_at("items.size") == 0
+    expect [look(3, "0.weekly_demand"), look(3, "1.weekly_demand")] == ["0", "0"]
+    expect changes(3, "blue L 3") == [3]
+    expect [look(3, "1.on_hand"), look(3, "1.days_available")] == ["3", "1"]
+  })
+}
+
+test "a count and a sale at the same moment both succeed, in one order or the other" {
+  with_a_and_b(() => {
+    (counted, sold) = simulate(only: [], () => {
+      tasks.all(() => changes(2, "blue S 5"), () => record(admin(), 2, "sale", "blue S 1").status())
+    })
+
+    expect sold == 204
+    expect (counted == [-3] and shelf(2) == "blue S 4")
+      or (counted == [-2] and shelf(2) == "blue S 5")
+  })
+}
+
+test "a retry with the count's key gets its first reply, and doesn't undo a later sale" {
+  with_a_and_b(() => {
+    bea = hire("bea", 2).with_header("idempotency-key", "k")
+    first = send_count(bea, 2, "blue S 6")
+    expect record(admin(), 2, "sale", "blue S 1").status() == 204
+    again = send_count(bea, 2, "blue S 6")
+    expect changes_in(first) == [-2] and changes_in(again) == [-2] and again.body == first.body
+    expect shelf(2) == "blue S 5"
+  })
+}
+
+test "a count with one bad line records nothing" {
+  with_a_and_b(() => {
+    for bad in [
+      "blue L -1",
+      "blue L 100001",
+      "blue L 1.5",
+      "blue L null",
+      `blue L "1"`,
+      "blue S 6",
+      "blue S 5",
+      "red L 1",
+      "blue M 0",
+    ] {
+      expect send_count(admin(), 2, "blue S 6, {bad}").status() == 400
+    }
+
+    for body in [`{"lines":[]}`, `{}`, `{"lines":[{"color":"blue","size":"S"}]}`] {
+      expect admin().post("/stores/2/styles/1/count", body).status() == 400
+    }
+
+    expect record(admin(), 2, "found", "blue S 1").status() == 400
+    expect shelf(2) == "blue S 8" and moved_today(2) == []
+  })
+}
+
+test "staff count only their own store, and the store and the style have to exist" {
+  with_a_and_b(() => {
+    ann = hire("ann", 1)
+    expect send_count(ann, 2, "blue S 6").status() == 403 and shelf(2) == "blue S 8"
+    expect send_count(ann, 1, "blue S 6").status() == 200
+    expect send_count(admin(), 4, "blue S 6").status() == 404
+    expect send_count(ann, 1, "blue S 6", style_id: 2).status() == 404
+  })
+}
