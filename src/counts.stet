@@ -7,6 +7,7 @@ import server/row_ids
 import server/verbs { Verbs }
 import ./access { AtStore }
 import ./ledger { Correction, Line }
+import ./parcels
 import ./styles
 import ./values { Name, Pieces }
 
@@ -39,7 +40,15 @@ fn record_count(at: AtStore, edit tx: Tx, style_id: Int, count: Count) -> Compar
     fail error.bad_request("A line has a color or a size that the style doesn't come in.")
   }
 
-  lines = compare(count.lines, ledger.on_hand(edit tx, at, style_id))
+  on_hand = ledger.on_hand(edit tx, at, style_id)
+  unsent = parcels.unsent_lines(edit tx, at, style_id)
+  lines = compare(count.lines, on_hand, unsent) catch short {
+    fail error.conflict(
+      "Line {short.line_number} has fewer pieces than the store has still to send. Count those too, or cancel the transfer if they're missing.",
+      code: "not_enough_stock",
+    )
+  }
+
   ledger.correct(edit tx, at, style_id, lines.map(line => Correction {
     color: line.color,
     size: line.size,
@@ -49,12 +58,20 @@ fn record_count(at: AtStore, edit tx: Tx, style_id: Int, count: Count) -> Compar
   Compared { lines }
 }
 
-fn compare(lines: [CountedLine], on_hand: [Line]) -> List<ComparedLine> {
+data ShortOfParcels { line_number: Int }
+
+// Staff count the whole building, and that includes the parcels that are still to be sent. Those
+// have left the stock already, so they can be neither found nor written off.
+fn compare(lines: [CountedLine], on_hand: [Line], unsent: [Line]) -> List<ComparedLine> {
+  if lines.find_where(line => line.counted < pieces_of(line, unsent)) is some(index) {
+    fail ShortOfParcels { line_number: index + 1 }
+  }
+
   lines.map(line => ComparedLine {
     color: line.color,
     size: line.size,
     counted: line.counted,
-    change: line.counted - pieces_of(line, on_hand),
+    change: line.counted - pieces_of(line, on_hand) - pieces_of(line, unsent),
   })
 }
 

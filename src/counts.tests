@@ -1,7 +1,9 @@
 import keys
 import tasks
 import server/scenarios { Reply }
-import ./scenes { admin, approve_as, hire, plan_shirt, record, send_count, shelf, with_server }
+import ./scenes {
+  admin, approve_as, handle, hire, plan_shirt, record, send_count, shelf, with_server,
+}
 
 with scenarios
 with Keys, keys.KeyChecks = scenes.test_keys()
@@ -156,5 +158,61 @@ test "staff count only their own store, and the store and the style have to exis
     expect send_count(ann, 1, "blue S 6").status() == 200
     expect send_count(admin(), 4, "blue S 6").status() == 404
     expect send_count(ann, 1, "blue S 6", style_id: 2).status() == 404
+  })
+}
+
+// ## Counts and transfers
+// B's 8 small have left its stock for A, but are still in its stockroom.
+fn with_b_cleared(scene: fn()) {
+  with_a_and_b(() => {
+    expect plan_shirt() == "[1]" and approve_as(admin(), 1).status() == 204
+    scene()
+  })
+}
+
+test "a parcel's pieces are counted at the donor until they're sent, and are never found" {
+  with_b_cleared(() => {
+    expect changes(2, "blue S 8, blue L 0") == [0, 0] and changes(1, "blue S 0") == [0]
+    expect handle(admin(), 2, "send", 1) == 204
+    expect changes(2, "blue S 0") == [0] and changes(1, "blue S 0") == [0]
+    expect handle(admin(), 1, "receive", 1) == 204
+    expect changes(2, "blue S 0") == [0] and changes(1, "blue S 8") == [0]
+    expect [shelf(1), shelf(2)] == ["blue S 8, blue L 1", ""]
+  })
+}
+
+test "what's counted beyond the parcel is the store's stock, of that style alone" {
+  with_b_cleared(() => {
+    expect changes(2, "blue S 11") == [3] and changes(2, "blue S 11") == [0]
+    expect changes(2, "blue S 9") == [-2] and shelf(2) == "blue S 1"
+    _ = admin().post("/styles", scenes.shirt_body.replace("Oxford", "Linen"))
+    expect changes_in(send_count(admin(), 2, "blue S 0", style_id: 2)) == [0]
+  })
+}
+
+test "a count that's short of the parcel records nothing, until the transfer is canceled" {
+  with_b_cleared(() => {
+    refused = send_count(admin(), 2, "blue L 1, blue S 7")
+    expect refused.status() == 409 and refused.text_at("code") == "not_enough_stock"
+    expect refused.text_at("error").starts_with("Line 2 has fewer pieces")
+    expect moved_today(2) == ["transfer_out S -8"]
+    expect handle(admin(), 2, "cancel", 1) == 204
+    expect changes(2, "blue L 1, blue S 7") == [1, -1] and shelf(2) == "blue S 7, blue L 1"
+  })
+}
+
+test "a count that's right changes nothing, though an approval or a canceling races it" {
+  set_time_limit(5m)
+  is_approved = each(false, true)
+  with_a_and_b(() => {
+    expect plan_shirt() == "[1]"
+    if is_approved { expect approve_as(admin(), 1).status() == 204 }
+    rival = if is_approved { "/stores/2/transfers/1/cancel" } else { "/proposals/1/approve" }
+    (counted, status) = simulate(only: [], () => {
+      tasks.all(() => changes(2, "blue S 8"), () => admin().post(rival, "").status())
+    })
+
+    expect counted == [0] and status == 204
+    expect shelf(2) == if is_approved { "blue S 8" } else { "" }
   })
 }

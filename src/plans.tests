@@ -187,6 +187,16 @@ test "a store that gives up a style stays out of it until a delivery, and can st
   })
 }
 
+test "a piece that a count finds doesn't lift the bar" {
+  with_server(() => {
+    scenes.propose_clearing_b()
+    carry_out(1, 2, 1)
+    stock_c_with_large()
+    expect scenes.send_count(admin(), 2, "blue S 1").int_at("lines.0.change") == 1
+    expect planned() == [small_to_a]
+  })
+}
+
 test "a clearance that's canceled bars nobody" {
   with_server(() => {
     scenes.propose_clearing_b()
