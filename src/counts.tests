@@ -115,6 +115,28 @@ test "a count and a sale at the same moment both succeed, in one order or the ot
   })
 }
 
+test "of two equal counts at once only one records anything, even of a size that's new there" {
+  (store_id, expected) = each((2, [-2, 1]), (3, [6, 1]))
+  with_a_and_b(() => {
+    both =
+      simulate(only: [], () => tasks.map_index(2, _ => changes(store_id, "blue S 6, blue L 1")))
+    expect both.has(expected) and both.has([0, 0])
+    expect shelf(store_id) == "blue S 6, blue L 1" and moved_today(store_id).size == 2
+  })
+}
+
+// Another copy of the server, whose clock is ahead, can record a movement for this one's tomorrow.
+test "a count that the ledger refuses at its last line records nothing" {
+  with_a_and_b(() => {
+    scenarios.move_clock(scenarios.day)
+    expect record(admin(), 1, "delivery", "blue S 5").status() == 204
+    scenarios.move_clock(scenarios.day * -1)
+    refused = send_count(admin(), 1, "blue L {each(0, 1)}, blue S 0")
+    expect refused.status() == 409 and refused.text_at("error").starts_with("Line 2 would take")
+    expect shelf(1) == "blue S 5, blue L 1" and moved_today(1) == []
+  })
+}
+
 test "a retry with the count's key gets its first reply, and doesn't undo a later sale" {
   with_a_and_b(() => {
     bea = hire("bea", 2).with_header("idempotency-key", "k")

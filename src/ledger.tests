@@ -16,7 +16,7 @@ const two_stores: Sql = """
   insert into store (name, parcel_cents, piece_cents, transit_days)
   values ('Leeds', 800, 50, 2), ('Hull', 800, 50, 2);
   insert into style (name, colors, sizes, core_sizes, price_cents, leftover_cents, season_ends)
-  values ('Oxford shirt', array['blue'], array['M'], array['M'], 4000, 1000, '2027-12-31');
+  values ('Oxford shirt', array['blue'], array['M', 'XL'], array['M'], 4000, 1000, '2027-12-31');
   with stocked as (
     insert into stock
     values (1, 1, 'blue', 'M', 0, 10, 10, '2027-02-11'), (1, 2, 'blue', 'M', 6, 0, 1, '2027-02-02'))
@@ -40,7 +40,7 @@ const one_sale: Str = `{"kind":"sale","lines":[{"color":"blue","size":"M","quant
 fn saved() -> Text {
   test_db.rows("""
     select concat_ws('; ',
-      (select string_agg(on_hand::text, ' and ' order by store_id) from stock),
+      (select string_agg(on_hand::text, ' and ' order by store_id, size) from stock),
       (select string_agg(concat_ws(' ', proposal.status, transfer.status, quantity), ', ' order by proposal.id)
         from proposal left join transfer on proposal_id = proposal.id
           left join transfer_line on transfer_id = transfer.id))
@@ -68,6 +68,13 @@ fn happens_once(earlier: [Str], path: Str, status: Int, expected: Str, body: Str
 test "whatever fails, a sale is recorded once" {
   set_time_limit(5m)
   happens_once([], hull_movements, 204, "0 and 5", one_sale)
+}
+
+test "whatever fails, a count's missing and extra pieces are recorded together, once" {
+  set_time_limit(5m)
+  body =
+    `{"lines":[{"color":"blue","size":"M","counted":4},{"color":"blue","size":"XL","counted":1}]}`
+  happens_once([], "/stores/2/styles/1/count", 200, "0 and 4 and 1", body)
 }
 
 test "whatever fails, a plan replaces the last one once" {

@@ -159,6 +159,43 @@ fn Season.trade(edit self) {
   @record(@rng.below(2), @rng.below(5), kind, on, counts)
 }
 
+// Counts some items in any order, at a store that's at one end of a parcel if there is any. Most
+// are within two pieces of what the building should have.
+fn Season.count(edit self) {
+  var style = @rng.below(2), store = @rng.below(5)
+  if @rng.below(4) > 0 and @rng.choice(@chain.under_way) is some(parcel) {
+    style = parcel.style
+    store = if @rng.below(3) == 0 { parcel.to } else { parcel.from }
+  }
+
+  var items = List.filled_by(item_count, item => item), lines = List<(Int, Int)>()
+  @rng.shuffle(edit items)
+  for item in items[..1 + @rng.below(item_count)] {
+    held = @chain.shelf(style, store, item).on_hand + @chain.packed(style, store, item)
+    lines.push((item, max(held + [-9, -1, 0, 0, 0, 0, 1, 2][@rng.below(8)], 0)))
+  }
+
+  sent = lines
+    .map(((item, counted)) => "{colors[item / sizes.size]} {sizes[item % sizes.size]} {counted}")
+    .join(", ")
+  reply = scenes.send_count(admin(), store + 1, sent, style + 1)
+  changes = @chain.count(style, store, lines) else {
+    expect reply.status() == 409 and reply.text_at("code") == "not_enough_stock"
+    @seen.add("short of a parcel")
+    return
+  }
+
+  again = scenes.send_count(admin(), store + 1, sent, style + 1)
+  for at, change in changes {
+    expect reply.int_at("lines.{at}.change") == change and again.int_at("lines.{at}.change") == 0
+    if change != 0 {
+      @seen.add(if change < 0 { "missing" } else { "extra" })
+    }
+
+    if @chain.packed(style, store, lines[at].0) > 0 { @seen.add("counted a parcel") }
+  }
+}
+
 // Reads a proposal's parcels, and the figures that it shows for them.
 fn read_proposal(id: Int) -> (List<model.Parcel>, List<Verdict>) {
   shown = json.parse(admin().get("/proposals/{id}").body)
@@ -281,7 +318,7 @@ fn Season.compare_trend(self, style: Int) {
 }
 
 // Returns the kinds of thing that happened.
-fn play_season(seed: Int, has_forecasts: Bool) -> Set<Text> {
+fn play_season(seed: Int, has_forecasts: Bool, has_counts: Bool = false) -> Set<Text> {
   var season = Season.begin(seed)
   for round in 0..12 {
     season.plan(round % 2)
@@ -293,6 +330,10 @@ fn play_season(seed: Int, has_forecasts: Bool) -> Set<Text> {
     // Some proposals are approved at once, and others days later.
     for offered in replace(edit season.open, []) {
       if season.rng.below(3) == 0 { season.open.push(offered) } else { season.approve(offered) }
+    }
+
+    if has_counts {
+      for _ in 0..3 { season.count() }
     }
 
     days = season.rng.below(3)
@@ -332,6 +373,18 @@ test "they still agree while the forecasts keep changing" {
   var seen = Set<Text>()
   for seed in 6..12 { with_server(() => seen.add_all(play_season(seed, true))) }
   for kind in ["cancel", "clear_style", "complete_core_sizes", "outdated", "receive"] {
+    expect seen.has(kind)
+  }
+}
+
+test "they still agree while the stores keep counting" {
+  set_time_limit(5m)
+  var seen = Set<Text>()
+  for seed in 12..18 {
+    with_server(() => seen.add_all(play_season(seed, seed % 2 == 0, true)))
+  }
+
+  for kind in ["missing", "extra", "counted a parcel", "short of a parcel", "cancel", "receive"] {
     expect seen.has(kind)
   }
 }

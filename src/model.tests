@@ -147,6 +147,40 @@ pub fn Chain.week(self, style: Int, first: Int) -> (Int, F64) {
   (moved.sum(each => each.sold), usual)
 }
 
+// ## Counts
+// The pieces that a store has in parcels that it's still to send.
+pub fn Chain.packed(self, style: Int, store: Int, item: Int) -> Int {
+  @under_way
+    .filter(each => each.style == style and each.from == store and not each.is_sent)
+    .sum(each => each.counts[item])
+}
+
+// Takes pairs of an item and how many are in the building. Returns their changes, or none if the
+// count is refused.
+pub fn Chain.count(edit self, style: Int, store: Int, lines: [(Int, Int)]) -> List<Int>? {
+  var after = copy self, changes = List<Int>()
+  for (item, counted) in lines {
+    change = counted - (@shelf(style, store, item).on_hand + @packed(style, store, item))
+    changes.push(change)
+    if change != 0 {
+      after.movements.push(Movement {
+        style,
+        store,
+        item,
+        day: @today,
+        change,
+        sold: 0,
+        is_delivery: false,
+      })
+    }
+
+    if after.shelf(style, store, item).is_ever_short { return none }
+  }
+
+  @movements = after.movements
+  changes
+}
+
 // ## The rules
 pub data Verdict { purpose: Text, extra_margin_cents: Int, shipping_cents: Int }
 
