@@ -1,6 +1,7 @@
 #!/usr/bin/env python3
 """Runs a chain through the built server: stock it, plan, approve while the tills ring, and deliver.
-Then give it a longer history and the longest curve, and plan and approve again.
+Then give it a longer history and the longest curve, and plan and approve again. Last, do so while
+the stores count their stock.
 
 STORES sets the chain's size. The style always has the most items that one can have. SELL_OUTS
 sets how many more times each item has sold out in that longer history.
@@ -67,6 +68,13 @@ def record(store, kind, counts, offset=0, expect=(204,), style=1):
 def shelf(store):
     _, stock = call("GET", f"/stores/{store}/styles/1")
     return collections.Counter({(i["color"], i["size"]): i["on_hand"] for i in stock["items"]})
+
+
+def count(store, counted):
+    """Counts every item, and returns the changes."""
+    lines = [{"color": c, "size": s, "counted": counted[c, s]} for c, s in ITEMS]
+    _, reply = call("POST", f"/stores/{store}/styles/1/count", {"lines": lines})
+    return {(line["color"], line["size"]): line["change"] for line in reply["lines"]}
 
 
 def timed(label, work, limit=float("inf")):
@@ -141,6 +149,7 @@ def approve_while_selling(proposals, shelves):
 def deliver(proposals, shelves):
     for donor in {t["from_store_id"] for p in proposals for t in p["transfers"]}:
         had = +shelves[donor]
+        assert not any(count(donor, had).values()), "a count found the pieces in a parcel"
         for slip in list(every_page(f"/stores/{donor}/packing-list")):
             receiver = slip["to_store_id"]
             call("POST", f"/stores/{donor}/transfers/{slip['id']}/send")
@@ -185,6 +194,48 @@ def forecast_while_delivering(shelves):
         done.result()
 
 
+def count_while_delivering(store, shelves):
+    """Every item is missing or extra, and each has a delivery at the same time. None is lost."""
+    counted = {item: rng.choice([0, 99_000]) for item in ITEMS}
+    with concurrent.futures.ThreadPoolExecutor(4) as tills:
+        rung = [tills.submit(record, store, "delivery", dict.fromkeys(ITEMS, 1)) for _ in range(8)]
+        changes = timed("a count among deliveries", lambda: count(store, counted), 30)
+        for delivery in rung:
+            delivery.result()
+    has = shelf(store)
+    assert all(has[item] == shelves[store][item] + 8 + changes[item] for item in ITEMS)
+    assert all(0 <= has[item] - counted[item] <= 8 for item in ITEMS)
+    timed("a count", lambda: count(store, shelves[store]), 2)
+    assert shelf(store) == shelves[store]
+
+
+def while_counting(stores, shelves, work):
+    """Stores find a piece of each item that they have, and lose it again. Nobody is turned away."""
+    with concurrent.futures.ThreadPoolExecutor(1) as merchandiser:
+        done = merchandiser.submit(work)
+        while not done.done():
+            store = rng.choice(stores)
+            count(store, shelves[store] + collections.Counter(list(+shelves[store])))
+            count(store, shelves[store])
+        return done.result()
+
+
+def plan_and_approve_while_counting(shelves):
+    """The plan may see a count's extra pieces, so this approves a proposal that can't have them."""
+    fullest = max(shelves, key=lambda store: len(+shelves[store]))
+    _, plan = while_counting([fullest], shelves, lambda: call("POST", "/styles/1/plan"))
+    proposals = (call("GET", f"/proposals/{number}")[1] for number in plan["proposal_ids"])
+    p = next(p for p in proposals if fullest not in stores_in(p))
+    others = list(shelves.keys() - stores_in(p))
+    approve = lambda: timed("approve", lambda: call("POST", f"/proposals/{p['id']}/approve"), 30)
+    while_counting(others, shelves, approve)
+    deliver([p], shelves)
+
+
+def stores_in(proposal):
+    return {proposal["to_store_id"]} | {t["from_store_id"] for t in proposal["transfers"]}
+
+
 def run():
     shelves = timed("stock", stock_the_chain)
     if STORES == 1000:
@@ -210,6 +261,9 @@ def run():
     assert len(proposals) == 3
     approve_while_selling(proposals, shelves)
     timed("deliver", lambda: deliver(proposals, shelves))
+
+    count_while_delivering(1, shelves)
+    timed("plan and approve, among counts", lambda: plan_and_approve_while_counting(shelves))
 
 
 def wait_until_up():
