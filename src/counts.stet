@@ -35,6 +35,29 @@ data Compared is Json { lines: List<ComparedLine> }
 
 // The stock is read and corrected in one transaction, so no sale can come between the two.
 fn record_count(at: AtStore, edit tx: Tx, style_id: Int, count: Count) -> Compared {
+  // The ledger is told once, for the caller's store, just the changes that are in the reply.
+  claim ledger.correct.calls.size <= 1 and ledger.record never called
+  claim if succeeds {
+    any ledger.correct(_, place, style, told) returned _ {
+      place.store_id == at.store_id
+        and style == style_id
+        and told.size == result.lines.size
+        and every index, line in result.lines {
+          told[index].color == line.color
+            and told[index].size == line.size
+            and told[index].change == line.change
+        }
+    }
+  }
+
+  claim if succeeds {
+    any ledger.on_hand returned stock {
+      any parcels.unsent_lines returned packed {
+        is_in_line(result.lines, count.lines, stock, packed)
+      }
+    }
+  }
+
   range = error.found(styles.find(edit tx, style_id)).range.value
   if not count.lines.all(line => range.item(line.color, line.size) is not none) {
     fail error.bad_request("A line has a color or a size that the style doesn't come in.")
@@ -63,6 +86,18 @@ data ShortOfParcels { line_number: Int }
 // Staff count the whole building, and that includes the parcels that are still to be sent. Those
 // have left the stock already, so they can be neither found nor written off.
 fn compare(lines: [CountedLine], on_hand: [Line], unsent: [Line]) -> List<ComparedLine> {
+  claim succeeds == every line in lines { line.counted >= held(unsent, line.color, line.size) }
+  claim if succeeds { is_in_line(result, lines, on_hand, unsent) }
+
+  // No store is left with less than nothing, or with a piece that's promised to another.
+  claim if succeeds {
+    every line in result {
+      0
+        <= held(on_hand, line.color, line.size) + line.change
+        <= line.counted - held(unsent, line.color, line.size)
+    }
+  }
+
   if lines.find_where(line => line.counted < pieces_of(line, unsent)) is some(index) {
     fail ShortOfParcels { line_number: index + 1 }
   }
@@ -75,10 +110,32 @@ fn compare(lines: [CountedLine], on_hand: [Line], unsent: [Line]) -> List<Compar
   })
 }
 
-fn pieces_of(item: CountedLine, held: [Line]) -> Int {
-  held.sum(each => if each.color == item.color and each.size == item.size {
-    each.quantity
-  } else {
-    0
-  })
+fn pieces_of(item: CountedLine, lines: [Line]) -> Int {
+  claim result == held(lines, item.color, item.size)
+
+  lines
+    .filter(each => each.color == item.color and each.size == item.size)
+    .sum(each => each.quantity)
+}
+
+// Each line is answered in its place, and after its change the building has what was counted.
+spec fn is_in_line(
+  answers: [ComparedLine],
+  lines: [CountedLine],
+  on_hand: [Line],
+  unsent: [Line],
+) -> Bool {
+  answers.size == lines.size and every at, line in lines {
+    answers[at].color == line.color
+      and answers[at].size == line.size
+      and answers[at].counted == line.counted
+      and held(on_hand, line.color, line.size)
+          + answers[at].change
+          + held(unsent, line.color, line.size)
+        == line.counted
+  }
+}
+
+spec fn held(lines: [Line], color: Str, size: Str) -> Int {
+  lines.sum(line => if line.color == color and line.size == size { line.quantity } else { 0 })
 }

@@ -59,6 +59,19 @@ pub data Correction { color: Name, size: Name, change: Int }
 // Writes off the missing pieces and adds the extra ones, or fails the transaction with 409. As two
 // entries, they'd lock the stock's rows in another order than a till does, and could deadlock.
 pub fn correct(edit tx: Tx, at: AtStore, style_id: Int, lines: [Correction]) {
+  // It records just these changes. None is a sale or a return, or is dated any day but today.
+  claim before save(_, _, _, movements) {
+    movements.size == lines.size and every index, each in movements {
+      each.color == lines[index].color
+        and each.size == lines[index].size
+        and each.change == lines[index].change
+        and each.net_sold == 0
+        and (each.kind is :write_off | :found)
+        and each.change * each.kind.stock >= 0
+        and (last today returned date and each.day == date)
+    }
+  }
+
   day = today()
   save(edit tx, at, style_id, lines.map(line => NewMovement {
     store_id: at.store_id,

@@ -41,6 +41,10 @@ claim before ledger.record(_, at, entry) inside db.change {
   }
 }
 
+// No other route can record a piece as found. A count does that by ledger.correct, which
+// package.stet keeps for it.
+claim before ledger.record(_, _, entry) inside db.change { entry.kind is not :found }
+
 fn add_routes(edit router: http.Router<Text>) {
   stores.add_routes(edit router)
   accounts.add_routes(edit router)
