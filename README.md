@@ -1,11 +1,11 @@
 # Mend the Size Runs
 
 An HTTP service, on Postgres, that gathers leftover clothing into stores that can sell it. Staff
-record deliveries, sales and returns. The service estimates each store's demand by size, and proposes
-transfers that complete a set of core sizes or clear a style out of a store. A merchandiser approves
-them, and each store gets a packing list. A store is barred from receiving a style if it has no net
-sale of it, or was cleared of it and has had no delivery since. A merchandiser can also see a style's
-trend, and give it a forecast for the estimate to follow. NOTES.md has the finer rules.
+record deliveries, sales, returns and counts. The service estimates each store's demand by size, and
+proposes transfers that complete a set of core sizes or clear a style out of a store. A merchandiser
+approves them, and each store gets a packing list. A store is barred from receiving a style if it has
+no net sale of it, or was cleared of it and has had no delivery since. A merchandiser can also see a
+style's trend, and give it a forecast for the estimate to follow. NOTES.md has the finer rules.
 
 ## Running it
 Postgres 14 or later has to be installed. This starts a development database beside the server:
@@ -21,6 +21,8 @@ Another role that writes transfers needs to read and write `transfer_turn` and `
 On a database from before forecasts, the first start works out which days each item was available.
 That took about half a minute for a style at the limits, and the older build can serve meanwhile.
 It ignores forecasts, so stop it before you set one.
+
+A build from before counts can't list movements that include a `found`, so stop it before stores count.
 
 ## An example
 York has only small shirts, which don't sell there. Leeds has sold out of them. In another shell with
@@ -50,6 +52,22 @@ api /stores/2/transfers/1/send ''
 api /stores/1/transfers/1/receive ''
 api /stores/1/styles/1          # Leeds has 8 small and 5 large
 ```
+
+## Counting the stock
+Leeds counts its shirts. Two small ones are missing, and an extra large has turned up:
+
+```sh
+api /stores/1/styles/1/count '{"lines":[{"color":"blue","size":"S","counted":6},
+  {"color":"blue","size":"L","counted":5},{"color":"blue","size":"XL","counted":1}]}'
+# {"lines":[{"color":"blue","size":"S","counted":6,"change":-2},
+#   {"color":"blue","size":"L","counted":5,"change":0},{"color":"blue","size":"XL","counted":1,"change":1}]}
+api /stores/1/styles/1/movements   # ends with a write_off of 2 small, and a found extra large
+```
+
+A color and size that's left out stays as it is. Count every piece in the building:
+- Include what's on the packing list and not yet sent. If you count fewer than those, it's 409
+  `not_enough_stock` and nothing is recorded. Cancel that transfer, and send the count again.
+- First record any sale, delivery or parcel that has come or gone, or it will move the stock twice.
 
 ## From the trend to a forecast
 With no forecast, a size is taken to sell as fast until the season ends as it has so far. If sales are
@@ -111,7 +129,8 @@ returns `items` and `next`. A failure has an `error`, and a conflict has a `code
 | For a store's staff, or a merchandiser | |
 |-|-|
 | `GET /styles`, `GET /styles/:id`, `GET /stores/:id` | The catalog, and their own store |
-| `POST`, `GET /stores/:id/styles/:id/movements` | `kind` is `delivery`, `sale`, `return` or `write_off`. `day` is today if it's left out |
+| `POST`, `GET /stores/:id/styles/:id/movements` | `kind` is `delivery`, `sale`, `return` or `write_off`. `day` is today if it's left out. The list also has transfers, and a count's `found` |
+| `POST /stores/:id/styles/:id/count` | `lines` of `color`, `size` and `counted`, from 0 to 100,000. Returns them, each with its `change` |
 | `GET /stores/:id/styles/:id` | Stock, days available and weekly demand, by color and size. Callers take turns, and get 429 after waiting 25 s |
 | `GET /stores/:id/packing-list`, `/incoming` | Parcels to send, and parcels to expect |
 | `POST /stores/:id/transfers/:id/send`, `/cancel`, `/receive` | The donor sends or cancels, and the receiver receives |
@@ -149,6 +168,14 @@ covers the calls that don't panic, and can't see what a SQL statement reads or w
 - On any route, what the ledger is told to take from a store for a transfer is exactly a parcel that
   the check accepted from that store, in the same transaction. The database checks what's then saved.
 
+**Proved of a count,** for the stock and the unsent parcels that it reads:
+- The reply has the same lines in the same order. Each change makes the stock and those parcels add up
+  to what was counted, and leaves no stock below zero. The comparison refuses a count exactly if a line
+  is short of those parcels.
+- The ledger is told just those changes, once. It makes each a `write_off` or a `found` that's dated
+  today and adds nothing to sales. No other route records a `found`.
+- Reading the stock and the parcels, saving the movements, and leaving out a change of 0 are only tested.
+
 **The database checks** these at each commit, whichever route or other program made it.
 - Stock isn't negative and equals its movements, which are never changed or deleted.
 - A transfer keeps its total, and its pieces stay between its own two stores, even when writers race
@@ -164,13 +191,14 @@ covers the calls that don't panic, and can't see what a SQL statement reads or w
 - The demand estimate, the queries, and saving the check's margins and purposes. Seasons of random
   trading are compared with a plain model, which has to agree on stock, days, demand, margins,
   which approvals succeed, and which are refused for a barred store. That's done with no forecast and
-  with changing ones, and the trend is compared too.
+  with changing ones, and the trend is compared too. Some seasons have counts, each sent twice, and the
+  second has to change nothing.
 - That rows which an older build wrote, before or during the upgrade, get the right spells.
 - Who may do what. Store staff can't see a margin: the rows that their routes are given don't have
   one, and every reply to them is compared between two chains whose margins differ.
-- Retries, races and crashes. Recording a sale, planning, approving, rejecting, sending, canceling and
-  receiving are each tried with every single fault that the simulator has, on a chain of two stores.
-  Faults over several requests, and the orders of a race, are sampled.
+- Retries, races and crashes. Recording a sale, counting, planning, approving, rejecting, sending,
+  canceling and receiving are each tried with every single fault that the simulator has, on a chain of
+  two stores. Faults over several requests, and the orders of a race, are sampled.
 - The planner. It's greedy, so a better plan may exist. It's tested against trying every parcel
   between two stores, and that the check refuses nothing that it finds.
 - That a till doesn't wait for staff who are looking at stock, and that a plan is saved while stores
@@ -182,7 +210,8 @@ covers the calls that don't panic, and can't see what a SQL statement reads or w
 With 1,000 stores and 200 pairs of a color and a size, which are the limits, a plan took 11 to 18
 seconds on four cores. An approval took under half a second while tills were selling. Staff could
 look at that style's stock about 25 times a second in all. With 60 steps, and five spells in stock for
-each item, a look took 0.7 s, a trend 1.3 s and an approval 1 to 3 s (slow/largest-chain.sh).
+each item, a look took 0.7 s, a trend 1.3 s and an approval 1 to 4 s. A count of all 200 items took
+0.06 s, or 0.3 s among deliveries of them (slow/largest-chain.sh).
 
 With a curve, those times grow with how often items sell out and come back. At 20 spells each, which is
 8 million movements, a look took 1 to 1.5 s. With the tills flat out, an approval then took 8 to 21 s,
