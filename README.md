@@ -138,10 +138,15 @@ returns `items` and `next`. A failure has an `error`, and a conflict has a `code
 `GET /healthz` needs no token.
 
 ## What's proved, and what isn't
-The rules are checked on every proposal, when it's planned and again when it's approved. A proof
-covers the calls that don't panic, and can't see what a SQL statement reads or writes.
+Every proposal goes through one check of the rules, when it's planned and again when it's approved.
+It isn't checked after that, so a sale or a count can still leave a donor short of a core size by the
+time that it sends the parcel.
 
-**Proved of that check,** for the stock and demand that it's given:
+The proofs are about working out an answer from the figures that were read, in calls that don't panic.
+Reading the right rows, curve and date, passing them in, and saving the answer are only tested. So is
+most of the ledger, which turns a sale, a count or a transfer into movements and saves the new stock.
+
+**Proved of the check:**
 - Every donor keeps each core size that it had, or is left with none of the style.
 - The chain's total of each size and color is unchanged.
 - Each transfer's margin is on the sales that the receiver gains, after the proposal's earlier
@@ -153,28 +158,31 @@ covers the calls that don't panic, and can't see what a SQL statement reads or w
   changes nothing.
 - A proposal to a barred store is refused, and for that reason, whatever else is wrong with it.
 
-**Proved of what goes into the check, and what comes out:**
-- An item's stock is the sum of its days' movements, and a history that ends any day below zero is
-  refused. Its available days are exactly those that began with stock or on which any moved.
-- The spells that are worked out for a curve to weigh have just those days, up to the last movement,
-  and each day once. Saving them, and the query that weighs them, are only tested.
-- The step that builds the check's figures keeps the stock, core sizes, prices, shipping costs and
-  parcels under way that it's given, each at its own store. Its demand runs over the days that are left
-  in the season, each at the curve's percent, and a parcel misses its calendar days in transit. Giving
-  it the right rows, curve and date, the daily rate, and multiplying that by the days are only tested.
-- That step bars a store exactly if none of its items has a net sale, or it's among those that were
-  found to have given up the style. Finding those, and whether they've been restocked, is only tested.
-- Approval checks those figures, unchanged, against the stores and lines of the proposal that it read.
-- On any route, what the ledger is told to take from a store for a transfer is exactly a parcel that
-  the check accepted from that store, in the same transaction. The database checks what's then saved.
+**Proved of the figures that it uses, and of approval:**
+- An item's stock is the sum of its movements, and a history that ends any day below zero is refused.
+- An item's available days are exactly those that began with stock, or on which any moved. Its spells,
+  which are the runs of days that a forecast weighs, have each of those days once, up to its last
+  movement. Weighing them is only tested.
+- The check gets each store's own stock, shipping costs and parcels under way, and the style's prices
+  and core sizes.
+- Demand covers the days that are left in the season, each at the curve's percent, and a parcel misses
+  its calendar days in transit. The daily rate, and multiplying it by those days, are only tested.
+- A store is barred exactly if it has no net sale of any item, or was found to have given up the style.
+  Finding who gave it up, and who has been restocked, is only tested.
+- Approval checks the proposal's own stores and lines against those figures.
+- Whenever the ledger is asked to take pieces from a store for a transfer, they're exactly a parcel that
+  the check has just accepted from that store. The database checks that each parcel leaves once.
 
-**Proved of a count,** for the stock and the unsent parcels that it reads:
-- The reply has the same lines in the same order. Each change makes the stock and those parcels add up
-  to what was counted, and leaves no stock below zero. The comparison refuses a count exactly if a line
-  is short of those parcels.
-- The ledger is told just those changes, once. It makes each a `write_off` or a `found` that's dated
-  today and adds nothing to sales. No other route records a `found`.
-- Reading the stock and the parcels, saving the movements, and leaving out a change of 0 are only tested.
+**Proved of a count:**
+- The reply has the same lines in the same order.
+- After each `change`, the stock and the unsent parcels add up to what was counted, and the stock isn't
+  below zero.
+- A count with fewer pieces than those parcels hold is refused. That a good count is accepted is only
+  tested.
+- The ledger is given just those changes, once. Each movement that it makes of them is a `write_off` or
+  a `found`, is dated today, and adds nothing to sales. That they're all saved together, for the right
+  style, and that a change of 0 records nothing, are only tested.
+- No other route asks the ledger for a `found`.
 
 **The database checks** these at each commit, whichever route or other program made it.
 - Stock isn't negative and equals its movements, which are never changed or deleted.
