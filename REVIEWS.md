@@ -52,3 +52,63 @@ count ticket's. In 1 to 3, B's clearance of 8 S to A has been approved.
   that skips a status or loses a line.
 
 I didn't try an upgrade from an older build, or a request that runs over midnight.
+
+## 2027-01-07, at 63a3cd0
+This second review looked where the first didn't. I found one bug, which takes a chain near the limits.
+The code hasn't changed, so the trend's bug and the eight cases above still stand.
+
+### Bug: a donor with hundreds of parcels to send can't count the whole style
+- **Input:** A style in 20 colors and 10 sizes, 4 of them core, priced as in the count ticket. One store
+  took delivery of 5,000 of each item 29 days ago. 999 others took 2 of each that day, and sold them
+  yesterday. Plan and approve, so that the first store has 999 parcels of 200 lines still to send. It then
+  counts all 200 items: 4,990 of the first, and 5,000 of the rest.
+- **Right answer:** 200, with a change of -10 and then zeros. The ticket says that a count answers 200,
+  README.md says to include unsent parcels, and all of this is within the limits.
+- **What it did:** 500, ten times out of ten, on an idle server: "this needs more CPU time than a
+  request's limit of 250 ms: it may have been done, so check before you try again". Nothing was recorded.
+  With 600 parcels it failed three times in four, and with 575 or fewer it worked. A count of just 50
+  items works with all 999.
+
+### For the owner to decide
+README.md and NOTES.md don't rule these out, but they could hurt a user. I ran each, with stores like the
+count ticket's. The numbers go on from those above.
+
+9. **Approving a top-up can clear and bar its donor, with no warning.** B has 8 S and 2 L, and the proposal
+   is `complete_core_sizes`, with 7 S. B sells 1 S and both L. Approval is 204, and the transfer is now a
+   `clear_style`. So B, which sells L well, is offered none of C's 20 spare until it has a delivery. It
+   goes the other way too: if 1 S is returned to B, its clearance of 8 S is approved as a top-up and leaves
+   that piece behind. Should approval refuse a transfer whose purpose has changed?
+10. **A slow plan can replace a newer one.** With 1,000 stores, start a plan. Three seconds later, move the
+    season's end to tomorrow and plan again. That one answers at once, with no proposals. The first then
+    saves 137, on the old date. Approval does check again, and refused the one that I tried.
+11. **A sale can't be dated while its pieces were in a parcel.** A parcel reaches A on the 3rd, A sells 3 S
+    from it, and marks it received on the 4th. The sale is 409 unless it's dated the 4th or later. And if B
+    cancels a clearance after five days, its S counts as sold out for the four days between, and a sale
+    dated on one of them, or before the approval, is 409. Should receiving take a `day`?
+12. **A parcel can be sent after the season.** One that was approved with 30 days left is still on the
+    packing list 35 days later, and sending it is 204. It can't earn back its shipping.
+13. **A color that completes nothing is still sent.** A lacks S in blue and red, and sells its last red L
+    after the plan. Approval sends the 7 red S too. NOTES.md says so.
+14. **More stock can give a worse plan.** A has 1 L, and in 30 days sold 10 S, no M and 2 XL. B has 11 S and
+    C has 2 M and 2 XL, and each of those has sold 20 of 40 L. The plan completes A's set from both, and
+    gains $313 after shipping. If B also has 2 XL, that proposal is as good, but A gets nothing and the
+    plan gains $184. README.md says that the planner is greedy.
+
+### What I tried, and found right
+- Upgrades from four older builds (82aa47b, 6c2b278, 9ff7e59 and 96fc320), after random trading. Each was
+  done with the old build still trading while two new ones started, and again with the new one killed
+  over and over as it started. Stock, demand, proposals, parcels, tokens and keys all carried over, and
+  every item's spells matched its movements.
+- A count, a sale, a delivery and an approval, each held up over midnight, on the simulated clock.
+- 60 styles taken from delivery to receipt while the database's connections were cut at commits, and
+  for three seconds altogether. With keys, every step was recorded once. `/healthz` stays 200 in an outage.
+- A dump and a restore, and README.md's examples as they're written.
+- 1,200 random chains of three stores, against trying every proposal. The plan was empty just when nothing
+  paid, and each could be approved in reverse order.
+- With 1,000 stores and 200 items: other shapes of style, the longest names, a movement in 2000 under a
+  60-step curve, and 12 plans or 30 approvals at once among tills. None was refused. The 12 plans took up
+  to 80 s, and a till waited up to 2 s among the approvals.
+- A movement of 6,000 lines, about 790 days of daily sales of 200 items, the largest prices and stock
+  together, bad `PATCH` bodies and filters, and names such as `NULL`, `a,b` and `{x}` through a transfer.
+
+I didn't try a `stet release` build, a Postgres other than 15, or two servers whose clocks differ.
