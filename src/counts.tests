@@ -238,3 +238,60 @@ test "a count that's right changes nothing, though an approval or a canceling ra
     expect shelf(2) == if is_approved { "blue S 8" } else { "" }
   })
 }
+
+// ## Counts while a parcel is under way
+fn expect_under_way(reply: Reply, line_number: Int, transfer_id: Int = 1) {
+  expect reply.status() == 409 and reply.text_at("code") == "parcel_under_way"
+  expect reply.text_at("error").starts_with("Line {line_number} ")
+  expect reply.text_at("error").contains("transfer {transfer_id},")
+}
+
+test "a receiver can't find a parcel's size until it has received the parcel" {
+  with_b_cleared(() => {
+    expect_under_way(send_count(admin(), 1, "blue S 8"), 1)
+    expect handle(admin(), 2, "send", 1) == 204
+    expect_under_way(send_count(admin(), 1, "blue L 3, blue S 8"), 2)
+    expect shelf(1) == "blue L 1" and moved_today(1) == []
+    expect changes(1, "blue L 3, blue S 0") == [2, 0]
+    expect handle(admin(), 1, "receive", 1) == 204 and changes(1, "blue S 9") == [1]
+  })
+}
+
+test "a donor can't find the size of a parcel that it has sent" {
+  with_b_cleared(() => {
+    expect changes(2, "blue S 8") == [0] and handle(admin(), 2, "send", 1) == 204
+    expect_under_way(send_count(admin(), 2, "blue S 8"), 1)
+    expect changes(2, "blue S 0, blue L 1") == [0, 1]
+    expect handle(admin(), 1, "receive", 1) == 204
+    expect [shelf(1), shelf(2)] == ["blue S 8, blue L 1", "blue L 1"]
+  })
+}
+
+test "a parcel that's canceled is no longer expected" {
+  with_b_cleared(
+    () => expect handle(admin(), 2, "cancel", 1) == 204 and changes(1, "blue S 2") == [2]
+  )
+}
+
+test "a count that races the sending or the receiving of a parcel doesn't double it" {
+  set_time_limit(5m)
+  (store_id, action, expected) = each((2, "send", ""), (1, "receive", "blue S 8, blue L 1"))
+  with_b_cleared(() => {
+    if action == "receive" { expect handle(admin(), 2, "send", 1) == 204 }
+    (counted, status) = simulate(
+      only: [],
+      () => tasks.all(
+        () => send_count(admin(), store_id, "blue S 8"),
+        () => handle(admin(), store_id, action, 1),
+      ),
+    )
+
+    if counted.status() == 200 {
+      expect changes_in(counted) == [0]
+    } else {
+      expect_under_way(counted, 1)
+    }
+
+    expect status == 204 and shelf(store_id) == expected
+  })
+}
