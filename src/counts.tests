@@ -295,3 +295,15 @@ test "a count that races the sending or the receiving of a parcel doesn't double
     expect status == 204 and shelf(store_id) == expected
   })
 }
+
+// Until it's received, some or all of the parcel could be in either building when that's counted.
+test "whoever counts a parcel's pieces on its way, the chain ends with just those" {
+  (store_id, counted, is_sent) = (each(1, 2), each(0, 1, 8), each(false, true))
+  with_b_cleared(() => {
+    if is_sent { expect handle(admin(), 2, "send", 1) == 204 }
+    _ = send_count(admin(), store_id, "blue S {counted}")
+    if not is_sent { expect handle(admin(), 2, "send", 1) == 204 }
+    expect handle(admin(), 1, "receive", 1) == 204
+    expect [shelf(1), shelf(2)] == ["blue S 8, blue L 1", ""]
+  })
+}

@@ -179,10 +179,21 @@ fn Season.count(edit self) {
     .map(((item, counted)) => "{colors[item / sizes.size]} {sizes[item % sizes.size]} {counted}")
     .join(", ")
   reply = scenes.send_count(admin(), store + 1, sent, style + 1)
-  changes = @chain.count(style, store, lines) else {
-    expect reply.status() == 409 and reply.text_at("code") == "not_enough_stock"
-    @seen.add("short of a parcel")
-    return
+  changes = match @chain.count(style, store, lines) {
+    :changes(found) => found
+    :not_enough_stock => {
+      expect reply.status() == 409 and reply.text_at("code") == "not_enough_stock"
+      @seen.add("short of a parcel")
+      return
+    }
+    :parcel_under_way(line_number, parcel_ids) => {
+      expect reply.status() == 409 and reply.text_at("code") == "parcel_under_way"
+      expect reply.text_at("error").starts_with("Line {line_number} ")
+      expect parcel_ids.any(id => reply.contains("transfer {id},"))
+      is_receiver = @chain.under_way.any(each => each.id == parcel_ids[0] and each.to == store)
+      @seen.add(if is_receiver { "extra at a receiver" } else { "extra at a donor" })
+      return
+    }
   }
 
   again = scenes.send_count(admin(), store + 1, sent, style + 1)
@@ -384,7 +395,16 @@ test "they still agree while the stores keep counting" {
     with_server(() => seen.add_all(play_season(seed, seed % 2 == 0, true)))
   }
 
-  for kind in ["missing", "extra", "counted a parcel", "short of a parcel", "cancel", "receive"] {
+  for kind in [
+    "missing",
+    "extra",
+    "counted a parcel",
+    "short of a parcel",
+    "extra at a receiver",
+    "extra at a donor",
+    "cancel",
+    "receive",
+  ] {
     expect seen.has(kind)
   }
 }

@@ -155,9 +155,21 @@ pub fn Chain.packed(self, style: Int, store: Int, item: Int) -> Int {
     .sum(each => each.counts[item])
 }
 
-// Takes pairs of an item and how many are in the building. Returns their changes, or none if the
-// count is refused.
-pub fn Chain.count(edit self, style: Int, store: Int, lines: [(Int, Int)]) -> List<Int>? {
+// The parcels with this item that the store is expecting, or has sent and that aren't yet received.
+fn Chain.on_the_way(self, style: Int, store: Int, item: Int) -> List<Int> {
+  @under_way
+    .filter(each => each.style == style and each.counts[item] > 0)
+    .filter(each => each.to == store or (each.from == store and each.is_sent))
+    .map(each => each.id)
+}
+
+pub type Counted =
+  | changes(List<Int>)
+  | not_enough_stock
+  | parcel_under_way(line_number: Int, parcel_ids: List<Int>)
+
+// Takes pairs of an item and how many are in the building.
+pub fn Chain.count(edit self, style: Int, store: Int, lines: [(Int, Int)]) -> Counted {
   var after = copy self, changes = List<Int>()
   for (item, counted) in lines {
     change = counted - (@shelf(style, store, item).on_hand + @packed(style, store, item))
@@ -174,11 +186,16 @@ pub fn Chain.count(edit self, style: Int, store: Int, lines: [(Int, Int)]) -> Li
       })
     }
 
-    if after.shelf(style, store, item).is_ever_short { return none }
+    if after.shelf(style, store, item).is_ever_short { return :not_enough_stock }
+  }
+
+  for at, change in changes {
+    parcel_ids = @on_the_way(style, store, lines[at].0)
+    if change > 0 and not parcel_ids.is_empty() { return :parcel_under_way(at + 1, parcel_ids) }
   }
 
   @movements = after.movements
-  changes
+  :changes(changes)
 }
 
 // ## The rules
