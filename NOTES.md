@@ -1,11 +1,7 @@
 # Notes
 
 ## Open questions about the spec
-- What should a count do about parcels? Staff count "every piece that's in the building", but a
-  transfer's pieces leave the donor's stock on approval, before they're sent. Calling those `found` would
-  have them at both stores, against rule 2. So a count is compared with the stock plus the parcels still
-  to send. If it's short even of those parcels, rule 6 leaves nothing to write off, so it's 409 and the
-  donor cancels the transfer first. The ticket has no case for either.
+None.
 
 ## Rules that must always hold
 1. A donor store keeps every core size that it had, or gives up the style entirely.
@@ -31,6 +27,8 @@
 16. A count never changes what a store has sold, or the earlier days on which a size was available.
 17. The same count again, with nothing moved in between, records nothing.
 18. Only a count records a `found`.
+19. A count never finds extra pieces of a color and size that's on its way to that store, or on the road
+    from it.
 
 ## Other rules
 - Stock is gathered into fewer shops, each with a full range. The aim isn't fewer full ranges.
@@ -66,6 +64,9 @@
 - A count with fewer of an item than those parcels hold is 409 `not_enough_stock`.
 - A parcel that's been sent is in neither store's count until it's received. A count takes the records
   as complete, so a sale, delivery or receipt that's recorded after it moves the stock again.
+- A count that would break rule 19 is 409 `parcel_under_way`, unless it's `not_enough_stock`. A parcel
+  is on its way from its approval, and on the road once it's marked as sent, until it's received. The
+  error names the first such line, and the earliest transfer that has its color and size.
 - A store has given up a style if it's the donor of a `clear_style` transfer that was approved and
   isn't canceled. It's restocked by a delivery of the style that's recorded after the approval, and
   dated that day or later. A return, a sale, a write-off, a `found` or another parcel's canceling

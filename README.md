@@ -69,6 +69,14 @@ A color and size that's left out stays as it is. Count every piece in the buildi
   `not_enough_stock` and nothing is recorded. Cancel that transfer, and send the count again.
 - First record any sale, delivery or parcel that has come or gone, or it will move the stock twice.
 
+The records can't tell where a parcel really is. So a count is 409 `parcel_under_way`, and nothing is
+recorded, if a line would find extra pieces of a color and size that's in a parcel which the store is
+expecting, sent or not, or which it has sent and isn't yet received. The error names the line and the
+transfer. Receive the parcel, count again, or leave the line out. This has limits:
+- A real find of that color and size has to wait for the parcel.
+- A count can still be wrong if the parcel only makes up for missing pieces, since it then finds nothing.
+- It can also be wrong if the parcel is received before the donor's count is entered.
+
 ## From the trend to a forecast
 With no forecast, a size is taken to sell as fast until the season ends as it has so far. If sales are
 fading, that promises too much. Start with the trend:
@@ -179,6 +187,9 @@ most of the ledger, which turns a sale, a count or a transfer into movements and
   below zero.
 - A count with fewer pieces than those parcels hold is refused. That a good count is accepted is only
   tested.
+- A count that succeeds finds no extra pieces of an item that was read as being under way, and that
+  check refuses no other count. Reading which items those are, the line and transfer that the error
+  names, and that a refused count records nothing, are only tested.
 - The ledger is given just those changes, once. Each movement that it makes of them is a `write_off` or
   a `found`, is dated today, and adds nothing to sales. That they're all saved together, for the right
   style, and that a change of 0 records nothing, are only tested.

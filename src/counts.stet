@@ -7,7 +7,7 @@ import server/row_ids
 import server/verbs { Verbs }
 import ./access { AtStore }
 import ./ledger { Correction, Line }
-import ./parcels
+import ./parcels { ItemUnderWay }
 import ./styles
 import ./values { Name, Pieces }
 
@@ -58,6 +58,10 @@ fn record_count(at: AtStore, edit tx: Tx, style_id: Int, count: Count) -> Compar
     }
   }
 
+  claim if succeeds {
+    any parcels.items_under_way returned items { finds_none_of(result.lines, items) }
+  }
+
   range = error.found(styles.find(edit tx, style_id)).range.value
   if not count.lines.all(line => range.item(line.color, line.size) is not none) {
     fail error.bad_request("A line has a color or a size that the style doesn't come in.")
@@ -77,6 +81,15 @@ fn record_count(at: AtStore, edit tx: Tx, style_id: Int, count: Count) -> Compar
     size: line.size,
     change: line.change,
   }))
+
+  // This is last, since the ledger's `not_enough_stock` comes first too. Failing undoes the rest.
+  under_way = parcels.items_under_way(edit tx, at, style_id)
+  check_finds(lines, under_way) catch doubt {
+    fail error.conflict(
+      "Line {doubt.line_number} has extra pieces that may be those of transfer {doubt.transfer_id}, which isn't yet received. Receive the parcel, count again, or leave the line out.",
+      code: "parcel_under_way",
+    )
+  }
 
   Compared { lines }
 }
@@ -116,6 +129,29 @@ fn pieces_of(item: CountedLine, lines: [Line]) -> Int {
   lines
     .filter(each => each.color == item.color and each.size == item.size)
     .sum(each => each.quantity)
+}
+
+data MayBeInParcel { line_number: Int, transfer_id: Int }
+
+// The records can't tell where a parcel that's under way really is, so extra pieces of its colors
+// and sizes may be the parcel's own.
+fn check_finds(lines: [ComparedLine], under_way: [ItemUnderWay]) {
+  claim succeeds == finds_none_of(lines, under_way)
+
+  for index, line in lines {
+    if line.change <= 0 { continue }
+    item = under_way.first_where(each => each.color == line.color and each.size == line.size)
+      else continue
+    fail MayBeInParcel { line_number: index + 1, transfer_id: item.transfer_id }
+  }
+}
+
+spec fn finds_none_of(lines: [ComparedLine], items: [ItemUnderWay]) -> Bool {
+  every line in lines {
+    every item in items {
+      if line.color == item.color and line.size == item.size { line.change <= 0 }
+    }
+  }
 }
 
 // Each line is answered in its place, and after its change the building has what was counted.

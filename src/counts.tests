@@ -307,3 +307,31 @@ test "whoever counts a parcel's pieces on its way, the chain ends with just thos
     expect [shelf(1), shelf(2)] == ["blue S 8, blue L 1", ""]
   })
 }
+
+test "a parcel holds up only finds of its own style, at its own two stores" {
+  with_b_cleared(() => {
+    expect handle(admin(), 2, "send", 1) == 204 and changes(3, "blue S 2") == [2]
+    _ = admin().post("/styles", scenes.shirt_body.replace("Oxford", "Linen"))
+    expect changes_in(send_count(admin(), each(1, 2), "blue S 2", style_id: 2)) == [2]
+  })
+}
+
+// York (2) and Hull (3) are to send blue small and blue medium to Leeds (1), as transfers 1 and 2.
+test "the error names the transfer that has the line's color and size" {
+  with_server(() => {
+    _ = scenes.broken_runs()
+    expect plan_shirt() == "[1]"
+    expect approve_as(admin(), 1).status() == 204
+    expect_under_way(send_count(admin(), 1, "white S 1, blue M 1, blue S 1"), 2, transfer_id: 2)
+    expect changes(1, "white S 1") == [1]
+  })
+}
+
+test "not_enough_stock comes first, even if it's for a later line" {
+  with_b_cleared(() => {
+    scenarios.move_clock(scenarios.day)
+    expect record(admin(), 1, "delivery", "blue L 5").status() == 204
+    scenarios.move_clock(scenarios.day * -1)
+    expect send_count(admin(), 1, "blue S 8, blue L 0").text_at("code") == "not_enough_stock"
+  })
+}

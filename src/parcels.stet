@@ -28,3 +28,18 @@ pub fn unsent_lines(edit tx: Tx, at: AtStore, style_id: Int) -> List<Line> {
   unsent = access.shipments_at(at, :donor).where("status = 'approved' and style_id = {style_id}")
   tx.all<Line>("select color, size, quantity from {access.lines_of(unsent)}")
 }
+
+pub data ItemUnderWay is Row { color: Text, size: Text, transfer_id: Int }
+
+// The style's items that are in a parcel which a store is expecting, or which it has sent and isn't
+// yet received. Each comes with the first such transfer.
+pub fn items_under_way(edit tx: Tx, at: AtStore, style_id: Int) -> List<ItemUnderWay> {
+  expected = access.shipments_at(at, :receiver)
+    .where("status in ('approved', 'sent') and style_id = {style_id}")
+  sent = access.shipments_at(at, :donor).where("status = 'sent' and style_id = {style_id}")
+  tx.all<ItemUnderWay>("""
+    select color, size, min(transfer_id) as transfer_id
+    from (select * from {access.lines_of(expected)} union all select * from {access.lines_of(sent)}) line
+    group by color, size
+    """)
+}
