@@ -8,55 +8,22 @@ sets how many more times each item has sold out in that longer history.
 """
 import collections
 import concurrent.futures
-import datetime
 import http.client
-import json
 import os
 import random
 import select
-import subprocess
 import time
-import urllib.error
-import urllib.request
+
+from client import TOKEN, call, day, every_page, serve, timed
 
 STORES = int(os.environ.get("STORES", 40))
 SELL_OUTS = int(os.environ.get("SELL_OUTS", 2))
 LOOKS = 400 if STORES < 200 else 60  # enough to keep the server busy for a second or more
-TOKEN = "a token for the chain script"
 COLORS = [f"color {n}" for n in range(20)]
 SIZES = [str(n) for n in range(28, 48, 2)]
 CORE = SIZES[3:7]
 ITEMS = [(color, size) for color in COLORS for size in SIZES]
-TODAY = datetime.datetime.now(datetime.timezone.utc).date()
 rng = random.Random(1)
-
-
-def call(method, path, body=None, expect=(200, 201, 204)):
-    request = urllib.request.Request(
-        os.environ["URL"] + path,
-        method=method,
-        data=None if body is None else json.dumps(body).encode(),
-        headers={"authorization": f"Bearer {TOKEN}", "content-type": "application/json"},
-    )
-    try:
-        reply = urllib.request.urlopen(request, timeout=180)
-    except urllib.error.HTTPError as refusal:
-        reply = refusal
-    text = reply.read()
-    assert reply.status in expect, (method, path, reply.status, text)
-    return reply.status, json.loads(text or "null")
-
-
-def every_page(path):
-    after = ""
-    while after is not None:
-        _, page = call("GET", f"{path}{'&' if '?' in path else '?'}after={after}")
-        yield from page["items"]
-        after = page.get("next")
-
-
-def day(offset):
-    return str(TODAY + datetime.timedelta(days=offset))
 
 
 def record(store, kind, counts, offset=0, expect=(204,), style=1):
@@ -75,14 +42,6 @@ def count(store, counted):
     lines = [{"color": c, "size": s, "counted": counted[c, s]} for c, s in ITEMS]
     _, reply = call("POST", f"/stores/{store}/styles/1/count", {"lines": lines})
     return {(line["color"], line["size"]): line["change"] for line in reply["lines"]}
-
-
-def timed(label, work, limit=float("inf")):
-    began = time.monotonic()
-    result = work()
-    print(f"{label}: {time.monotonic() - began:.2f} s", flush=True)
-    assert time.monotonic() - began < limit, f"{label} took over {limit} s"
-    return result
 
 
 def stock_the_chain():
@@ -266,19 +225,4 @@ def run():
     timed("plan and approve, among counts", lambda: plan_and_approve_while_counting(shelves))
 
 
-def wait_until_up():
-    for _ in range(600):
-        try:
-            return urllib.request.urlopen(os.environ["URL"] + "/healthz")
-        except urllib.error.URLError:
-            time.sleep(0.1)
-    raise SystemExit("the server didn't start")
-
-
-server = subprocess.Popen([os.environ["PROGRAM"]], env={**os.environ, "ADMIN_TOKEN": TOKEN})
-try:
-    wait_until_up()
-    run()
-finally:
-    server.terminate()
-    server.wait()
+serve(run)
