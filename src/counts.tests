@@ -335,3 +335,22 @@ test "not_enough_stock comes first, even if it's for a later line" {
     expect send_count(admin(), 1, "blue S 8, blue L 0").text_at("code") == "not_enough_stock"
   })
 }
+
+test "a donor's unsent parcels are added up, even to more than a store can hold" {
+  with_server(() => {
+    scenes.three_stores([
+      (1, "delivery", "blue S 60000", scenes.date(-9)),
+      (1, "sale", "blue S 60000", scenes.date(-1)),
+      (3, "delivery", "blue S 60000", scenes.date(-9)),
+      (3, "sale", "blue S 60000", scenes.date(-1)),
+    ])
+
+    for id in 1..=2 {
+      expect record(admin(), 2, "delivery", "blue S 60001, blue L 2").status() == 204
+      expect plan_shirt() == "[{id}]" and approve_as(admin(), id).status() == 204
+    }
+
+    expect send_count(admin(), 2, "blue S 100000").text_at("code") == "not_enough_stock"
+    expect changes(2, "blue L 4") == [0]
+  })
+}

@@ -1,6 +1,7 @@
 #!/usr/bin/env python3
 """Runs the busiest donor that the limits allow through the built server: it has a parcel of 200 lines
-for each of the other 999 stores.
+for each of the other 999 stores. Every route that reads those parcels, or their movements, has to
+answer within its limits, before they're sent and after.
 
 NAME_LENGTH sets how many characters each color and size has. Approving that many proposals takes
 minutes, so the parcels are written straight to the database, unless APPROVE is set.
@@ -8,7 +9,7 @@ minutes, so the parcels are written straight to the database, unless APPROVE is 
 import os
 import subprocess
 
-from client import call, day, serve, timed
+from client import call, day, every_page, serve, timed
 
 NAME_LENGTH = int(os.environ.get("NAME_LENGTH", 100))
 COLORS = [f"{n:02}".rjust(NAME_LENGTH, "c") for n in range(20)]
@@ -22,11 +23,12 @@ def record(store, kind, quantity, offset):
     call("POST", f"/stores/{store}/styles/1/movements", body)
 
 
-def count(counted):
-    """The donor counts every item. Returns the changes."""
+def count(counted, status=200):
+    """The donor counts every item. Returns the changes, or the refusal's code."""
     lines = [{"color": c, "size": s, "counted": n} for (c, s), n in zip(ITEMS, counted)]
-    _, reply = timed("count", lambda: call("POST", "/stores/1/styles/1/count", {"lines": lines}), 20)
-    return [line["change"] for line in reply["lines"]]
+    send = lambda: call("POST", "/stores/1/styles/1/count", {"lines": lines}, (status,))
+    _, reply = timed("count", send, 20)
+    return reply.get("code") or [line["change"] for line in reply["lines"]]
 
 
 def open_stores():
@@ -55,7 +57,7 @@ def write(statements):
     tables = ["transfer", "transfer_line", "movement", "stock"]
     off, on = ("".join(f"alter table {table} {to} trigger user;" for table in tables)
                for to in ["disable", "enable"])
-    script = f"set constraints all immediate; {off} {statements}; {on} analyze"
+    script = f"set constraints all immediate; {off} {statements}; {on} analyze {', '.join(tables)}"
     subprocess.run(["psql", "-qX", os.environ["DATABASE_URL"], "-c", script], check=True)
 
 
@@ -77,10 +79,32 @@ def write_parcels():
     """)
 
 
+def use_the_other_routes():
+    """Parcel 1 is canceled, and parcel 2 is received."""
+    slips = timed("packing list", lambda: list(every_page("/stores/1/packing-list?limit=100")))
+    assert [len(slip["lines"]) for slip in slips] == [200] * 999
+    for path in ["/stores/1/styles/1", "/stores/1/styles/1/movements?limit=100", "/stores/2/incoming",
+                 "/proposals?limit=20", "/styles/1/trend"]:
+        timed(path, lambda: call("GET", path))
+    timed("delivery", lambda: record(1, "delivery", 1, -29))
+    timed("sale", lambda: record(1, "sale", 1, 0))
+    for path in ["/styles/1/plan", "/stores/1/transfers/1/cancel", "/stores/1/transfers/2/send",
+                 f"/stores/{slips[1]['to_store_id']}/transfers/2/receive"]:
+        timed(path, lambda: call("POST", path))
+
+
 def run():
     timed("stores", open_stores)
     timed("parcels", plan_and_approve if os.environ.get("APPROVE") else write_parcels)
     assert count([4990] + [5000] * 199) == [-10] + [0] * 199
+    assert count([5001] * 200) == [11] + [1] * 199
+    assert count([5000] * 199 + [2 * 999 - 1], 409) == "not_enough_stock"
+    use_the_other_routes()
+
+    write("update transfer set status = 'sent' where status = 'approved'")
+    on_hand = 5001 - 2 * 998
+    assert count([on_hand] * 199 + [on_hand + 1], 409) == "parcel_under_way"
+    assert count([on_hand - 1] * 200) == [-1] * 200
 
 
 serve(run)
