@@ -6,7 +6,7 @@ import server/http
 import server/row_ids
 import server/verbs { Verbs }
 import ./access { AtStore }
-import ./ledger { Correction, Line }
+import ./ledger { Correction, Total }
 import ./parcels { ItemUnderWay }
 import ./styles
 import ./values { Name, Pieces }
@@ -52,7 +52,7 @@ fn record_count(at: AtStore, edit tx: Tx, style_id: Int, count: Count) -> Compar
 
   claim if succeeds {
     any ledger.on_hand returned stock {
-      any parcels.unsent_lines returned packed {
+      any parcels.unsent_totals returned packed {
         is_in_line(result.lines, count.lines, stock, packed)
       }
     }
@@ -68,7 +68,7 @@ fn record_count(at: AtStore, edit tx: Tx, style_id: Int, count: Count) -> Compar
   }
 
   on_hand = ledger.on_hand(edit tx, at, style_id)
-  unsent = parcels.unsent_lines(edit tx, at, style_id)
+  unsent = parcels.unsent_totals(edit tx, at, style_id)
   lines = compare(count.lines, on_hand, unsent) catch short {
     fail error.conflict(
       "Line {short.line_number} has fewer pieces than the store has still to send. Count those too, or cancel the transfer if they're missing.",
@@ -98,7 +98,7 @@ data ShortOfParcels { line_number: Int }
 
 // Staff count the whole building, and that includes the parcels that are still to be sent. Those
 // have left the stock already, so they can be neither found nor written off.
-fn compare(lines: [CountedLine], on_hand: [Line], unsent: [Line]) -> List<ComparedLine> {
+fn compare(lines: [CountedLine], on_hand: [Total], unsent: [Total]) -> List<ComparedLine> {
   claim succeeds == every line in lines { line.counted >= held(unsent, line.color, line.size) }
   claim if succeeds { is_in_line(result, lines, on_hand, unsent) }
 
@@ -123,10 +123,10 @@ fn compare(lines: [CountedLine], on_hand: [Line], unsent: [Line]) -> List<Compar
   })
 }
 
-fn pieces_of(item: CountedLine, lines: [Line]) -> Int {
-  claim result == held(lines, item.color, item.size)
+fn pieces_of(item: CountedLine, totals: [Total]) -> Int {
+  claim result == held(totals, item.color, item.size)
 
-  lines
+  totals
     .filter(each => each.color == item.color and each.size == item.size)
     .sum(each => each.quantity)
 }
@@ -158,8 +158,8 @@ spec fn finds_none_of(lines: [ComparedLine], items: [ItemUnderWay]) -> Bool {
 spec fn is_in_line(
   answers: [ComparedLine],
   lines: [CountedLine],
-  on_hand: [Line],
-  unsent: [Line],
+  on_hand: [Total],
+  unsent: [Total],
 ) -> Bool {
   answers.size == lines.size and every at, line in lines {
     answers[at].color == line.color
@@ -172,6 +172,6 @@ spec fn is_in_line(
   }
 }
 
-spec fn held(lines: [Line], color: Str, size: Str) -> Int {
-  lines.sum(line => if line.color == color and line.size == size { line.quantity } else { 0 })
+spec fn held(totals: [Total], color: Str, size: Str) -> Int {
+  totals.sum(each => if each.color == color and each.size == size { each.quantity } else { 0 })
 }

@@ -29,9 +29,12 @@ pub data Entry { style_id: Int, kind: Kind, day: Date, lines: List<Line>, transf
 
 pub fn today() -> Date { time.date(Clock.now()) }
 
-// Has a line for each item that's in stock.
-pub fn on_hand(edit tx: Tx, at: AtStore, style_id: Int) -> List<Line> {
-  tx.all<Line>("""
+// How many of an item are in some place. Unlike a Line's, that may be more than a store can hold.
+pub data Total is Row { color: Text, size: Text, quantity: Size }
+
+// Has a total for each item that's in stock.
+pub fn on_hand(edit tx: Tx, at: AtStore, style_id: Int) -> List<Total> {
+  tx.all<Total>("""
     select color, size, on_hand as quantity from {access.stock(at)}
     where style_id = {style_id} and on_hand > 0
     """)

@@ -3,7 +3,7 @@ import json { Json }
 import sql { Row }
 import server/db { Tx }
 import ./access { AtStore, Shipment }
-import ./ledger { Line }
+import ./ledger { Line, Total }
 
 pub type Status = proposed | approved | sent | received | canceled
 pub Status is Json
@@ -23,10 +23,14 @@ pub fn lines_by_id(edit tx: Tx, transfers: sql.Rows<Shipment>, ids: [Int]) -> Ma
   lines
 }
 
-// The lines of all the style's parcels that have left a store's stock, but not yet its building.
-pub fn unsent_lines(edit tx: Tx, at: AtStore, style_id: Int) -> List<Line> {
+// What's in the style's parcels that have left a store's stock, but not yet its building. The
+// database adds it up, since those can have 200,000 lines.
+pub fn unsent_totals(edit tx: Tx, at: AtStore, style_id: Int) -> List<Total> {
   unsent = access.shipments_at(at, :donor).where("status = 'approved' and style_id = {style_id}")
-  tx.all<Line>("select color, size, quantity from {access.lines_of(unsent)}")
+  tx.all<Total>("""
+    select color, size, sum(quantity)::bigint as quantity from {access.lines_of(unsent)}
+    group by color, size
+    """)
 }
 
 pub data ItemUnderWay is Row { color: Text, size: Text, transfer_id: Int }
