@@ -105,3 +105,56 @@ test "two approvals at the same time can't take a donor's last piece between the
       or (ends == [409, 204] and shelf(2) == "blue S 28, blue M 1, blue L 2")
   })
 }
+
+// ## A transfer's purpose
+fn first_transfer(proposal_id: Int, field: Str) -> Text {
+  admin().get("/proposals/{proposal_id}").json_at("transfers.0.{field}")
+}
+
+// Proposal 1 is refused, and neither it nor any store's stock changes.
+fn expect_refused(code: Str) {
+  before = [admin().get("/proposals/1").body, shelf(1), shelf(2), shelf(3)]
+  refusal = approve_as(admin(), 1)
+  expect refusal.status() == 409 and refusal.text_at("code") == code
+  expect [admin().get("/proposals/1").body, shelf(1), shelf(2), shelf(3)] == before
+}
+
+test "a top-up isn't approved as a clearance" {
+  with_server(() => {
+    scenes.propose_topping_up_a()
+    expect first_transfer(1, "purpose") == `"complete_core_sizes"`
+    expect first_transfer(1, "lines") == `[{"color":"blue","size":"S","quantity":7}]`
+    expect first_transfer(1, "extra_margin_cents") == "21000"
+    expect record(admin(), 2, "sale", "blue S 1, blue L 2").status() == 204
+    expect_refused("purpose_changed")
+    expect shelf(2) == "blue S 7"
+  })
+}
+
+test "a top-up is judged as before if its donor has sold only some of the rest" {
+  with_server(() => {
+    scenes.propose_topping_up_a()
+    if each(false, true) {
+      expect record(admin(), 2, "sale", "blue S 1").status() == 204
+      expect_refused("breaks_core_sizes")
+    } else {
+      expect record(admin(), 2, "sale", "blue L 2").status() == 204
+      expect approve_as(admin(), 1).status() == 204
+      expect first_transfer(1, "purpose") == `"complete_core_sizes"`
+    }
+  })
+}
+
+test "a clearance isn't approved as a top-up, and a new plan clears the returned piece too" {
+  with_server(() => {
+    scenes.propose_clearing_b()
+    expect record(admin(), 2, "return", "blue S 1").status() == 204
+    expect_refused("purpose_changed")
+    expect shelf(2) == "blue S 9" and plan_shirt() == "[2]"
+    expect first_transfer(2, "purpose") == `"clear_style"`
+    expect first_transfer(2, "lines") == `[{"color":"blue","size":"S","quantity":9}]`
+    expect [first_transfer(2, "extra_margin_cents"), first_transfer(2, "shipping_cents")]
+      == ["27000", "1250"]
+    expect approve_as(admin(), 2).status() == 204 and shelf(2) == ""
+  })
+}

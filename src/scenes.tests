@@ -170,6 +170,14 @@ pub fn propose_clearing_b() {
   expect plan_shirt() == "[1]"
 }
 
+// B has sold 18 more large, and has 2 left. So proposal 1 tops A up with 7 of B's 8 small.
+pub fn propose_topping_up_a() {
+  sell_out_a_and_b()
+  expect record(admin(), 2, "delivery", "blue L 20", "2027-01-31").status() == 204
+  expect record(admin(), 2, "sale", "blue L 18", "2027-02-09").status() == 204
+  expect plan_shirt() == "[1]"
+}
+
 // Plans the shirt, and returns the proposals' ids as JSON.
 pub fn plan_shirt() -> Text { admin().post("/styles/1/plan", "").json_at("proposal_ids") }
 
