@@ -23,6 +23,16 @@ pub fn add_routes(edit router: http.Router<Text>) {
 fn approve(merchandiser: Merchandiser, edit tx: Tx, id: Int) {
   claim before ledger.record(_, _, _) { accept_today(_, _, _, _, _, _) returned _ }
 
+  // Each transfer does today what the merchandiser was shown that it would.
+  claim if succeeds {
+    any plans.transfers_of(_, _, proposal_id) returned shown {
+      proposal_id == id and any accept_today returned judged {
+        judged.transfers.size == shown.size
+          and every at, each in judged.transfers { each.purpose == shown[at].row.value.purpose }
+      }
+    }
+  }
+
   found = decide(merchandiser, edit tx, id, :approved)
   stored = plans.transfers_of(merchandiser, edit tx, id)
   style = styles.find(edit tx, found.style_id) else panic("a proposal's style is a foreign key")
@@ -75,7 +85,11 @@ fn accept_today(
   found: ProposalRow,
   stored: [TransferView],
 ) -> Accepted {
-  claim if succeeds { proposal.accept returned _ }
+  claim if succeeds {
+    last proposal.accept returned accepted and identical(result, accepted)
+  }
+
+  claim if succeeds { result.transfers.size == stored.size }
 
   // The rules are given the market just as it was read, and the stores and lines that were stored.
   claim before proposal.accept(market, asked) {

@@ -158,3 +158,22 @@ test "a clearance isn't approved as a top-up, and a new plan clears the returned
     expect approve_as(admin(), 2).status() == 204 and shelf(2) == ""
   })
 }
+
+test "whatever its donor has by then, an approval empties it just if a clearance was proposed" {
+  (is_clearance, small_left, large) = (each(false, true), each(-1..=1), each(0..=1))
+  with_server(() => {
+    if is_clearance { scenes.propose_clearing_b() } else { scenes.propose_topping_up_a() }
+    purpose = first_transfer(1, "purpose")
+    small = small_left + if is_clearance { 8 } else { 7 }
+    expect scenes.send_count(admin(), 2, "blue S {small}, blue L {large}").status() == 200
+    match (small_left, large, is_clearance) {
+      (-1, _, _) => expect_refused("not_in_stock")
+      (0, 1, _) => expect_refused("breaks_core_sizes")
+      (0, 0, false) | (1, _, true) => expect_refused("purpose_changed")
+      else => {
+        expect approve_as(admin(), 1).status() == 204 and first_transfer(1, "purpose") == purpose
+        expect (shelf(2) == "") == is_clearance
+      }
+    }
+  })
+}

@@ -504,5 +504,7 @@ pub Migrations is db.Schema {
       "validate_movement_may_be_found",
       "alter table movement validate constraint movement_suits_its_kind",
     ).ignorable(),
+    db_rules.on_update("transfer_keeps_its_purpose", "transfer", "new.purpose = old.purpose")
+      .ignorable(),
   ]
 }

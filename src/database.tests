@@ -147,6 +147,8 @@ test "a transfer can't be rewritten, or a movement be the opposite of its kind" 
     expect refusal_of(
       "update transfer set status = 'canceled', shipping_cents = extra_margin_cents"
     ).contains("transfer_pays")
+    expect refusal_of("update transfer set status = 'canceled', purpose = 'clear_style'")
+      .contains("transfer_keeps_its_purpose")
     expect refusal_of("update transfer_line set quantity = 1").contains("transfer_line_is_final")
     expect refusal_of("""
       insert into transfer (proposal_id, style_id, from_store_id, to_store_id, status, purpose,

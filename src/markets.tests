@@ -10,7 +10,7 @@ import ./scenes { admin, approve_as, date, handle, with_server }
 with scenarios
 with Keys, keys.KeyChecks = scenes.test_keys()
 
-data Offered { id: Int, parcels: List<model.Parcel> }
+data Offered { id: Int, parcels: List<model.Parcel>, purposes: List<Text> }
 
 // `seen` has each kind of thing that has happened, so that dull seasons can't pass.
 type Season { chain: Chain, rng: random.Rng, open: List<Offered> = [], seen: Set<Text> = Set() }
@@ -244,7 +244,7 @@ fn Season.plan(edit self, style: Int) {
   ) {
     (parcels, verdicts) = read_proposal(id)
     expect parcels[0].style == style and @chain.judge(parcels) == some(verdicts)
-    @open.push(Offered { id, parcels })
+    @open.push(Offered { id, parcels, purposes: verdicts.map(each => each.purpose) })
   }
 }
 
@@ -256,6 +256,13 @@ fn Season.approve(edit self, offered: Offered) {
     (style, to) = (offered.parcels[0].style, offered.parcels[0].to)
     is_barred = @chain.has_given_up(style, to) or not @chain.has_net_sale(style, to)
     expect status == 409 and (reply.text_at("code") == "cannot_receive") == is_barred
+    expect reply.text_at("code") != "purpose_changed"
+    @seen.add("outdated")
+    return
+  }
+
+  if verdicts.map(each => each.purpose) != offered.purposes {
+    expect status == 409 and reply.text_at("code") == "purpose_changed"
     @seen.add("outdated")
     return
   }
