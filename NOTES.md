@@ -29,6 +29,7 @@ None.
 18. Only a count records a `found`.
 19. A count never finds extra pieces of a color and size that's on its way to that store, or on the road
     from it.
+20. An approved transfer has the purpose that it was proposed with.
 
 ## Other rules
 - Stock is gathered into fewer shops, each with a full range. The aim isn't fewer full ranges.
@@ -83,6 +84,8 @@ None.
 - A plan needn't clear a donor whose last pieces add no margin.
 - A proposal has one receiver and at most 10 donors, each with one transfer. It's approved or rejected
   as a whole. Each of its transfers has to pay by itself, on the demand that the earlier ones leave.
+- Approval works out margins and shipping afresh. If any transfer's purpose would change, it's 409
+  `purpose_changed`, after every other refusal, and the proposal stays as it was.
 - A plan's proposals can be approved in any order. One that's rejected may be proposed again.
 - If the search finds a proposal that breaks a rule, the plan leaves that one out, and the log has a
   line that begins "bug:".

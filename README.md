@@ -132,7 +132,7 @@ returns `items` and `next`. A failure has an `error`, and a conflict has a `code
 | `GET /styles/:id/trend` | The 26 `weeks` that end yesterday. Callers take turns, and get 429 after waiting 25 s |
 | `POST /styles/:id/plan` | Replaces the style's open proposals. Each is the transfers to one store |
 | `GET /proposals`, `GET /proposals/:id` | Filter by `style_id`, or `status`: `proposed`, `approved`, `rejected` or `superseded` |
-| `POST /proposals/:id/approve`, `/reject` | Approval is 409 if the proposal breaks a rule on today's figures. Its `code` is `cannot_receive` if the receiver is barred |
+| `POST /proposals/:id/approve`, `/reject` | Approval is 409 if the proposal breaks a rule on today's figures. Its `code` is `cannot_receive` if the receiver is barred, and `purpose_changed` if all else is well but a top-up would now clear its donor, or a clearance wouldn't |
 
 | For a store's staff, or a merchandiser | |
 |-|-|
@@ -178,6 +178,8 @@ most of the ledger, which turns a sale, a count or a transfer into movements and
 - A store is barred exactly if it has no net sale of any item, or was found to have given up the style.
   Finding who gave it up, and who has been restocked, is only tested.
 - Approval checks the proposal's own stores and lines against those figures.
+- An approval succeeds only if the check gives each transfer the purpose that it was proposed with. That
+  it's refused with `purpose_changed` just when it should be, and then changes nothing, is only tested.
 - Whenever the ledger is asked to take pieces from a store for a transfer, they're exactly a parcel that
   the check has just accepted from that store. The database checks that each parcel leaves once.
 
@@ -200,8 +202,8 @@ most of the ledger, which turns a sale, a count or a transfer into movements and
 - A transfer keeps its total, and its pieces stay between its own two stores, even when writers race
   at read committed. They leave only its donor, on approval. They're shelved once, by its receiver, or
   by its donor if it's canceled.
-- A transfer goes through its statuses in order, between the same two stores, and its stored margin
-  exceeds its shipping.
+- A transfer goes through its statuses in order, between the same two stores and with the same purpose,
+  and its stored margin exceeds its shipping.
 - When a transfer is approved, its donor still has each core size that it sends, or has nothing. From
   then on its lines can't change. For these two, other programs have to use serializable transactions.
 - The first merchandiser has no token but ADMIN_TOKEN.

@@ -42,8 +42,7 @@ fn approve(merchandiser: Merchandiser, edit tx: Tx, id: Int) {
     transfer_id = stored[at].row.value.id
     tx.must_change("""
       update {access.all_transfers(merchandiser)}
-      set status = 'approved', purpose = {each.purpose},
-        extra_margin_cents = {each.estimate.extra_margin_cents},
+      set status = 'approved', extra_margin_cents = {each.estimate.extra_margin_cents},
         shipping_cents = {each.estimate.shipping_cents}
       where id = {transfer_id}
       """)
@@ -55,6 +54,11 @@ fn approve(merchandiser: Merchandiser, edit tx: Tx, id: Int) {
       lines: markets.lines_of(style.range.value, each.parcel),
       transfer_id,
     })
+  }
+
+  // This is last, since the ledger's refusals come first too. Failing undoes the rest.
+  if accepted.transfers.map(each => each.purpose) != stored.map(each => each.row.value.purpose) {
+    fail outdated("A transfer's purpose would no longer be the one proposed.", "purpose_changed")
   }
 }
 
@@ -88,8 +92,6 @@ fn accept_today(
   claim if succeeds {
     last proposal.accept returned accepted and identical(result, accepted)
   }
-
-  claim if succeeds { result.transfers.size == stored.size }
 
   // The rules are given the market just as it was read, and the stores and lines that were stored.
   claim before proposal.accept(market, asked) {

@@ -177,3 +177,19 @@ test "whatever its donor has by then, an approval empties it just if a clearance
     }
   })
 }
+
+test "one transfer's purpose refuses the whole proposal, unless anything else does" {
+  with_server(() => {
+    _ = broken_runs()
+    expect plan_shirt() == "[1]" and record(admin(), 3, "return", "blue M 1").status() == 204
+    expect_refused("purpose_changed")
+
+    // Another copy of the server, whose clock is ahead, has York's small come in tomorrow.
+    expect record(admin(), 2, "write_off", "blue S 13").status() == 204
+    expect_refused("not_in_stock")
+    scenarios.move_clock(scenarios.day)
+    expect record(admin(), 2, "delivery", "blue S 13").status() == 204
+    scenarios.move_clock(scenarios.day * -1)
+    expect_refused("not_enough_stock")
+  })
+}
