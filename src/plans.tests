@@ -1,7 +1,7 @@
 import json
 import keys
 import tasks
-import server/scenarios
+import server/scenarios { Reply, host, wait }
 import server/test_db
 import ./scenes {
   admin, approve_as, broken_runs, database_refuses, handle, plan_shirt, record, shelf, with_server,
@@ -309,5 +309,83 @@ test "a parcel that was approved before the bar is still received, and that lift
     records(2, "sale", "blue L 5")
     stock_c_with_large()
     expect planned() == [large_to_b]
+  })
+}
+
+// ## Plans that overlap
+// Plans the shirt on another copy of the server, which is frozen before it can save anything until
+// `pause` is over. A lock holds the plan at its last read for long enough to freeze it.
+fn paused_plan(server: Str, pause: Duration) -> Reply {
+  (_, reply) = tasks.all(
+    () => expect scenes.commits_after(100ms, db.all_read_committed(), ["lock table movement"]),
+    () => {
+      wait(30ms)
+      tasks.all(
+        () => admin().with_host(server).post("/styles/1/plan", ""),
+        () => {
+          wait(30ms)
+          host(server).pause(pause)
+        },
+      ).0
+    },
+  )
+
+  reply
+}
+
+fn start_server(name: Str) {
+  host(name).start_service(
+    "HOST=0.0.0.0 HOSTS={name} PORT={scenarios.port} DATABASE_URL={test_db.url.replace("127.0.0.1", "server")}"
+  )
+}
+
+// Returns the reply to a plan of the shirt that began before `meanwhile`, and was saved after it.
+fn plan_around(meanwhile: fn()) -> Reply {
+  start_server("slow")
+  tasks.all(
+    () => paused_plan("slow", 2s),
+    () => {
+      wait(500ms)
+      meanwhile()
+    },
+  ).0
+}
+
+fn open_proposals() -> List<Int> {
+  json.parse(admin().get("/proposals?style_id=1&status=proposed").body)
+    .at("items")
+    .items()
+    .map(each => each.at("id").int())
+}
+
+test "a plan on the season's old end doesn't replace a newer one that proposes nothing" {
+  with_server(() => {
+    scenes.sell_out_a_and_b()
+    earlier = plan_around(() => {
+      expect admin().patch("/styles/1", `{"season_ends":"2027-03-02"}`).status() == 204
+      later = admin().post("/styles/1/plan", "")
+      expect later.status() == 201 and later.json_at("proposal_ids") == "[]"
+    })
+
+    expect earlier.status() == 409 and earlier.text_at("code") == "newer_plan"
+    expect admin().get("/proposals").int_at("items.size") == 0
+  })
+}
+
+test "the later plan's proposal stays open, though nothing changed between the two" {
+  with_server(() => {
+    scenes.sell_out_a_and_b()
+    earlier = plan_around(() => expect plan_shirt() == "[1]")
+    expect earlier.status() == 409 and earlier.text_at("code") == "newer_plan"
+    expect open_proposals() == [1] and approve_as(admin(), 1).status() == 204
+  })
+}
+
+test "a later plan of another style makes no difference" {
+  with_server(() => {
+    scenes.sell_out_a_and_b()
+    _ = admin().post("/styles", scenes.shirt_body.replace("Oxford", "Linen"))
+    earlier = plan_around(() => expect admin().post("/styles/2/plan", "").status() == 201)
+    expect earlier.status() == 201 and open_proposals() == [1]
   })
 }
