@@ -389,3 +389,45 @@ test "a later plan of another style makes no difference" {
     expect earlier.status() == 201 and open_proposals() == [1]
   })
 }
+
+// Each plan has a higher price than the one that began before it, so its margin tells which it is.
+test "whatever order plans end in, and whatever their servers' clocks say, the newest is left" {
+  set_time_limit(5m)
+  turns = each([0, 1, 2], [0, 2, 1], [1, 0, 2], [1, 2, 0], [2, 0, 1], [2, 1, 0])
+  skew = each(0s, 1h, -1h)
+  with_server(() => {
+    scenes.sell_out_a_and_b()
+    if skew != 0s { expect plan_shirt() == "[1]" }
+    for at in 0..3 {
+      start_server("copy{at}")
+      host("copy{at}").move_clock(skew * at)
+    }
+
+    replies = tasks.map_index(3, at => {
+      wait(300ms * at)
+      price = json.object().put("price_cents", 4000 + 1000 * at).finish()
+      expect admin().patch("/styles/1", price).status() == 204
+      paused_plan("copy{at}", 1s + 300ms * (turns[at] - at))
+    })
+
+    for at, reply in replies {
+      is_overtaken = turns[at + 1..].any(later => later < turns[at])
+      expect reply.status() == if is_overtaken { 409 } else { 201 }
+      if is_overtaken { expect reply.text_at("code") == "newer_plan" }
+    }
+
+    newest = replies[2].int_at("proposal_ids.0")
+    expect open_proposals() == [newest]
+    expect admin().get("/proposals/{newest}").int_at("transfers.0.extra_margin_cents") == 8 * 5000
+  })
+}
+
+test "plans are saved, and in order, after the database's clock has been put back" {
+  with_server(() => {
+    scenes.propose_clearing_b()
+    scenarios.move_clock(-1h)
+    expect plan_around(() => expect plan_shirt() == "[2]").status() == 409
+    scenarios.move_clock(-1h)
+    expect plan_shirt() == "[3]" and open_proposals() == [3]
+  })
+}
