@@ -30,6 +30,7 @@ None.
 19. A count never finds extra pieces of a color and size that's on its way to that store, or on the road
     from it.
 20. An approved transfer has the purpose that it was proposed with.
+21. A plan never replaces one that began after it.
 
 ## Other rules
 - Stock is gathered into fewer shops, each with a full range. The aim isn't fewer full ranges.
@@ -79,6 +80,9 @@ None.
   Approving a proposal to it is 409 `cannot_receive`, ahead of the other reasons for being outdated.
 - A plan goes by the figures as they were when it began, and leaves the pieces that a barred store
   would have had free for others. If a store is barred after that, approval refuses its proposal.
+- A plan saves nothing, and is 409 `newer_plan`, if one of the same style that began later has been
+  saved, even with no proposals. A plan begins when it starts to read its figures. If two overlap, the
+  database's clock says which began later.
 - A plan asks a donor that keeps the style only for colors that the proposal completes: the missing
   core sizes, and any others of that color that pay.
 - A plan needn't clear a donor whose last pieces add no margin.

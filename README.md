@@ -24,6 +24,9 @@ It ignores forecasts, so stop it before you set one.
 
 A build from before counts can't list movements that include a `found`, so stop it before stores count.
 
+Plans that overlap are put in order by the database's clock, so don't set that back while one is running.
+A build from before `newer_plan` pays no heed to that order, so stop it before you rely on it.
+
 ## An example
 York has only small shirts, which don't sell there. Leeds has sold out of them. In another shell with
 the same ADMIN_TOKEN, and with GNU date:
@@ -130,7 +133,7 @@ returns `items` and `next`. A failure has an `error`, and a conflict has a `code
 | `POST /styles`, `PATCH /styles/:id` | `price_cents`, `leftover_cents` (what an unsold piece fetches) and `season_ends` can be changed |
 | `POST`, `GET /styles/:id/forecast` | `enough_days`, and a `curve` of steps with rising `from` dates and a whole `percent` from 0 to 1000. Both are needed |
 | `GET /styles/:id/trend` | The 26 `weeks` that end yesterday. Callers take turns, and get 429 after waiting 25 s |
-| `POST /styles/:id/plan` | Replaces the style's open proposals. Each is the transfers to one store |
+| `POST /styles/:id/plan` | Replaces the style's open proposals. Each is the transfers to one store. It's 409 `newer_plan`, and saves nothing, if a plan of the style that began later has been saved |
 | `GET /proposals`, `GET /proposals/:id` | Filter by `style_id`, or `status`: `proposed`, `approved`, `rejected` or `superseded` |
 | `POST /proposals/:id/approve`, `/reject` | Approval is 409 if the proposal breaks a rule on today's figures. Its `code` is `cannot_receive` if the receiver is barred, and `purpose_changed` if all else is well but a top-up would now clear its donor, or a clearance wouldn't |
 
@@ -220,6 +223,8 @@ most of the ledger, which turns a sale, a count or a transfer into movements and
 - Retries, races and crashes. Recording a sale, counting, planning, approving, rejecting, sending,
   canceling and receiving are each tried with every single fault that the simulator has, on a chain of
   two stores. Faults over several requests, and the orders of a race, are sampled.
+- That a plan never replaces one that began after it. Three are saved in every order, on servers whose
+  clocks differ.
 - The planner. It's greedy, so a better plan may exist. It's tested against trying every parcel
   between two stores, and that the check refuses nothing that it finds.
 - That a till doesn't wait for staff who are looking at stock, and that a plan is saved while stores

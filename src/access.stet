@@ -133,6 +133,11 @@ pub fn movements_to_add(at: AtStore) -> Table<Movements> {
   Movements.rows().restrict_to("store_id = {at.store_id}")
 }
 
+pub type LastPlans {}
+LastPlans is tables.Shared { name = "last_plan" }
+
+pub fn last_plans(_: Merchandiser) -> Table<LastPlans> { LastPlans.rows() }
+
 pub type Proposals {}
 Proposals is tables.Shared { name = "proposal" }
 

@@ -506,5 +506,15 @@ pub Migrations is db.Schema {
     ).ignorable(),
     db_rules.on_update("transfer_keeps_its_purpose", "transfer", "new.purpose = old.purpose")
       .ignorable(),
+
+    // When each style's last saved plan began. It's apart from `style`, which every till reads.
+    db.step(
+      "create_last_plan",
+      """
+        create table last_plan (
+          style_id bigint primary key references style,
+          began_at timestamptz not null)
+        """,
+    ).ignorable(),
   ]
 }

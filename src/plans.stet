@@ -29,7 +29,11 @@ pub type Status = proposed | approved | rejected | superseded
 pub Status is Json
 pub Status is Row
 
-data Plan { style: Style, proposals: List<Accepted> }
+// When a plan began, and when the style's last saved plan had, as it then stood. Both are by the
+// database's clock, since the servers' clocks can differ.
+data Start is Row { began_at: Moment, last_began_at: Moment? }
+
+data Plan { start: Start, style: Style, proposals: List<Accepted> }
 
 // The search runs outside any transaction, so it never holds up a till. The stock may change in the
 // meantime, as it may until a proposal is approved, and approval applies the rules again.
@@ -39,9 +43,14 @@ fn make_plan(
   request: http.Request,
   style_id: Int,
 ) -> Plan {
-  (style, market) = db.snapshot(tx => {
+  (start, style, market) = db.snapshot(tx => {
+    began = row.required(tx.one<Start>("""
+      select now() as began_at,
+        (select began_at from {access.last_plans(merchandiser)} where style_id = {style_id}) as last_began_at
+      """))
+
     found = error.found(styles.find(edit tx, style_id))
-    (found, markets.load(merchandiser, edit tx, found, ledger.today()))
+    (began, found, markets.load(merchandiser, edit tx, found, ledger.today()))
   })
 
   made = request.compute(() => planner.plan(market))
@@ -51,7 +60,20 @@ fn make_plan(
     )
   }
 
-  Plan { style, proposals: made.proposals }
+  Plan { start, style, proposals: made.proposals }
+}
+
+// Makes this the style's last plan, or fails if one that began later has been saved. One that was
+// saved before this began is older whatever its time, since a clock can be put back.
+fn become_last_plan(merchandiser: Merchandiser, edit tx: Tx, style_id: Int, start: Start) {
+  _ = tx.execute_one<Int>("""
+    insert into {access.last_plans(merchandiser)} (style_id, began_at)
+    values ({style_id}, {start.began_at})
+    on conflict (style_id) do update set began_at = excluded.began_at
+    where last_plan.began_at <= excluded.began_at or last_plan.began_at = {start.last_began_at}
+    returning style_id
+    """)
+    else fail error.conflict("A newer plan of that style has been saved.", code: "newer_plan")
 }
 
 data Planned is Json { proposal_ids: List<Int> }
@@ -60,6 +82,7 @@ data NewLine is Row { transfer_id: Int, position: Int, line: Line }
 fn save_plan(merchandiser: Merchandiser, edit tx: Tx, plan: Plan) -> Created<Planned> {
   (proposals, transfers) = (access.all_proposals(merchandiser), access.all_transfers(merchandiser))
   style_id = plan.style.id
+  become_last_plan(merchandiser, edit tx, style_id, plan.start)
   tx.execute(
     "update {proposals} set status = 'superseded' where style_id = {style_id} and status = 'proposed'"
   )

@@ -89,6 +89,23 @@ def plan_while_delivering():
         planned.result()
 
 
+def plan_while_the_season_changes():
+    """Slow plans overlap each other, and then a quick one that has nothing to propose."""
+    plan = lambda: call("POST", "/styles/1/plan", expect=(201, 409))
+    with concurrent.futures.ThreadPoolExecutor(3) as merchandisers:
+        replies = list(merchandisers.map(lambda _: plan(), range(3)))
+        left = [p["id"] for p in every_page("/proposals?status=proposed")]
+        assert left and any(reply.get("proposal_ids") == left for _, reply in replies)
+
+        slow = merchandisers.submit(plan)
+        time.sleep(STORES / 2000)
+        call("PATCH", "/styles/1", {"season_ends": day(1)})
+        replies += [plan(), slow.result()]
+    assert all(status == 201 or reply["code"] == "newer_plan" for status, reply in replies)
+    assert not list(every_page("/proposals?status=proposed"))
+    call("PATCH", "/styles/1", {"season_ends": day(40)})
+
+
 def approve_while_selling(proposals, shelves):
     """Stores that these proposals leave alone go on selling, and no sale may be turned away."""
     busy = {p["to_store_id"] for p in proposals}
@@ -202,6 +219,7 @@ def run():
         assert call("POST", "/stores", extra, (409,))[1]["code"] == "too_many_stores"
     timed("one store's demand", lambda: shelf(1))
     timed(f"{LOOKS} looks at once", record_while_looking)
+    timed("plans that overlap", plan_while_the_season_changes)
     timed("plan", lambda: call("POST", "/styles/1/plan"))
     timed("plan again", plan_while_delivering)
     proposals = timed("list", lambda: list(every_page("/proposals?status=proposed")))
