@@ -73,3 +73,26 @@ test "trends take turns, and tills and looks at stock don't wait for them" {
     expect admin().get(path).status() == 200
   })
 }
+
+// Store A alone has a new style. It took delivery and sold some that day, and sold more yesterday.
+fn last_percent(delivered: Int, days_ago: Int, sold_then: Int, sold_yesterday: Int) -> Int {
+  body = scenes.shirt_body.replace("Oxford", "{delivered} {days_ago} {sold_then} {sold_yesterday}")
+  id = admin().post("/styles", body).int_at("id")
+  for (kind, count, day) in [
+    ("delivery", delivered, -days_ago),
+    ("sale", sold_then, -days_ago),
+    ("sale", sold_yesterday, -1),
+  ] {
+    expect record(admin(), 1, kind, "blue S {count}", date(day), style_id: id).status() == 204
+  }
+
+  admin().get("/styles/{id}/trend").int_at("weeks.25.percent")
+}
+
+test "a week at exactly a half is rounded up" {
+  with_server(() => {
+    _ = scenes.open_store("A")
+    expect [last_percent(20, 9, 9, 7), last_percent(20, 9, 7, 7), last_percent(60, 24, 2, 14)]
+      == [63, 71, 313]
+  })
+}
