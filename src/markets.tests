@@ -328,10 +328,9 @@ fn Season.compare_trend(self, style: Int) {
   shown = json.parse(admin().get("/styles/{style + 1}/trend").body)
   for week in 0..26 {
     (found, first) = (shown.at("weeks").item(week), @chain.today - 182 + 7 * week)
-    (net_sold, usual) = @chain.week(style, first)
+    (net_sold, percent) = @chain.week(style, first)
     expect found.at("from").text() == date(first) and found.at("net_sold").int() == net_sold
-    expect found.at("percent").opt_int()
-      == if usual == 0.0 { none } else { (F64(max(net_sold, 0)) / usual * 100.0).round().to_int() }
+    expect found.at("percent").opt_int() == percent
   }
 }
 

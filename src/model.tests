@@ -1,5 +1,6 @@
 // A slow, plain model of the chain, written from SPEC.md and NOTES.md. It keeps only what was
 // recorded, works everything else out each time, and calls none of the server's code.
+import big { Nat }
 
 // Every style has these. Stores and styles are positions, which are one less than their ids.
 pub const colors: [Str] = ["blue", "white"]
@@ -127,24 +128,61 @@ pub fn daily_demand(shelves: [List<Shelf>], store: Int, item: Int, enough_days: 
   (sold(own) + rest * (chain_rate(shelves, item) * pace(shelves, store))) / F64(enough_days)
 }
 
-// The net sales and the usual sales of the seven days from `first`.
-pub fn Chain.week(self, style: Int, first: Int) -> (Int, F64) {
-  var plain = copy self
-  plain.styles[style].curve = []
-  shelves = plain.shelves(style)
-  plain.today = first - 1
-  before = plain.shelves(style)
-  plain.today = first + 6
-  var usual = 0.0
-  for store, items in plain.shelves(style) {
-    for item, after in items {
-      days = after.days_available - before[store][item].days_available
-      usual += F64(days) * chain_rate(shelves, item) * pace(shelves, store)
-    }
+// ## Trends
+// These are worked out exactly, since a half has to be told from a figure just short of one.
+data Fraction { above: Nat, below: Nat }
+
+fn fraction(above: Int, below: Int = 1) -> Fraction {
+  Fraction { above: Nat.from_u64(u64(above)), below: Nat.from_u64(u64(below)) }
+}
+
+fn Fraction.plus(self, other: Fraction) -> Fraction {
+  Fraction {
+    above: @above.mul(other.below).add(other.above.mul(@below)),
+    below: @below.mul(other.below),
+  }
+}
+
+fn Fraction.times(self, other: Fraction) -> Fraction {
+  Fraction { above: @above.mul(other.above), below: @below.mul(other.below) }
+}
+
+fn Fraction.over(self, other: Fraction) -> Fraction {
+  @times(Fraction { above: other.below, below: other.above })
+}
+
+// What the chain sells of each item in these many days.
+fn sold_by_chain(shelves: [List<Shelf>], days: [Int]) -> Fraction {
+  var total = fraction(0)
+  for item, count in days {
+    if count == 0 { continue }
+    pieces = shelves.sum(store => max(store[item].net_sold, 0))
+    total = total.plus(fraction(count * pieces, shelves.sum(store => store[item].days_available)))
+  }
+
+  total
+}
+
+// The net sales and the percent of the seven days from `first`.
+pub fn Chain.week(self, style: Int, first: Int) -> (Int, Int?) {
+  shelves = @shelves(style)
+  var then = copy self
+  then.today = first - 1
+  before = then.shelves(style)
+  then.today = first + 6
+  var usual = fraction(0)
+  for store, items in then.shelves(style) {
+    days = List.filled_by(item_count, item => items[item].days_available - before[store][item].days_available)
+    store_pace = fraction(1 + shelves[store].sum(shelf => max(shelf.net_sold, 0)))
+      .over(fraction(1).plus(sold_by_chain(shelves, shelves[store].map(shelf => shelf.days_available))))
+    usual = usual.plus(sold_by_chain(shelves, days).times(store_pace))
   }
 
   moved = @movements.filter(each => each.style == style and first <= each.day <= first + 6)
-  (moved.sum(each => each.sold), usual)
+  net_sold = moved.sum(each => each.sold)
+  raised = fraction(100 * max(net_sold, 0)).over(usual).plus(fraction(1, 2))
+  rounded = raised.above.div_rem(raised.below) else return (net_sold, none)  // no usual sales
+  (net_sold, Int(rounded.quotient.to_u64() else panic("a season's percents are small")))
 }
 
 // ## Counts

@@ -96,3 +96,26 @@ test "a week at exactly a half is rounded up" {
       == [63, 71, 313]
   })
 }
+
+// With one store the pace is 1, and the usual rate is all its sales over all its days.
+test "every half is rounded up, and the figures just short of one are rounded down" {
+  set_time_limit(5m)
+  with_server(() => {
+    _ = scenes.open_store("A")
+    var halves = 0, near_misses = 0
+    for (days, sold) in [(10, 16), (18, 16), (25, 16), (35, 40), (49, 56), (77, 88), (29, 997)] {
+      for last in 1..sold {
+        (above, below) = (100 * last * days, 7 * sold)
+        short = below - 2 * (above % below)  // of a half, in units of 1 / (2 * below)
+
+        // Within a thousandth of a half, either answer would do.
+        if short < 0 or short * 200 > below or 0 < short * 500 <= below { continue }
+        if short == 0 { halves += 1 } else { near_misses += 1 }
+        expect last_percent(sold + 1, days - 1, sold - last, last)
+          == (2 * above + below) / (2 * below)
+      }
+    }
+
+    expect halves == 95 and near_misses == 2
+  })
+}
