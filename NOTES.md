@@ -56,7 +56,8 @@ None.
 - A trend has the 26 weeks that end yesterday. A week's usual sales are its available days times the
   chain's rate and the store's pace, over every store and item, all as with no curve. That rate and pace
   come from all history, including today's. Its `percent` is its net sales over those, with a half
-  rounded up. It's never below zero, and null if the usual sales are zero.
+  rounded up. A figure within a thousandth of a half may be taken as one. It's never below zero, and null
+  if the usual sales are zero.
 - A return needn't match a sale at that store. A mistake is put right by an opposite movement, and a
   piece that's missing from a parcel is received and then written off. Give the correction the
   mistake's own day, or the days between count as available.

@@ -59,7 +59,14 @@ fn trend_of(merchandiser: Merchandiser, edit tx: Tx, style_id: Int, today: Date)
   }
 }
 
+// The usual sales are added up in floating point, so an exact half can come out a little short.
+const half_tolerance = 0.0001
+
 // It's a whole number, but tiny usual sales could make it too large for an Int.
 fn percent_of(net_sold: Int, usual: F64) -> F64? {
-  if usual == 0.0 { none } else { (F64(max(net_sold, 0)) * 100.0 / usual).round() }
+  if usual == 0.0 {
+    none
+  } else {
+    (F64(max(net_sold, 0)) * 100.0 / usual + half_tolerance).round()
+  }
 }
