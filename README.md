@@ -237,7 +237,8 @@ With 1,000 stores and 200 pairs of a color and a size, which are the limits, a p
 seconds on four cores. An approval took under half a second while tills were selling. Staff could
 look at that style's stock about 25 times a second in all. With 60 steps, and five spells in stock for
 each item, a look took 0.7 s, a trend 1.3 s and an approval 1 to 4 s. A count of all 200 items took
-0.06 s, or 0.3 s among deliveries of them (slow/largest-chain.sh).
+0.06 s, or 0.3 s among deliveries of them (slow/largest-chain.sh). At a donor with 999 parcels of 200
+lines, it took 0.1 s, or 0.7 s if it changed every item (slow/busiest-donor.sh).
 
 With a curve, those times grow with how often items sell out and come back. At 20 spells each, which is
 8 million movements, a look took 1 to 1.5 s. With the tills flat out, an approval then took 8 to 21 s,
