@@ -172,9 +172,13 @@ pub fn Chain.week(self, style: Int, first: Int) -> (Int, Int?) {
   then.today = first + 6
   var usual = fraction(0)
   for store, items in then.shelves(style) {
-    days = List.filled_by(item_count, item => items[item].days_available - before[store][item].days_available)
-    store_pace = fraction(1 + shelves[store].sum(shelf => max(shelf.net_sold, 0)))
-      .over(fraction(1).plus(sold_by_chain(shelves, shelves[store].map(shelf => shelf.days_available))))
+    days = List.filled_by(
+      item_count,
+      item => items[item].days_available - before[store][item].days_available,
+    )
+    store_pace = fraction(1 + shelves[store].sum(shelf => max(shelf.net_sold, 0))).over(
+      fraction(1).plus(sold_by_chain(shelves, shelves[store].map(shelf => shelf.days_available)))
+    )
     usual = usual.plus(sold_by_chain(shelves, days).times(store_pace))
   }
 
