@@ -26,8 +26,17 @@ const two_stores: Sql = """
     (1, 2, 'blue', 'M', '2027-02-02', 'delivery', 6, 0, 1)
   """
 
-fn with_two_stores(scene: fn()) {
-  test_db.run(main.main, database.Migrations.steps, inserts: [two_stores], scene)
+// What a plan of those saves. It's quicker than planning, for the write that has the most faults.
+const planned: Sql = """
+  insert into proposal (style_id, to_store_id, status) values (1, 1, 'proposed');
+  insert into transfer (proposal_id, style_id, from_store_id, to_store_id, status, purpose,
+    extra_margin_cents, shipping_cents)
+  values (1, 1, 2, 1, 'proposed', 'clear_style', 18000, 1100);
+  insert into transfer_line values (1, 0, 'blue', 'M', 6)
+  """
+
+fn with_two_stores(inserts: [Sql] = [two_stores], scene: fn()) {
+  test_db.run(main.main, database.Migrations.steps, inserts: inserts, scene)
 }
 
 const plan: Str = "/styles/1/plan"
@@ -50,8 +59,15 @@ fn saved() -> Text {
 
 // After any fault, the write has happened in full or not at all, and in full if it was
 // acknowledged. A retry with its key then succeeds, and it has happened once.
-fn happens_once(earlier: [Str], path: Str, status: Int, expected: Str, body: Str = "") {
-  with_two_stores(() => {
+fn happens_once(
+  earlier: [Str],
+  path: Str,
+  status: Int,
+  expected: Str,
+  body: Str = "",
+  inserts: [Sql] = [two_stores],
+) {
+  with_two_stores(inserts, () => {
     for step in earlier { expect admin().post(step, "").status() < 300 }
     (before, client) = (saved(), admin().with_header("idempotency-key", "k"))
     reply = simulate(() => client.post(path, body))
@@ -84,7 +100,7 @@ test "whatever fails, a plan replaces the last one once" {
 
 test "whatever fails, an approval takes its pieces once" {
   set_time_limit(5m)
-  happens_once([plan], approve, 204, "0 and 0; approved approved 6")
+  happens_once([], approve, 204, "0 and 0; approved approved 6", inserts: [two_stores, planned])
 }
 
 test "whatever fails, a rejection ends the proposal with its transfers" {
