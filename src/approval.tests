@@ -2,7 +2,8 @@ import keys
 import tasks
 import server/scenarios
 import ./scenes {
-  admin, approve_as, broken_runs, database_refuses, plan_shirt, record, shelf, with_server,
+  admin, approve_as, broken_runs, database_refuses, plan_shirt, record, send_movements, shelf,
+  with_server,
 }
 
 with scenarios
@@ -52,7 +53,7 @@ test "a proposal is refused if the stock has changed so that it breaks a rule" {
   with_server(() => {
     _ = broken_runs()
     _ = plan_shirt()
-    expect record(admin(), store_id, kind, lines).status() == 204
+    record(store_id, kind, lines)
     before = [shelf(1), shelf(2), shelf(3)]
     expect approve_as(admin(), 1).text_at("code") == code
     expect [shelf(1), shelf(2), shelf(3)] == before
@@ -80,7 +81,7 @@ test "a sale and an approval at the same time can't both take the same piece" {
       if i == 0 {
         approve_as(admin(), 1).status()
       } else {
-        record(staff[2], 3, "sale", "blue M 1").status()
+        send_movements(staff[2], 3, "sale", "blue M 1").status()
       }
     }))
 
@@ -94,12 +95,12 @@ test "two approvals at the same time can't take a donor's last piece between the
   with_server(() => {
     _ = broken_runs()
     bath = scenes.open_store("Bath")
-    _ = record(admin(), bath, "delivery", "blue S 5, blue M 6, blue L 6", "2027-02-02")
-    _ = record(admin(), bath, "sale", "blue S 5, blue M 5, blue L 5", "2027-02-21")
+    record(bath, "delivery", "blue S 5, blue M 6, blue L 6", "2027-02-02")
+    record(bath, "sale", "blue S 5, blue M 5, blue L 5", "2027-02-21")
 
     // York is to send 28 small to Leeds and 7 to Bath, and then has just that many.
     expect plan_shirt() == "[1,2]"
-    _ = record(admin(), 2, "write_off", "blue S 5")
+    record(2, "write_off", "blue S 5")
     ends = simulate(only: [], () => tasks.map([1, 2], id => approve_as(admin(), id).status()))
     expect (ends == [204, 409] and shelf(2) == "blue S 7, blue M 1, blue L 2")
       or (ends == [409, 204] and shelf(2) == "blue S 28, blue M 1, blue L 2")
@@ -125,7 +126,7 @@ test "a top-up isn't approved as a clearance" {
     expect first_transfer(1, "purpose") == `"complete_core_sizes"`
     expect first_transfer(1, "lines") == `[{"color":"blue","size":"S","quantity":7}]`
     expect first_transfer(1, "extra_margin_cents") == "21000"
-    expect record(admin(), 2, "sale", "blue S 1, blue L 2").status() == 204
+    record(2, "sale", "blue S 1, blue L 2")
     expect_refused("purpose_changed")
     expect shelf(2) == "blue S 7"
   })
@@ -135,10 +136,10 @@ test "a top-up is judged as before if its donor has sold only some of the rest" 
   with_server(() => {
     scenes.propose_topping_up_a()
     if each(false, true) {
-      expect record(admin(), 2, "sale", "blue S 1").status() == 204
+      record(2, "sale", "blue S 1")
       expect_refused("breaks_core_sizes")
     } else {
-      expect record(admin(), 2, "sale", "blue L 2").status() == 204
+      record(2, "sale", "blue L 2")
       expect approve_as(admin(), 1).status() == 204
       expect first_transfer(1, "purpose") == `"complete_core_sizes"`
     }
@@ -148,7 +149,7 @@ test "a top-up is judged as before if its donor has sold only some of the rest" 
 test "a clearance isn't approved as a top-up, and a new plan clears the returned piece too" {
   with_server(() => {
     scenes.propose_clearing_b()
-    expect record(admin(), 2, "return", "blue S 1").status() == 204
+    record(2, "return", "blue S 1")
     expect_refused("purpose_changed")
     expect shelf(2) == "blue S 9" and plan_shirt() == "[2]"
     expect first_transfer(2, "purpose") == `"clear_style"`
@@ -181,14 +182,15 @@ test "whatever its donor has by then, an approval empties it just if a clearance
 test "one transfer's purpose refuses the whole proposal, unless anything else does" {
   with_server(() => {
     _ = broken_runs()
-    expect plan_shirt() == "[1]" and record(admin(), 3, "return", "blue M 1").status() == 204
+    expect plan_shirt() == "[1]"
+    record(3, "return", "blue M 1")
     expect_refused("purpose_changed")
 
     // Another copy of the server, whose clock is ahead, has York's small come in tomorrow.
-    expect record(admin(), 2, "write_off", "blue S 13").status() == 204
+    record(2, "write_off", "blue S 13")
     expect_refused("not_in_stock")
     scenarios.move_clock(scenarios.day)
-    expect record(admin(), 2, "delivery", "blue S 13").status() == 204
+    record(2, "delivery", "blue S 13")
     scenarios.move_clock(scenarios.day * -1)
     expect_refused("not_enough_stock")
   })

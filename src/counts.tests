@@ -2,20 +2,12 @@ import keys
 import tasks
 import server/scenarios { Reply }
 import ./scenes {
-  admin, approve_as, handle, hire, plan_shirt, record, send_count, shelf, with_server,
+  add_linen_shirt, admin, approve_as, handle, hire, plan_shirt, record, send_count, send_movements,
+  shelf, with_a_and_b, with_server,
 }
 
 with scenarios
 with Keys, keys.KeyChecks = scenes.test_keys()
-
-// A (1) has sold its 10 small and has 1 large. B (2) has sold its 2 large and has 8 small. C (3)
-// has never had the style.
-fn with_a_and_b(scene: fn()) {
-  with_server(() => {
-    scenes.sell_out_a_and_b()
-    scene()
-  })
-}
 
 fn changes_in(reply: Reply) -> List<Int> {
   expect reply.status() == 200
@@ -106,7 +98,10 @@ test "a store that never had the style hasn't had it until it counts a piece" {
 test "a count and a sale at the same moment both succeed, in one order or the other" {
   with_a_and_b(() => {
     (counted, sold) = simulate(only: [], () => {
-      tasks.all(() => changes(2, "blue S 5"), () => record(admin(), 2, "sale", "blue S 1").status())
+      tasks.all(
+        () => changes(2, "blue S 5"),
+        () => send_movements(admin(), 2, "sale", "blue S 1").status(),
+      )
     })
 
     expect sold == 204
@@ -129,7 +124,7 @@ test "of two equal counts at once only one records anything, even of a size that
 test "a count that the ledger refuses at its last line records nothing" {
   with_a_and_b(() => {
     scenarios.move_clock(scenarios.day)
-    expect record(admin(), 1, "delivery", "blue S 5").status() == 204
+    record(1, "delivery", "blue S 5")
     scenarios.move_clock(scenarios.day * -1)
     refused = send_count(admin(), 1, "blue L {each(0, 1)}, blue S 0")
     expect refused.status() == 409 and refused.text_at("error").starts_with("Line 2 would take")
@@ -141,7 +136,7 @@ test "a retry with the count's key gets its first reply, and doesn't undo a late
   with_a_and_b(() => {
     bea = hire("bea", 2).with_header("idempotency-key", "k")
     first = send_count(bea, 2, "blue S 6")
-    expect record(admin(), 2, "sale", "blue S 1").status() == 204
+    record(2, "sale", "blue S 1")
     again = send_count(bea, 2, "blue S 6")
     expect changes_in(first) == [-2] and changes_in(again) == [-2] and again.body == first.body
     expect shelf(2) == "blue S 5"
@@ -168,7 +163,7 @@ test "a count with one bad line records nothing" {
       expect admin().post("/stores/2/styles/1/count", body).status() == 400
     }
 
-    expect record(admin(), 2, "found", "blue S 1").status() == 400
+    expect send_movements(admin(), 2, "found", "blue S 1").status() == 400
     expect shelf(2) == "blue S 8" and moved_today(2) == []
   })
 }
@@ -207,7 +202,7 @@ test "what's counted beyond the parcel is the store's stock, of that style alone
   with_b_cleared(() => {
     expect changes(2, "blue S 11") == [3] and changes(2, "blue S 11") == [0]
     expect changes(2, "blue S 9") == [-2] and shelf(2) == "blue S 1"
-    _ = admin().post("/styles", scenes.shirt_body.replace("Oxford", "Linen"))
+    add_linen_shirt()
     expect changes_in(send_count(admin(), 2, "blue S 0", style_id: 2)) == [0]
   })
 }
@@ -311,7 +306,7 @@ test "whoever counts a parcel's pieces on its way, the chain ends with just thos
 test "a parcel holds up only finds of its own style, at its own two stores" {
   with_b_cleared(() => {
     expect handle(admin(), 2, "send", 1) == 204 and changes(3, "blue S 2") == [2]
-    _ = admin().post("/styles", scenes.shirt_body.replace("Oxford", "Linen"))
+    add_linen_shirt()
     expect changes_in(send_count(admin(), each(1, 2), "blue S 2", style_id: 2)) == [2]
   })
 }
@@ -330,7 +325,7 @@ test "the error names the transfer that has the line's color and size" {
 test "not_enough_stock comes first, even if it's for a later line" {
   with_b_cleared(() => {
     scenarios.move_clock(scenarios.day)
-    expect record(admin(), 1, "delivery", "blue L 5").status() == 204
+    record(1, "delivery", "blue L 5")
     scenarios.move_clock(scenarios.day * -1)
     expect send_count(admin(), 1, "blue S 8, blue L 0").text_at("code") == "not_enough_stock"
   })
@@ -346,7 +341,7 @@ test "a donor's unsent parcels are added up, even to more than a store can hold"
     ])
 
     for id in 1..=2 {
-      expect record(admin(), 2, "delivery", "blue S 60001, blue L 2").status() == 204
+      record(2, "delivery", "blue S 60001, blue L 2")
       expect plan_shirt() == "[{id}]" and approve_as(admin(), id).status() == 204
     }
 

@@ -5,7 +5,9 @@ import tasks
 import server/scenarios
 import server/test_db
 import ./main
-import ./scenes { admin, approve_as, broken_runs, handle, plan_shirt, record, shelf, with_server }
+import ./scenes {
+  add_linen_shirt, admin, approve_as, broken_runs, handle, plan_shirt, record, shelf, with_server,
+}
 
 with scenarios
 with Keys, keys.KeyChecks = scenes.test_keys()
@@ -75,19 +77,19 @@ test "a donor can't be left without a core size, unless it's left with nothing" 
     _ = plan_shirt()
 
     // York's small in another color don't make up for its blue ones.
-    _ = record(admin(), 2, "write_off", "blue S 12")
-    _ = record(admin(), 2, "delivery", "white S 5")
+    record(2, "write_off", "blue S 12")
+    record(2, "delivery", "white S 5")
     expect by_hand(1, "approved", [out_of(2, 28)]).contains(lost_size)
-    _ = record(admin(), 2, "delivery", "blue S 1")
+    record(2, "delivery", "blue S 1")
     expect by_hand(1, "approved", [out_of(2, 28)]) == "saved"
 
-    _ = record(admin(), 3, "return", "white XL 1")
+    record(3, "return", "white XL 1")
     expect by_hand(2, "approved", [out_of(3, 6)]).contains(lost_size)
-    _ = record(admin(), 3, "sale", "white XL 1")
+    record(3, "sale", "white XL 1")
     expect by_hand(2, "approved", [out_of(3, 6)]) == "saved"
 
     // Selling the last one afterward is no fault of the transfer's.
-    expect record(admin(), 2, "sale", "blue S 1").status() == 204
+    record(2, "sale", "blue S 1")
     expect handle(admin(), 2, "send", 1) == 204
   })
 }
@@ -96,7 +98,7 @@ test "pieces leave only the donor, and only on approval" {
   with_server(() => {
     _ = broken_runs()
     _ = plan_shirt()
-    _ = record(admin(), 3, "delivery", "blue S 60")
+    record(3, "delivery", "blue S 60")
     expect by_hand(1, "approved", [out_of(3, 28)]).contains(wrong_store)
     expect by_hand(1, "approved", []).contains("transfer_keeps_the_total")
     expect by_hand(1, none, [out_of(2, 28)]).contains("transfer_keeps_the_total")
@@ -113,7 +115,7 @@ test "pieces are shelved only by the receiver, or by the donor if it cancels" {
     _ = broken_runs()
     _ = plan_shirt()
     _ = approve_as(admin(), 1)
-    _ = admin().post("/styles", scenes.shirt_body.replace("Oxford", "Linen"))
+    add_linen_shirt()
     expect refusal_of("insert into transfer_line values (1, 1, 'blue', 'L', 1)")
       .contains("line_begins_as_proposed")
     expect by_hand(2, "canceled", []).contains("transfer_keeps_the_total")
@@ -321,11 +323,11 @@ test "an older build's rows get the spells that the ledger would give them" {
   // It wrote them before the upgrade, or while it was still serving afterward.
   test_db.run(main.main, steps[..each(upgrade, steps.size)], inserts: [old_rows], () => {
     expect saved_spells() == ["6 with 0..6 7..8 20..24"]
-    expect record(admin(), 1, "delivery", "blue M 1", "2027-02-24").status() == 204
+    record(1, "delivery", "blue M 1", "2027-02-24")
     expect saved_spells() == ["6 with 0..6 7..8 20..24"]
 
     // Each build records the same late delivery, at a store of its own.
-    expect record(admin(), 1, "delivery", "blue M 1", "2027-02-16").status() == 204
+    record(1, "delivery", "blue M 1", "2027-02-16")
     expect outcome_of(late_delivery()) == "saved"
     expect saved_spells() == ["2 with 0..6 7..8 15..24", "4 with 0..6 7..8 20..24"]
   })

@@ -1,7 +1,10 @@
 import keys
 import tasks
 import server/scenarios
-import ./scenes { add_shirt, admin, forecast_body, hire, open_store, set_curve, with_server }
+import ./scenes {
+  add_linen_shirt, add_shirt, admin, forecast_body, hire, open_store, record, send_movements,
+  set_curve, with_a_and_b, with_server,
+}
 
 with scenarios
 with Keys, keys.KeyChecks = scenes.test_keys()
@@ -13,7 +16,7 @@ fn daily_steps(count: Size) -> List<(Int, Int)> { List.filled_by(count, day => (
 test "a style starts with 7 days and no curve, and each forecast replaces its last" {
   with_server(() => {
     add_shirt()
-    _ = admin().post("/styles", scenes.shirt_body.replace("Oxford", "Linen"))
+    add_linen_shirt()
     expect admin().get(path).body == `{"enough_days":7,"curve":[]}`
     for body in [
       forecast_body(daily_steps(60), 365),
@@ -70,7 +73,7 @@ test "two forecasts and a delivery at once all succeed, and one forecast is left
     bodies = [forecast_body([(1, 50)], 10), forecast_body([(2, 60), (3, 70)], 20)]
     statuses = simulate(only: [], () => tasks.map_index(3, at => {
       if at < 2 { return admin().post(path, bodies[at]).status() }
-      scenes.record(admin(), 1, "delivery", "blue S 1").status()
+      send_movements(admin(), 1, "delivery", "blue S 1").status()
     }))
 
     expect statuses == [204, 204, 204] and bodies.has(admin().get(path).body)
@@ -78,14 +81,6 @@ test "two forecasts and a delivery at once all succeed, and one forecast is left
 }
 
 // ## Following a forecast
-// A and B were stocked 29 days ago. A sold its 10 small, and B its 2 large, 20 days ago.
-fn with_a_and_b(scene: fn()) {
-  with_server(() => {
-    scenes.sell_out_a_and_b()
-    scene()
-  })
-}
-
 // A store's weekly demand for small and for large.
 fn weekly(store_id: Int) -> List<Text> {
   look = admin().get("/stores/{store_id}/styles/1")
@@ -178,10 +173,10 @@ test "it doesn't matter whether a movement or the forecast came first" {
   is_set_first = each(false, true)
   with_a_and_b(() => {
     if is_set_first { set_curve(fading) }
-    expect scenes.record(admin(), 1, "delivery", "blue S 1", scenes.date(-25)).status() == 204
+    record(1, "delivery", "blue S 1", scenes.date(-25))
     if not is_set_first { set_curve(fading) }
     expect small_at_a() == "30 days, 1.17 a week"
-    expect scenes.record(admin(), 1, "write_off", "blue S 1", scenes.date(-25)).status() == 204
+    record(1, "write_off", "blue S 1", scenes.date(-25))
     expect small_at_a() == "10 days, 1.75 a week"
     set_curve([])
     expect small_at_a() == "10 days, 7 a week"
@@ -209,8 +204,8 @@ test "a curve works with no stock at all, and with history from the earliest day
     scenes.three_stores([])
     _ = admin().post(path, `{"enough_days":1,"curve":[{"from":"2000-01-02","percent":300}]}`)
     expect small_at_a() == "0 days, 0 a week" and planned() == "nothing"
-    _ = scenes.record(admin(), 1, "delivery", "blue S 4", "2000-01-01")
-    _ = scenes.record(admin(), 1, "sale", "blue S 4", "2000-01-02")
+    record(1, "delivery", "blue S 4", "2000-01-01")
+    record(1, "sale", "blue S 4", "2000-01-02")
     expect small_at_a() == "2 days, 21 a week"
   })
 }

@@ -6,8 +6,8 @@ import tasks
 import server/access_test { Customer }
 import server/scenarios { TestClient, day, kill, start, wait }
 import ./scenes {
-  add_shirt, admin, approve_as, broken_runs, handle, hire, open_store, plan_shirt, record, shelf,
-  with_server,
+  add_linen_shirt, add_shirt, admin, approve_as, broken_runs, handle, hire, open_store, plan_shirt,
+  record, send_movements, shelf, with_server,
 }
 
 with scenarios
@@ -107,10 +107,8 @@ test "over a season, only deliveries and sales change the chain's totals" {
       for size, name in sizes {
         delivered = 1 + rng.below(12)
         sold = if rng.below(3) == 0 { delivered } else { rng.below(2) }
-        _ = record(admin(), store_id, "delivery", "blue {name} {delivered}", "2027-02-01")
-        if sold > 0 {
-          _ = record(admin(), store_id, "sale", "blue {name} {sold}", "2027-02-20")
-        }
+        record(store_id, "delivery", "blue {name} {delivered}", "2027-02-01")
+        if sold > 0 { record(store_id, "sale", "blue {name} {sold}", "2027-02-20") }
 
         total[size] += delivered - sold
       }
@@ -120,7 +118,7 @@ test "over a season, only deliveries and sales change the chain's totals" {
       ids = json.decode<List<Int>>(plan_shirt())
       for _ in 0..3 {
         size = rng.below(sizes.size)
-        sale = record(admin(), 1 + rng.below(store_count), "sale", "blue {sizes[size]} 1")
+        sale = send_movements(admin(), 1 + rng.below(store_count), "sale", "blue {sizes[size]} 1")
         if sale.status() == 204 { total[size] -= 1 } else { expect sale.status() == 409 }
       }
 
@@ -139,7 +137,7 @@ test "over a season, only deliveries and sales change the chain's totals" {
 // ## Access
 // Has the donor cleared of a new delivery, and returns the approved transfer's id.
 fn clear_out(staff: TestClient, donor: Int, style_id: Int = 1) -> Int {
-  _ = record(staff, donor, "delivery", "blue M 2", style_id: style_id)
+  _ = send_movements(staff, donor, "delivery", "blue M 2", style_id: style_id)
   id = admin().post("/styles/{style_id}/plan", "").int_at("proposal_ids.0")
   _ = approve_as(admin(), id)
   admin().get("/proposals/{id}").int_at("transfers.0.id")
@@ -152,12 +150,12 @@ fn set_up_stores(name: Str) -> Customer {
   _ = admin().post("/accounts", `{"name":"max","role":"merchandiser"}`)
   _ = admin().patch("/styles/1", `{"price_cents":3900}`)
   scenes.set_curve([(1, 90)])
-  _ = record(south, receiver, "delivery", "blue M 22", "2027-02-01")
-  _ = record(south, receiver, "sale", "blue M 20", "2027-02-20")
-  _ = record(south, receiver, "return", "blue M 1")
-  _ = record(south, receiver, "write_off", "blue M 1")
+  _ = send_movements(south, receiver, "delivery", "blue M 22", "2027-02-01")
+  _ = send_movements(south, receiver, "sale", "blue M 20", "2027-02-20")
+  _ = send_movements(south, receiver, "return", "blue M 1")
+  _ = send_movements(south, receiver, "write_off", "blue M 1")
   _ = scenes.send_count(south, receiver, "blue M 1, blue XL 0")
-  _ = record(north, donor, "delivery", "blue M 1", "2027-02-01")
+  _ = send_movements(north, donor, "delivery", "blue M 1", "2027-02-01")
 
   expect handle(north, donor, "cancel", clear_out(north, donor)) == 204
   id = clear_out(north, donor)
@@ -165,9 +163,9 @@ fn set_up_stores(name: Str) -> Customer {
   _ = clear_out(north, donor)
 
   // Another style goes the other way, so each store has a parcel to send and one to expect.
-  _ = record(north, donor, "delivery", "blue M 20", "2027-02-01", style_id: 2)
-  _ = record(north, donor, "sale", "blue M 20", "2027-02-20", style_id: 2)
-  _ = record(south, receiver, "delivery", "blue M 1", "2027-02-01", style_id: 2)
+  _ = send_movements(north, donor, "delivery", "blue M 20", "2027-02-01", style_id: 2)
+  _ = send_movements(north, donor, "sale", "blue M 20", "2027-02-20", style_id: 2)
+  _ = send_movements(south, receiver, "delivery", "blue M 1", "2027-02-01", style_id: 2)
   _ = clear_out(south, receiver, style_id: 2)
   Customer {
     people: [north, south],
@@ -192,7 +190,7 @@ test "each route keeps stores apart" {
   access_test.run(
     scene => with_server(() => {
       add_shirt()
-      _ = admin().post("/styles", scenes.shirt_body.replace("Oxford", "Linen"))
+      add_linen_shirt()
       scene()
     }),
     set_up_stores,

@@ -3,7 +3,9 @@ import keys
 import tasks
 import server/scenarios { Reply, TestClient }
 import server/two_worlds
-import ./scenes { admin, approve_as, broken_runs, handle, plan_shirt, record, shelf, with_server }
+import ./scenes {
+  admin, approve_as, broken_runs, handle, plan_shirt, send_movements, shelf, with_server,
+}
 
 with scenarios
 with Keys, keys.KeyChecks = scenes.test_keys()
@@ -57,9 +59,9 @@ test "a parcel is sent by its donor, and then taken in by its receiver, once" {
 test "canceling puts the pieces back, so that one can be sold" {
   with_server(() => {
     (leeds, _, hull) = approved_transfers()
-    expect record(hull, 3, "sale", "blue M 1").text_at("code") == "not_enough_stock"
+    expect send_movements(hull, 3, "sale", "blue M 1").text_at("code") == "not_enough_stock"
     expect handle(leeds, 1, "cancel", 2) == 404 and handle(hull, 3, "cancel", 2) == 204
-    expect record(hull, 3, "sale", "blue M 1").status() == 204
+    expect send_movements(hull, 3, "sale", "blue M 1").status() == 204
     expect handle(hull, 3, "send", 2) == 409 and shelf(3) == "blue M 5"
   })
 }

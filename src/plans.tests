@@ -4,7 +4,8 @@ import tasks
 import server/scenarios { Reply, host, wait }
 import server/test_db
 import ./scenes {
-  admin, approve_as, broken_runs, database_refuses, handle, plan_shirt, record, shelf, with_server,
+  add_linen_shirt, admin, approve_as, broken_runs, database_refuses, handle, plan_shirt, record,
+  shelf, with_a_and_b, with_server,
 }
 
 with scenarios
@@ -78,9 +79,7 @@ test "saving a plan changes no table that a till changes" {
     _ = broken_runs()
     by_plans = tables_changed_by(() => expect plan_shirt() == "[1]" and plan_shirt() == "[2]")
     by_tills = tables_changed_by(
-      () => for kind in ["delivery", "sale", "return", "write_off"] {
-        expect record(admin(), 1, kind, "blue S 1").status() == 204
-      }
+      () => for kind in ["delivery", "sale", "return", "write_off"] { record(1, kind, "blue S 1") }
     )
 
     expect by_plans.has("transfer_line") and by_tills.has("movement")
@@ -114,10 +113,6 @@ fn planned() -> List<Text> {
   transfers
 }
 
-fn records(store_id: Int, kind: Str, lines: Str, day: Str? = none) {
-  expect record(admin(), store_id, kind, lines, day).status() == 204
-}
-
 fn stock_only_c() {
   scenes.three_stores([
     (3, "delivery", "blue S 20, blue L 20", "2027-01-31"),
@@ -129,9 +124,9 @@ test "a stray piece doesn't get a store sent the style" {
   (comes_by, goes_by) = each(("return", "sale"), ("delivery", "write_off"))
   with_server(() => {
     stock_only_c()
-    records(2, comes_by, "blue S 1")
+    record(2, comes_by, "blue S 1")
     expect planned() == []
-    records(2, goes_by, "blue S 1")
+    record(2, goes_by, "blue S 1")
     expect planned() == []
   })
 }
@@ -139,20 +134,20 @@ test "a stray piece doesn't get a store sent the style" {
 test "a store can receive a style only while it has a net sale of it" {
   with_server(() => {
     stock_only_c()
-    records(2, "delivery", "blue S 1")
-    records(2, "sale", "blue S 1")
+    record(2, "delivery", "blue S 1")
+    record(2, "sale", "blue S 1")
     expect planned() == ["complete_core_sizes: 8 S, 8 L from C to B, for 48000 less 1600"]
-    records(2, "return", "blue S 1")
+    record(2, "return", "blue S 1")
     refusal = approve_as(admin(), 1)
     expect refusal.status() == 409 and refusal.text_at("code") == "cannot_receive"
     expect shelf(3) == "blue S 14, blue L 14"
     expect admin().get("/proposals/1").text_at("status") == "proposed"
 
     // That reason comes ahead of any other. One size's net sale is enough, whatever another's is.
-    records(3, "write_off", "blue S 14")
+    record(3, "write_off", "blue S 14")
     expect approve_as(admin(), 1).text_at("code") == "cannot_receive"
-    records(2, "sale", "blue S 1")
-    records(2, "return", "blue L 2")
+    record(2, "sale", "blue S 1")
+    record(2, "return", "blue L 2")
     expect approve_as(admin(), 1).text_at("code") == "not_in_stock"
   })
 }
@@ -164,7 +159,7 @@ fn carry_out(id: Int, from: Int, to: Int) {
 }
 
 // C has 5 large that don't sell there, and that only B could sell.
-fn stock_c_with_large() { records(3, "delivery", "blue L 5", "2027-01-31") }
+fn stock_c_with_large() { record(3, "delivery", "blue L 5", "2027-01-31") }
 
 const large_to_b: Str = "clear_style: 5 L from C to B, for 15000 less 1050"
 const small_to_a: Str = "clear_style: 1 S from B to A, for 3000 less 850"
@@ -178,11 +173,11 @@ test "a store that gives up a style stays out of it until a delivery, and can st
     stock_c_with_large()
     expect planned() == []
 
-    records(2, "return", "blue S 1")
+    record(2, "return", "blue S 1")
     expect planned() == [small_to_a]
-    records(2, "delivery", "blue S 1", "2027-02-28")
+    record(2, "delivery", "blue S 1", "2027-02-28")
     expect not is_b_sent_any()
-    records(2, "delivery", "blue S 1")
+    record(2, "delivery", "blue S 1")
     expect planned() == [large_to_b]
   })
 }
@@ -202,7 +197,7 @@ test "a clearance that's canceled bars nobody" {
     scenes.propose_clearing_b()
     expect approve_as(admin(), 1).status() == 204 and handle(admin(), 2, "cancel", 1) == 204
     stock_c_with_large()
-    records(1, "delivery", "blue S 40")
+    record(1, "delivery", "blue S 40")
     expect planned() == [large_to_b]
   })
 }
@@ -210,25 +205,25 @@ test "a clearance that's canceled bars nobody" {
 test "only a delivery of that style, recorded after the approval, lifts the bar" {
   with_server(() => {
     scenes.propose_clearing_b()
-    records(2, "delivery", "blue S 1, blue L 1")
-    records(2, "write_off", "blue S 1, blue L 1")
+    record(2, "delivery", "blue S 1, blue L 1")
+    record(2, "write_off", "blue S 1, blue L 1")
     carry_out(1, 2, 1)
     stock_c_with_large()
 
     // A second clearance is canceled, which leaves the first.
-    records(2, "return", "blue S 1")
+    record(2, "return", "blue S 1")
     expect planned() == [small_to_a]
     expect approve_as(admin(), 2).status() == 204 and handle(admin(), 2, "cancel", 2) == 204
-    records(1, "delivery", "blue S 40")
-    records(2, "return", "blue S 1")
-    records(2, "sale", "blue S 1")
-    records(2, "write_off", "blue S 1")
-    _ = admin().post("/styles", scenes.shirt_body.replace("Oxford", "Linen"))
-    expect record(admin(), 2, "delivery", "blue S 1", style_id: 2).status() == 204
+    record(1, "delivery", "blue S 40")
+    record(2, "return", "blue S 1")
+    record(2, "sale", "blue S 1")
+    record(2, "write_off", "blue S 1")
+    add_linen_shirt()
+    record(2, "delivery", "blue S 1", style_id: 2)
     scenarios.move_clock(scenarios.day * 2)
     expect planned() == []
 
-    records(2, "delivery", "blue S 1", "2027-03-01")
+    record(2, "delivery", "blue S 1", "2027-03-01")
     expect is_b_sent_any()
   })
 }
@@ -238,8 +233,8 @@ test "a piece that comes in during the approval counts as coming after it" {
   (kind, net_sold, lifts_the_bar) = each(("delivery", 0, true), ("return", -1, false))
   with_server(() => {
     scenes.propose_clearing_b()
-    records(2, "delivery", "blue L 1")
-    records(2, "sale", "blue L 1")
+    record(2, "delivery", "blue L 1")
+    record(2, "sale", "blue L 1")
     (is_saved, _) = tasks.all(
       () => scenes.commits_after(2s, db.all_read_committed(), [
         """
@@ -287,7 +282,7 @@ test "a proposal to a cleared store can't be approved, wherever its own parcel h
       expect changed.is_empty()
     }
 
-    records(2, "delivery", "blue S 1")
+    record(2, "delivery", "blue S 1")
     expect approve_as(admin(), 2).status() == 204
   })
 }
@@ -306,7 +301,7 @@ test "a parcel that was approved before the bar is still received, and that lift
       values (1, 3, 'blue', 'L', current_date, 'transfer_out', -5, 0, 1, 2)
       """)
     expect handle(admin(), 3, "send", 2) == 204 and handle(admin(), 2, "receive", 2) == 204
-    records(2, "sale", "blue L 5")
+    record(2, "sale", "blue L 5")
     stock_c_with_large()
     expect planned() == [large_to_b]
   })
@@ -359,8 +354,7 @@ fn open_proposals() -> List<Int> {
 }
 
 test "a plan on the season's old end doesn't replace a newer one that proposes nothing" {
-  with_server(() => {
-    scenes.sell_out_a_and_b()
+  with_a_and_b(() => {
     earlier = plan_around(() => {
       expect admin().patch("/styles/1", `{"season_ends":"2027-03-02"}`).status() == 204
       later = admin().post("/styles/1/plan", "")
@@ -373,8 +367,7 @@ test "a plan on the season's old end doesn't replace a newer one that proposes n
 }
 
 test "the later plan's proposal stays open, though nothing changed between the two" {
-  with_server(() => {
-    scenes.sell_out_a_and_b()
+  with_a_and_b(() => {
     earlier = plan_around(() => expect plan_shirt() == "[1]")
     expect earlier.status() == 409 and earlier.text_at("code") == "newer_plan"
     expect open_proposals() == [1] and approve_as(admin(), 1).status() == 204
@@ -382,9 +375,8 @@ test "the later plan's proposal stays open, though nothing changed between the t
 }
 
 test "a later plan of another style makes no difference" {
-  with_server(() => {
-    scenes.sell_out_a_and_b()
-    _ = admin().post("/styles", scenes.shirt_body.replace("Oxford", "Linen"))
+  with_a_and_b(() => {
+    add_linen_shirt()
     earlier = plan_around(() => expect admin().post("/styles/2/plan", "").status() == 201)
     expect earlier.status() == 201 and open_proposals() == [1]
   })
@@ -395,8 +387,7 @@ test "whatever order plans end in, and whatever their servers' clocks say, the n
   set_time_limit(5m)
   turns = each([0, 1, 2], [0, 2, 1], [1, 0, 2], [1, 2, 0], [2, 0, 1], [2, 1, 0])
   skew = each(0s, 1h, -1h)
-  with_server(() => {
-    scenes.sell_out_a_and_b()
+  with_a_and_b(() => {
     if skew != 0s { expect plan_shirt() == "[1]" }
     for at in 0..3 {
       start_server("copy{at}")

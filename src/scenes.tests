@@ -55,8 +55,13 @@ pub const shirt_body: Str = """
 // Adds that style, whose id is 1.
 pub fn add_shirt() { expect admin().post("/styles", shirt_body).int_at("id") == 1 }
 
-// Records movements of the shirt. `lines` is written as "blue S 2, white M 1".
-pub fn record(
+// Adds a second style like it, whose id is 2.
+pub fn add_linen_shirt() {
+  expect admin().post("/styles", shirt_body.replace("Oxford", "Linen")).int_at("id") == 2
+}
+
+// Sends movements of the shirt. `lines` is written as "blue S 2, white M 1".
+pub fn send_movements(
   client: TestClient,
   store_id: Int,
   kind: Str,
@@ -71,7 +76,12 @@ pub fn record(
   )
 }
 
-// Sends a count of the shirt, whose `lines` are written as for `record`.
+// The admin sends those movements, and they have to be accepted.
+pub fn record(store_id: Int, kind: Str, lines: Str, day: Str? = none, style_id: Int = 1) {
+  expect send_movements(admin(), store_id, kind, lines, day, style_id).status() == 204
+}
+
+// Sends a count of the shirt, whose `lines` are written as for `send_movements`.
 pub fn send_count(client: TestClient, store_id: Int, lines: Str, style_id: Int = 1) -> Reply {
   client.post(
     "/stores/{store_id}/styles/{style_id}/count",
@@ -137,7 +147,7 @@ pub fn broken_runs() -> List<TestClient> {
     (2, "sale", "blue M 28, blue L 28", "2027-02-20"),
     (3, "delivery", "blue M 6", "2027-02-02"),
   ] {
-    expect record(staff[store_id - 1], store_id, kind, lines, day).status() == 204
+    expect send_movements(staff[store_id - 1], store_id, kind, lines, day).status() == 204
   }
 
   staff
@@ -149,19 +159,25 @@ pub fn three_stores(movements: [(Int, Str, Str, Str)]) {
   body = shirt_body.replace(`,"white"`, "").replace(`"M",`, "").replace(`,"XL"`, "")
   expect admin().post("/styles", body).int_at("id") == 1
   for name in ["A", "B", "C"] { _ = open_store(name) }
-  for (store_id, kind, lines, day) in movements {
-    expect record(admin(), store_id, kind, lines, day).status() == 204
-  }
+  for (store_id, kind, lines, day) in movements { record(store_id, kind, lines, day) }
 }
 
-// Of those three, A has sold out of small and has 1 large, and B has sold out of large.
-pub fn sell_out_a_and_b() {
+// Of those three, A and B were stocked 29 days ago. A sold its 10 small 20 days ago, and has 1
+// large. B sold its 2 large that day, and has 8 small. C has never had the style.
+fn sell_out_a_and_b() {
   three_stores([
     (1, "delivery", "blue S 10, blue L 1", "2027-01-31"),
     (2, "delivery", "blue S 8, blue L 2", "2027-01-31"),
     (1, "sale", "blue S 10", "2027-02-09"),
     (2, "sale", "blue L 2", "2027-02-09"),
   ])
+}
+
+pub fn with_a_and_b(scene: fn()) {
+  with_server(() => {
+    sell_out_a_and_b()
+    scene()
+  })
 }
 
 // Proposal 1 has one transfer, which clears B's 8 small to A.
@@ -173,8 +189,8 @@ pub fn propose_clearing_b() {
 // B has sold 18 more large, and has 2 left. So proposal 1 tops A up with 7 of B's 8 small.
 pub fn propose_topping_up_a() {
   sell_out_a_and_b()
-  expect record(admin(), 2, "delivery", "blue L 20", "2027-01-31").status() == 204
-  expect record(admin(), 2, "sale", "blue L 18", "2027-02-09").status() == 204
+  record(2, "delivery", "blue L 20", "2027-01-31")
+  record(2, "sale", "blue L 18", "2027-02-09")
   expect plan_shirt() == "[1]"
 }
 

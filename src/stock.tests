@@ -1,7 +1,9 @@
 import keys
 import tasks
 import server/scenarios
-import ./scenes { add_shirt, admin, database_refuses, hire, open_store, record, shelf, with_server }
+import ./scenes {
+  add_shirt, admin, database_refuses, hire, open_store, record, send_movements, shelf, with_server,
+}
 
 with scenarios
 with Keys, keys.KeyChecks = scenes.test_keys()
@@ -10,10 +12,10 @@ test "deliveries and returns add to the stock, and sales and write-offs take fro
   with_server(() => {
     add_shirt()
     ann = hire("ann", open_store("Leeds"))
-    expect record(ann, 1, "delivery", "blue S 5, blue M 2, blue M 1").status() == 204
-    expect record(ann, 1, "sale", "blue S 2").status() == 204
-    expect record(ann, 1, "return", "white L 1").status() == 204
-    expect record(ann, 1, "write_off", "blue M 1").status() == 204
+    expect send_movements(ann, 1, "delivery", "blue S 5, blue M 2, blue M 1").status() == 204
+    expect send_movements(ann, 1, "sale", "blue S 2").status() == 204
+    expect send_movements(ann, 1, "return", "white L 1").status() == 204
+    expect send_movements(ann, 1, "write_off", "blue M 1").status() == 204
     expect shelf(1) == "blue S 3, blue M 2, white L 1"
     expect ann.get("/stores/1/styles/1/movements").json_at("items.3")
       == `{"id":4,"day":"2027-03-01","kind":"sale","color":"blue","size":"S","change":-2,"account_id":2}`
@@ -24,18 +26,20 @@ test "a request with one bad line records nothing" {
   with_server(() => {
     add_shirt()
     (ann, york) = (hire("ann", open_store("Leeds")), open_store("York"))
-    expect record(ann, 1, "delivery", "blue S 1, blue M 1", "2027-02-10").status() == 204
-    expect record(ann, 1, "sale", "blue S 1, blue M 2").text_at("code") == "not_enough_stock"
-    expect record(ann, 1, "sale", "blue S 1", "2027-02-09").text_at("code") == "not_enough_stock"
-    expect record(ann, 1, "delivery", "blue S 100000").text_at("code") == "too_much_stock"
-    expect record(ann, 1, "sale", "blue S 1", "2027-03-02").status() == 400
-    expect record(ann, 1, "sale", "blue S 1, red S 1").status() == 400
-    expect record(ann, 1, "sale", "blue S -1").status() == 400
+    expect send_movements(ann, 1, "delivery", "blue S 1, blue M 1", "2027-02-10").status() == 204
+    expect send_movements(ann, 1, "sale", "blue S 1, blue M 2").text_at("code")
+      == "not_enough_stock"
+    expect send_movements(ann, 1, "sale", "blue S 1", "2027-02-09").text_at("code")
+      == "not_enough_stock"
+    expect send_movements(ann, 1, "delivery", "blue S 100000").text_at("code") == "too_much_stock"
+    expect send_movements(ann, 1, "sale", "blue S 1", "2027-03-02").status() == 400
+    expect send_movements(ann, 1, "sale", "blue S 1, red S 1").status() == 400
+    expect send_movements(ann, 1, "sale", "blue S -1").status() == 400
     for kind in ["found", "transfer_out", "transfer_in", "transfer_back"] {
-      expect record(ann, 1, kind, "blue S 1").status() == 400
+      expect send_movements(ann, 1, kind, "blue S 1").status() == 400
     }
 
-    expect record(ann, york, "delivery", "blue S 1").status() == 403
+    expect send_movements(ann, york, "delivery", "blue S 1").status() == 403
     expect shelf(1) == "blue S 1, blue M 1" and shelf(york) == ""
   })
 }
@@ -43,8 +47,8 @@ test "a request with one bad line records nothing" {
 test "when two tills sell the last piece at once, only one does" {
   with_server(() => {
     add_shirt()
-    _ = record(admin(), open_store("Leeds"), "delivery", "blue S 1")
-    statuses = tasks.map_index(2, _ => record(admin(), 1, "sale", "blue S 1").status())
+    record(open_store("Leeds"), "delivery", "blue S 1")
+    statuses = tasks.map_index(2, _ => send_movements(admin(), 1, "sale", "blue S 1").status())
     expect statuses.sorted() == [204, 409] and shelf(1) == ""
   })
 }
@@ -53,8 +57,8 @@ test "a retry doesn't record a delivery twice, even if a reply is lost" {
   with_server(() => {
     add_shirt()
     ann = hire("ann", open_store("Leeds")).with_header("idempotency-key", "k")
-    _ = simulate(only: [:lost_reply], () => record(ann, 1, "delivery", "blue S 4"))
-    expect record(ann, 1, "delivery", "blue S 4").status() == 204
+    _ = simulate(only: [:lost_reply], () => send_movements(ann, 1, "delivery", "blue S 4"))
+    expect send_movements(ann, 1, "delivery", "blue S 4").status() == 204
     expect shelf(1) == "blue S 4"
   })
 }
@@ -62,7 +66,7 @@ test "a retry doesn't record a delivery twice, even if a reply is lost" {
 test "the database refuses stock that differs from its movements" {
   with_server(() => {
     add_shirt()
-    _ = record(admin(), open_store("Leeds"), "delivery", "blue S 1")
+    record(open_store("Leeds"), "delivery", "blue S 1")
     expect not database_refuses("update stock set on_hand = 1")
     expect database_refuses("update stock set on_hand = 2")
     expect database_refuses("update movement set day = day - 1")
@@ -74,10 +78,10 @@ test "demand comes from the days on which a size was available, even if it's rec
   with_server(() => {
     add_shirt()
     (ann, york) = (hire("ann", open_store("Leeds")), open_store("York"))
-    _ = record(ann, 1, "delivery", "blue S 20, blue M 10", "2027-02-02")
-    _ = record(ann, 1, "sale", "blue S 11", "2027-02-20")
-    _ = record(ann, 1, "return", "blue S 1", "2027-02-21")
-    _ = record(ann, 1, "sale", "blue M 10", "2027-02-08")
+    _ = send_movements(ann, 1, "delivery", "blue S 20, blue M 10", "2027-02-02")
+    _ = send_movements(ann, 1, "sale", "blue S 11", "2027-02-20")
+    _ = send_movements(ann, 1, "return", "blue S 1", "2027-02-21")
+    _ = send_movements(ann, 1, "sale", "blue M 10", "2027-02-08")
 
     stock = ann.get("/stores/1/styles/1")
     expect stock.json_at("items.0")

@@ -1,7 +1,7 @@
 import keys
 import tasks
 import server/scenarios { wait }
-import ./scenes { admin, date, record, with_server }
+import ./scenes { admin, date, record, with_a_and_b, with_server }
 
 with scenarios
 with Keys, keys.KeyChecks = scenes.test_keys()
@@ -20,11 +20,10 @@ fn expect_last_weeks(last: [(Int, Str)]) {
 }
 
 test "a trend compares each week's sales with its usual ones, whatever the forecast" {
-  with_server(() => {
-    scenes.sell_out_a_and_b()
+  with_a_and_b(() => {
     if each(false, true) { scenes.set_curve([(-29, 200), (-19, 0), (-3, 50)], 40) }
     expect_last_weeks([(0, "0"), (0, "0"), (12, "483"), (0, "0"), (0, "0")])
-    expect record(admin(), 2, "return", "blue S 1", date(-1)).status() == 204
+    record(2, "return", "blue S 1", date(-1))
     expect_last_weeks([(0, "0"), (0, "0"), (12, "483"), (0, "0"), (-1, "0")])
   })
 }
@@ -34,9 +33,7 @@ test "sales outside the weeks count only toward the usual rate, and a sold-out w
     scenes.three_stores([])
     expect_last_weeks([])
     for (day, count) in [(-183, 20), (-182, 1), (-1, 8), (0, 3)] {
-      for kind in ["delivery", "sale"] {
-        expect record(admin(), 1, kind, "blue S {count}", date(day)).status() == 204
-      }
+      for kind in ["delivery", "sale"] { record(1, kind, "blue S {count}", date(day)) }
     }
 
     // That's 8 a day, so the first week is at 12.5%.
@@ -64,7 +61,7 @@ test "trends take turns, and tills and looks at stock don't wait for them" {
       } else {
         wait(1s)
         began = Clock.now()
-        expect record(admin(), 1, "delivery", "blue S 1").status() == 204
+        record(1, "delivery", "blue S 1")
         expect admin().get("/stores/1/styles/1").status() == 200 and Clock.now() - began < 1s
         expect admin().get(path).text_at("code") == "busy" and 25s <= Clock.now() - began < 26s
       }
@@ -83,7 +80,7 @@ fn last_percent(delivered: Int, days_ago: Int, sold_then: Int, sold_yesterday: I
     ("sale", sold_then, -days_ago),
     ("sale", sold_yesterday, -1),
   ] {
-    expect record(admin(), 1, kind, "blue S {count}", date(day), style_id: id).status() == 204
+    record(1, kind, "blue S {count}", date(day), style_id: id)
   }
 
   admin().get("/styles/{id}/trend").int_at("weeks.25.percent")
