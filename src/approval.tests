@@ -2,8 +2,8 @@ import keys
 import tasks
 import server/scenarios
 import ./scenes {
-  admin, approve_as, broken_runs, database_refuses, plan_shirt, record, send_movements, shelf,
-  with_server,
+  admin, approve_as, broken_runs, database_refuses, describe_proposal, plan_shirt, record,
+  send_movements, shelf, with_server,
 }
 
 with scenarios
@@ -108,9 +108,7 @@ test "two approvals at the same time can't take a donor's last piece between the
 }
 
 // ## A transfer's purpose
-fn first_transfer(proposal_id: Int, field: Str) -> Text {
-  admin().get("/proposals/{proposal_id}").json_at("transfers.0.{field}")
-}
+const top_up: Str = "complete_core_sizes: blue S 7 from B to A, for 21000 less 1150"
 
 // Proposal 1 is refused, and neither it nor any store's stock changes.
 fn expect_refused(code: Str) {
@@ -123,9 +121,7 @@ fn expect_refused(code: Str) {
 test "a top-up isn't approved as a clearance" {
   with_server(() => {
     scenes.propose_topping_up_a()
-    expect first_transfer(1, "purpose") == `"complete_core_sizes"`
-    expect first_transfer(1, "lines") == `[{"color":"blue","size":"S","quantity":7}]`
-    expect first_transfer(1, "extra_margin_cents") == "21000"
+    expect describe_proposal(1) == [top_up]
     record(2, "sale", "blue S 1, blue L 2")
     expect_refused("purpose_changed")
     expect shelf(2) == "blue S 7"
@@ -141,7 +137,7 @@ test "a top-up is judged as before if its donor has sold only some of the rest" 
     } else {
       record(2, "sale", "blue L 2")
       expect approve_as(admin(), 1).status() == 204
-      expect first_transfer(1, "purpose") == `"complete_core_sizes"`
+      expect describe_proposal(1) == [top_up]
     }
   })
 }
@@ -152,10 +148,7 @@ test "a clearance isn't approved as a top-up, and a new plan clears the returned
     record(2, "return", "blue S 1")
     expect_refused("purpose_changed")
     expect shelf(2) == "blue S 9" and plan_shirt() == "[2]"
-    expect first_transfer(2, "purpose") == `"clear_style"`
-    expect first_transfer(2, "lines") == `[{"color":"blue","size":"S","quantity":9}]`
-    expect [first_transfer(2, "extra_margin_cents"), first_transfer(2, "shipping_cents")]
-      == ["27000", "1250"]
+    expect describe_proposal(2) == ["clear_style: blue S 9 from B to A, for 27000 less 1250"]
     expect approve_as(admin(), 2).status() == 204 and shelf(2) == ""
   })
 }
@@ -164,7 +157,7 @@ test "whatever its donor has by then, an approval empties it just if a clearance
   (is_clearance, small_left, large) = (each(false, true), each(-1..=1), each(0..=1))
   with_server(() => {
     if is_clearance { scenes.propose_clearing_b() } else { scenes.propose_topping_up_a() }
-    purpose = first_transfer(1, "purpose")
+    proposed = describe_proposal(1)
     small = small_left + if is_clearance { 8 } else { 7 }
     expect scenes.send_count(admin(), 2, "blue S {small}, blue L {large}").status() == 200
     match (small_left, large, is_clearance) {
@@ -172,7 +165,7 @@ test "whatever its donor has by then, an approval empties it just if a clearance
       (0, 1, _) => expect_refused("breaks_core_sizes")
       (0, 0, false) | (1, _, true) => expect_refused("purpose_changed")
       else => {
-        expect approve_as(admin(), 1).status() == 204 and first_transfer(1, "purpose") == purpose
+        expect approve_as(admin(), 1).status() == 204 and describe_proposal(1) == proposed
         expect (shelf(2) == "") == is_clearance
       }
     }

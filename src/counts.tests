@@ -42,13 +42,7 @@ test "missing pieces are written off once, and a plan goes by what's left" {
       and listed.json_at("items.3")
         == `{"id":7,"day":"2027-03-01","kind":"write_off","color":"blue","size":"S","change":-2,"account_id":2}`
 
-    expect plan_shirt() == "[1]"
-    shown = admin().get("/proposals/1")
-    expect shown.int_at("to_store_id") == 1 and shown.int_at("transfers.0.from_store_id") == 2
-    expect shown.text_at("transfers.0.purpose") == "clear_style"
-    expect shown.json_at("transfers.0.lines") == `[{"color":"blue","size":"S","quantity":6}]`
-    expect shown.int_at("transfers.0.extra_margin_cents") == 18000
-    expect shown.int_at("transfers.0.shipping_cents") == 1100
+    expect scenes.planned() == ["clear_style: blue S 6 from B to A, for 18000 less 1100"]
   })
 }
 
@@ -73,10 +67,10 @@ test "one count can find the most of one size, and write off all of another" {
 test "a count changes no proposal, and approval goes by the stock as it then stands" {
   with_a_and_b(() => {
     expect plan_shirt() == "[1]"
-    planned = admin().get("/proposals/1")
-    expect planned.text_at("status") == "proposed"
-    expect planned.int_at("transfers.0.lines.0.quantity") == 8
-    expect changes(2, "blue S 7") == [-1] and admin().get("/proposals/1").body == planned.body
+    proposed = admin().get("/proposals/1")
+    expect proposed.text_at("status") == "proposed"
+    expect proposed.int_at("transfers.0.lines.0.quantity") == 8
+    expect changes(2, "blue S 7") == [-1] and admin().get("/proposals/1").body == proposed.body
 
     refused = approve_as(admin(), 1)
     expect refused.status() == 409 and refused.text_at("code") == "not_in_stock"

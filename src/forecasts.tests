@@ -2,8 +2,8 @@ import keys
 import tasks
 import server/scenarios
 import ./scenes {
-  add_linen_shirt, add_shirt, admin, forecast_body, hire, open_store, record, send_movements,
-  set_curve, with_a_and_b, with_server,
+  add_linen_shirt, add_shirt, admin, describe_proposal, forecast_body, hire, open_store, planned,
+  record, send_movements, set_curve, with_a_and_b, with_server,
 }
 
 with scenarios
@@ -92,22 +92,9 @@ fn small_at_a() -> Text {
   "{days} days, {weekly(1)[0]} a week"
 }
 
-// Plans the style, and describes its one transfer, which is of B's small to A.
-fn planned() -> Text {
-  plan = admin().post("/styles/1/plan", "")
-  if plan.int_at("proposal_ids.size") == 0 { return "nothing" }
-  expect plan.int_at("proposal_ids.size") == 1
-  transfer_of(plan.int_at("proposal_ids.0"))
-}
-
-fn transfer_of(proposal_id: Int) -> Text {
-  shown = admin().get("/proposals/{proposal_id}")
-  expect shown.int_at("to_store_id") == 1 and shown.int_at("transfers.size") == 1
-  expect shown.int_at("transfers.0.lines.size") == 1
-  expect shown.text_at("transfers.0.lines.0.size") == "S"
-  count = shown.int_at("transfers.0.lines.0.quantity")
-  margin = shown.int_at("transfers.0.extra_margin_cents")
-  "{count} for {margin} less {shown.int_at("transfers.0.shipping_cents")}"
+// How a transfer of some of B's 8 small to A is described.
+fn small_to_a(purpose: Str, count: Int, cents: Str) -> List<Text> {
+  ["{purpose}: blue S {count} from B to A, for {cents}"]
 }
 
 const fading: [(Int, Int)] = [(-29, 200), (-19, 50)]
@@ -115,7 +102,8 @@ const fading: [(Int, Int)] = [(-29, 200), (-19, 50)]
 test "days at 100 change nothing" {
   with_a_and_b(() => {
     set_curve(if each(false, true) { [(-25, 100)] } else { [] })
-    expect small_at_a() == "10 days, 7 a week" and planned() == "8 for 24000 less 1200"
+    expect small_at_a() == "10 days, 7 a week"
+      and planned() == small_to_a("clear_style", 8, "24000 less 1200")
   })
 }
 
@@ -123,7 +111,7 @@ test "days at 100 change nothing" {
 test "with no curve, a plan doesn't pay to ship a piece that wouldn't sell" {
   with_a_and_b(() => {
     _ = admin().patch("/styles/1", `{"season_ends":"2027-03-10"}`)
-    expect planned() == "7 for 21000 less 1150"
+    expect planned() == small_to_a("complete_core_sizes", 7, "21000 less 1150")
   })
 }
 
@@ -131,7 +119,7 @@ test "stored days are weighed by the curve, and sold-out days don't count at any
   with_a_and_b(() => {
     set_curve(if each(false, true) { [(-29, 200), (-19, 1000), (1, 50)] } else { fading })
     expect small_at_a() == "10 days, 1.75 a week" and weekly(2)[1] == "0.35"
-    expect planned() == "7 for 21000 less 1150"
+    expect planned() == small_to_a("complete_core_sizes", 7, "21000 less 1150")
     expect hire("ann", 1).get("/stores/1/styles/1").json_at("items.0.weekly_demand") == "1.75"
   })
 }
@@ -139,9 +127,10 @@ test "stored days are weighed by the curve, and sold-out days don't count at any
 test "a parcel misses the demand of its days in transit" {
   with_a_and_b(() => {
     set_curve([(1, 300), (4, 0)])
-    expect weekly(1)[0] == "9" and planned() == "3 for 9000 less 950"
+    expect weekly(1)[0] == "9"
+      and planned() == small_to_a("complete_core_sizes", 3, "9000 less 950")
     set_curve([(1, 300), (3, 0)])
-    expect weekly(1)[0] == "6" and planned() == "nothing"
+    expect weekly(1)[0] == "6" and planned() == []
   })
 }
 
@@ -149,11 +138,12 @@ test "a plan stops at the season's last day, and weekly demand doesn't" {
   with_a_and_b(() => {
     set_curve([(1, 0), (4, 200), (5, 1000)])
     _ = admin().patch("/styles/1", `{"season_ends":"2027-03-05"}`)
-    expect weekly(1)[0] == "32" and planned() == "2 for 6000 less 900"
+    expect weekly(1)[0] == "32"
+      and planned() == small_to_a("complete_core_sizes", 2, "6000 less 900")
     _ = admin().patch("/styles/1", `{"season_ends":"2027-02-01"}`)
-    expect weekly(1)[0] == "32" and planned() == "nothing"
+    expect weekly(1)[0] == "32" and planned() == []
     _ = admin().patch("/styles/1", `{"season_ends":"9999-12-31"}`)
-    expect weekly(1)[0] == "32" and planned() == "8 for 24000 less 1200"
+    expect weekly(1)[0] == "32" and planned() == small_to_a("clear_style", 8, "24000 less 1200")
   })
 }
 
@@ -161,7 +151,7 @@ test "a size that's short of enough ordinary days has the rest filled in" {
   with_a_and_b(() => {
     set_curve([], 40)
     expect weekly(1) == ["4.64", "0.19"] and weekly(2) == ["0.15", "0.44"]
-    expect planned() == "8 for 22125 less 1200"
+    expect planned() == small_to_a("clear_style", 8, "22125 less 1200")
     set_curve([(-29, 50), (-19, 100)])
     expect weekly(1)[0] == "11.69"
     set_curve([(-29, 0), (1, 100)])
@@ -189,13 +179,13 @@ test "a forecast leaves a proposal alone, and approval goes by the latest" {
     scenes.propose_clearing_b()
     set_curve([(1, 0)])
     expect admin().get("/proposals/1").text_at("status") == "proposed"
-    expect transfer_of(1) == "8 for 24000 less 1200"
+    expect describe_proposal(1) == small_to_a("clear_style", 8, "24000 less 1200")
     refusal = scenes.approve_as(admin(), 1)
     expect refusal.status() == 409 and refusal.text_at("code") == "does_not_pay"
     expect scenes.shelf(2) == "blue S 8"
     set_curve(curve)
     expect scenes.approve_as(admin(), 1).status() == 204
-    expect transfer_of(1) == "8 for {margin} less 1200"
+    expect describe_proposal(1) == small_to_a("clear_style", 8, "{margin} less 1200")
   })
 }
 
@@ -203,7 +193,7 @@ test "a curve works with no stock at all, and with history from the earliest day
   with_server(() => {
     scenes.three_stores([])
     _ = admin().post(path, `{"enough_days":1,"curve":[{"from":"2000-01-02","percent":300}]}`)
-    expect small_at_a() == "0 days, 0 a week" and planned() == "nothing"
+    expect small_at_a() == "0 days, 0 a week" and planned() == []
     record(1, "delivery", "blue S 4", "2000-01-01")
     record(1, "sale", "blue S 4", "2000-01-02")
     expect small_at_a() == "2 days, 21 a week"

@@ -4,8 +4,8 @@ import tasks
 import server/scenarios { Reply, host, wait }
 import server/test_db
 import ./scenes {
-  add_linen_shirt, admin, approve_as, broken_runs, database_refuses, handle, plan_shirt, record,
-  shelf, with_a_and_b, with_server,
+  add_linen_shirt, admin, approve_as, broken_runs, database_refuses, handle, plan_shirt, planned,
+  record, shelf, with_a_and_b, with_server,
 }
 
 with scenarios
@@ -95,24 +95,6 @@ test "setting a forecast changes no other table" {
 }
 
 // ## Who can receive a style
-// Plans the shirt for the stores A, B and C, and describes each transfer.
-fn planned() -> List<Text> {
-  var transfers = List<Text>()
-  for id in json.decode<List<Int>>(plan_shirt()) {
-    shown = json.parse(admin().get("/proposals/{id}").body)
-    to = ["A", "B", "C"][shown.at("to_store_id").int() - 1]
-    for each in shown.at("transfers").decode<List<TransferView>>() {
-      found = each.row.value
-      from = ["A", "B", "C"][found.from_store_id - 1]
-      lines = each.lines.map(line => "{line.quantity} {line.size}").join(", ")
-      cents = "{found.extra_margin_cents} less {found.shipping_cents}"
-      transfers.push("{found.purpose}: {lines} from {from} to {to}, for {cents}")
-    }
-  }
-
-  transfers
-}
-
 fn stock_only_c() {
   scenes.three_stores([
     (3, "delivery", "blue S 20, blue L 20", "2027-01-31"),
@@ -136,7 +118,7 @@ test "a store can receive a style only while it has a net sale of it" {
     stock_only_c()
     record(2, "delivery", "blue S 1")
     record(2, "sale", "blue S 1")
-    expect planned() == ["complete_core_sizes: 8 S, 8 L from C to B, for 48000 less 1600"]
+    expect planned() == ["complete_core_sizes: blue S 8, blue L 8 from C to B, for 48000 less 1600"]
     record(2, "return", "blue S 1")
     refusal = approve_as(admin(), 1)
     expect refusal.status() == 409 and refusal.text_at("code") == "cannot_receive"
@@ -161,8 +143,8 @@ fn carry_out(id: Int, from: Int, to: Int) {
 // C has 5 large that don't sell there, and that only B could sell.
 fn stock_c_with_large() { record(3, "delivery", "blue L 5", "2027-01-31") }
 
-const large_to_b: Str = "clear_style: 5 L from C to B, for 15000 less 1050"
-const small_to_a: Str = "clear_style: 1 S from B to A, for 3000 less 850"
+const large_to_b: Str = "clear_style: blue L 5 from C to B, for 15000 less 1050"
+const small_to_a: Str = "clear_style: blue S 1 from B to A, for 3000 less 850"
 
 fn is_b_sent_any() -> Bool { planned().any(each => each.contains("to B")) }
 

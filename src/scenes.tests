@@ -197,6 +197,29 @@ pub fn propose_topping_up_a() {
 // Plans the shirt, and returns the proposals' ids as JSON.
 pub fn plan_shirt() -> Text { admin().post("/styles/1/plan", "").json_at("proposal_ids") }
 
+// Describes each of a proposal's transfers, as in
+// "clear_style: blue S 8 from B to A, for 24000 less 1200". Those are its margin and its shipping.
+pub fn describe_proposal(id: Int) -> List<Text> {
+  shown = json.parse(admin().get("/proposals/{id}").body)
+  to = store_name(shown.at("to_store_id").int())
+  shown.at("transfers").items().map(each => {
+    from = store_name(each.at("from_store_id").int())
+    lines = each.at("lines").items().map(line => {
+      "{line.at("color").text()} {line.at("size").text()} {line.at("quantity").int()}"
+    })
+
+    cents = "{each.at("extra_margin_cents").int()} less {each.at("shipping_cents").int()}"
+    "{each.at("purpose").text()}: {lines.join(", ")} from {from} to {to}, for {cents}"
+  })
+}
+
+fn store_name(id: Int) -> Text { admin().get("/stores/{id}").text_at("name") }
+
+// Plans the shirt, and describes the transfers of all of its proposals.
+pub fn planned() -> List<Text> {
+  json.decode<List<Int>>(plan_shirt()).flat_map(id => describe_proposal(id))
+}
+
 pub fn approve_as(client: TestClient, id: Int) -> Reply {
   client.post("/proposals/{id}/approve", "")
 }
