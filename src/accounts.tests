@@ -3,7 +3,8 @@ import server/scenarios { start }
 import server/test_db
 import ./database
 import ./main
-import ./scenes { hire, open_store, admin, with_server, with_token }
+import ./raw_sql { outcome_of }
+import ./scenes { admin, hire, open_store, with_server, with_token }
 
 with scenarios
 with Keys, keys.KeyChecks = scenes.test_keys()
@@ -68,7 +69,8 @@ test "an upgrade ends a token that was stored for the admin, and no other" {
   // The first four steps make the accounts, and the server runs the rest when it starts.
   test_db.run(main.main, database.Migrations.steps[..4], inserts: [old_tokens], () => {
     expect test_db.rows("select name from account where token_hash is not null") == [[some("max")]]
-    expect scenes.database_refuses("update account set token_hash = 'admin' where id = 1")
+    expect outcome_of(["update account set token_hash = 'admin' where id = 1"])
+      .contains("admin_has_no_stored_token")
   })
 }
 

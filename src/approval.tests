@@ -1,9 +1,10 @@
 import keys
 import tasks
 import server/scenarios
+import ./raw_sql { outcome_of }
 import ./scenes {
-  admin, approve_as, broken_runs, database_refuses, describe_proposal, plan_shirt, record,
-  send_movements, shelf, with_server,
+  admin, approve_as, broken_runs, describe_proposal, plan_shirt, record, send_movements, shelf,
+  with_server,
 }
 
 with scenarios
@@ -25,8 +26,10 @@ test "approval sets the donors' pieces aside, once" {
     // What's on its way isn't proposed again, and setting it aside isn't a sale.
     expect plan_shirt() == "[]"
     expect staff[1].get("/stores/2/styles/1").int_at("items.0.net_sold") == 0
-    expect database_refuses("update transfer_line set quantity = quantity + 1")
-    expect database_refuses("update transfer set status = 'received'")
+    expect outcome_of(["update transfer_line set quantity = quantity + 1"])
+      .contains("transfer_line_is_final")
+    expect outcome_of(["update transfer set status = 'received'"])
+      .contains("transfer_keeps_the_total")
   })
 }
 

@@ -5,6 +5,7 @@ import tasks
 import server/scenarios
 import server/test_db
 import ./main
+import ./raw_sql { Move, commits_after, moving, outcome_of }
 import ./scenes {
   add_linen_shirt, admin, approve_as, broken_runs, handle, plan_shirt, record, shelf, with_server,
 }
@@ -12,60 +13,31 @@ import ./scenes {
 with scenarios
 with Keys, keys.KeyChecks = scenes.test_keys()
 
-// Commits some statements together, and returns why the database refused them, or "saved".
-fn outcome_of(statements: [sql.Statement]) -> Text {
-  with db.Pool = db.new_pool(), db.Db = test_db.of_scene() {
-    db.transaction(tx => for statement in statements { _ = tx.execute(statement) }) catch e {
-      return "{e.detail()}"
-    }
-  }
-
-  "saved"
-}
-
-// A movement of one of the shirt's sizes in blue.
-data Move { store_id: Int, kind: Text, change: Int, style_id: Int = 1 }
-
-// Gives a transfer of one line this status and these movements, and keeps the stock adding up.
+// In each test, transfer 1 is 28 of York's (2) small, and transfer 2 is all of Hull's (3) 6 medium.
+// Both are for Leeds (1). This gives one of them a status and some movements, in one transaction.
 fn by_hand(transfer_id: Int, status: Str?, moves: [Move]) -> Text {
   var statements = List<sql.Statement>()
-  if status is some(next) {
-    statements.push("update transfer set status = {next} where id = {transfer_id}")
-  }
-
-  for move in moves {
-    statements.push("""
-      insert into movement
-        (style_id, store_id, color, size, day, kind, change, net_sold, account_id, transfer_id)
-      select {move.style_id}, {move.store_id}, color, size, current_date, {move.kind}, {move.change}, 0, 1, transfer_id
-      from transfer_line where transfer_id = {transfer_id}
-      """)
-    statements.push("""
-      insert into stock
-      select {move.style_id}, {move.store_id}, color, size, 0, 0, 1, current_date
-      from transfer_line where transfer_id = {transfer_id}
-      on conflict (style_id, store_id, color, size) do update set last_day = current_date
-      """)
-    statements.push("""
-      update stock set on_hand = on_hand + {move.change}
-      where style_id = {move.style_id} and store_id = {move.store_id}
-        and (color, size) = (select color, size from transfer_line where transfer_id = {transfer_id})
-      """)
-  }
-
+  if status is some(next) { statements.push(set_status(next, transfer_id)) }
+  size = if transfer_id == 1 { "S" } else { "M" }
+  for move in moves { statements.push(moving(Move { ..move, size, transfer_id })) }
   outcome_of(statements)
 }
 
-// In each test, transfer 1 is 28 of York's (2) small, and transfer 2 is all of Hull's (3) 6 medium.
-// Both are for Leeds (1).
-fn out_of(store_id: Int, count: Int) -> Move {
-  Move { store_id, kind: "transfer_out", change: -count }
+fn set_status(status: Str, transfer_id: Int = 1) -> sql.Statement {
+  "update transfer set status = {status} where id = {transfer_id}"
 }
 
-fn into(store_id: Int, count: Int) -> Move { Move { store_id, kind: "transfer_in", change: count } }
+// These are movements of small for transfer 1, unless they're changed.
+fn out_of(store_id: Int, count: Int) -> Move {
+  Move { store_id, kind: "transfer_out", change: -count, transfer_id: 1 }
+}
+
+fn into(store_id: Int, count: Int) -> Move {
+  Move { store_id, kind: "transfer_in", change: count, transfer_id: 1 }
+}
 
 fn back_to(store_id: Int, count: Int) -> Move {
-  Move { store_id, kind: "transfer_back", change: count }
+  Move { store_id, kind: "transfer_back", change: count, transfer_id: 1 }
 }
 
 const wrong_store: Str = "transfer_moves_between_its_stores"
@@ -116,7 +88,7 @@ test "pieces are shelved only by the receiver, or by the donor if it cancels" {
     _ = plan_shirt()
     _ = approve_as(admin(), 1)
     add_linen_shirt()
-    expect refusal_of("insert into transfer_line values (1, 1, 'blue', 'L', 1)")
+    expect outcome_of(["insert into transfer_line values (1, 1, 'blue', 'L', 1)"])
       .contains("line_begins_as_proposed")
     expect by_hand(2, "canceled", []).contains("transfer_keeps_the_total")
     expect by_hand(2, none, [back_to(3, 6)]).contains(wrong_store)
@@ -138,26 +110,25 @@ test "pieces are shelved only by the receiver, or by the donor if it cancels" {
   })
 }
 
-fn refusal_of(take statement: sql.Statement) -> Text { outcome_of([statement]) }
-
 test "a transfer can't be rewritten, or a movement be the opposite of its kind" {
   with_server(() => {
     _ = broken_runs()
     _ = plan_shirt()
-    expect refusal_of("update transfer set status = 'canceled', to_store_id = 3 where id = 1")
+    expect outcome_of(["update transfer set status = 'canceled', to_store_id = 3 where id = 1"])
       .contains("transfer_only_advances")
-    expect refusal_of(
-      "update transfer set status = 'canceled', shipping_cents = extra_margin_cents"
-    ).contains("transfer_pays")
-    expect refusal_of("update transfer set status = 'canceled', purpose = 'clear_style'")
+    expect outcome_of([
+      "update transfer set status = 'canceled', shipping_cents = extra_margin_cents",
+    ]).contains("transfer_pays")
+    expect outcome_of(["update transfer set status = 'canceled', purpose = 'clear_style'"])
       .contains("transfer_keeps_its_purpose")
-    expect refusal_of("update transfer_line set quantity = 1").contains("transfer_line_is_final")
-    expect refusal_of("""
-      insert into transfer (proposal_id, style_id, from_store_id, to_store_id, status, purpose,
-        extra_margin_cents, shipping_cents)
-      values (1, 1, 2, 1, 'approved', 'clear_style', 2, 1)
-      """)
-      .contains("transfer_begins_as_proposed")
+    expect outcome_of(["update transfer_line set quantity = 1"]).contains("transfer_line_is_final")
+    expect outcome_of([
+      """
+        insert into transfer (proposal_id, style_id, from_store_id, to_store_id, status, purpose,
+          extra_margin_cents, shipping_cents)
+        values (1, 1, 2, 1, 'approved', 'clear_style', 2, 1)
+        """,
+    ]).contains("transfer_begins_as_proposed")
     for (kind, change, net_sold) in [
       ("sale", 1, -1),
       ("sale", -1, 0),
@@ -165,10 +136,7 @@ test "a transfer can't be rewritten, or a movement be the opposite of its kind" 
       ("found", -1, 0),
       ("found", 1, -1),
     ] {
-      expect refusal_of("""
-        insert into movement (style_id, store_id, color, size, day, kind, change, net_sold, account_id)
-        values (1, 2, 'blue', 'S', current_date, {kind}, {change}, {net_sold}, 1)
-        """)
+      expect outcome_of([moving(Move { store_id: 2, kind, change, net_sold })])
         .contains("movement_suits_its_kind")
     }
   })
@@ -182,32 +150,18 @@ fn overlap(
   inner: [sql.Statement],
 ) -> List<Bool> {
   tasks.map_index(2, writer => {
-    if writer == 0 { return scenes.commits_after(2s, outer_level, outer) }
+    if writer == 0 { return commits_after(2s, outer_level, outer) }
     scenarios.wait(1s)
-    scenes.commits_after(0s, db.all_read_committed(), inner)
+    commits_after(0s, db.all_read_committed(), inner)
   })
 }
 
 fn add_large() -> sql.Statement { "insert into transfer_line values (1, 1, 'blue', 'L', 1)" }
 
-fn set_status(status: Str) -> sql.Statement { "update transfer set status = {status} where id = 1" }
-
-// Moves pieces for transfer 1, at a store that has had the size.
-fn moving(size: Str, move: Move) -> sql.Statement {
-  """
-    with shelf as (
-      update stock set on_hand = on_hand + {move.change}
-      where store_id = {move.store_id} and size = {size})
-    insert into movement
-      (style_id, store_id, color, size, day, kind, change, net_sold, account_id, transfer_id)
-    values (1, {move.store_id}, 'blue', {size}, current_date, {move.kind}, {move.change}, 0, 1, 1)
-    """
-}
-
 test "a line can't be slipped into a transfer while another writer approves it" {
   with_server(() => {
     scenes.propose_clearing_b()
-    approval = [set_status("approved"), moving("S", out_of(2, 8))]
+    approval = [set_status("approved"), moving(out_of(2, 8))]
     expect overlap(db.all_read_committed(), [add_large()], approval) == [false, true]
     expect admin().get("/stores/2/packing-list").json_at("items.0.lines")
       == `[{"color":"blue","size":"S","quantity":8}]`
@@ -220,23 +174,23 @@ test "a line can't be slipped into a transfer while another writer approves it" 
 fn writes_while(status: Str) -> List<List<sql.Statement>> {
   match status {
     "proposed" => [
-      [set_status("approved"), moving("S", out_of(2, 8))],
+      [set_status("approved"), moving(out_of(2, 8))],
       [set_status("approved")],
       [set_status("canceled")],
-      [moving("S", out_of(2, 8))],
+      [moving(out_of(2, 8))],
       [add_large()],
-      [add_large(), moving("L", out_of(1, 1))],
+      [add_large(), moving(Move { ..out_of(1, 1), size: "L" })],
       ["delete from transfer_line"],
     ]
     "approved" => [
       [set_status("sent")],
-      [set_status("canceled"), moving("S", back_to(2, 8))],
-      [moving("S", back_to(2, 8))],
+      [set_status("canceled"), moving(back_to(2, 8))],
+      [moving(back_to(2, 8))],
     ]
     else => [
-      [set_status("received"), moving("S", into(1, 8))],
+      [set_status("received"), moving(into(1, 8))],
       [set_status("received")],
-      [moving("S", into(2, 8))],
+      [moving(into(2, 8))],
     ]
   }
 }
@@ -288,7 +242,8 @@ fn saved_spells() -> List<Text> {
     .map(row => row[0] else "some with none")
 }
 
-// Two styles at three stores, which is six batches. Each row has the same history.
+// Two styles at three stores, which is six batches. Each row has the same history. It has to be
+// added along with that, and `moving` would add it with only the first movement.
 const old_rows: Sql = """
   insert into store (name, parcel_cents, piece_cents, transit_days)
   select number, 800, 50, 2 from generate_series(1, 3) number;
@@ -306,11 +261,8 @@ const old_rows: Sql = """
 
 fn late_delivery() -> List<sql.Statement> {
   [
-    """
-      insert into movement (style_id, store_id, color, size, day, kind, change, net_sold, account_id)
-      values (1, 2, 'blue', 'M', '2027-02-16', 'delivery', 1, 0, 1)
-      """,
-    "update stock set on_hand = 2, days_available = 16 where style_id = 1 and store_id = 2",
+    moving(Move { store_id: 2, kind: "delivery", change: 1, size: "M", day: "2027-02-16" }),
+    "update stock set days_available = 16 where style_id = 1 and store_id = 2",
   ]
 }
 
@@ -338,13 +290,8 @@ test "a database from before counts keeps its movements, and takes a piece that'
   upgrade = steps.find_where(step => step.statement().with_placeholders().contains("'found'"))
     else panic("a step allows it")
   test_db.run(main.main, steps[..upgrade], inserts: [old_rows], () => {
-    expect outcome_of([
-      """
-        insert into movement (style_id, store_id, color, size, day, kind, change, net_sold, account_id)
-        values (1, 2, 'blue', 'M', '2027-02-24', 'found', 1, 0, 1)
-        """,
-      "update stock set on_hand = 2 where style_id = 1 and store_id = 2",
-    ]) == "saved"
+    found = Move { store_id: 2, kind: "found", change: 1, size: "M", day: "2027-02-24" }
+    expect outcome_of([moving(found)]) == "saved"
 
     listed = admin().get("/stores/2/styles/1/movements")
     expect listed.int_at("items.size") == 9 and listed.text_at("items.8.kind") == "found"
@@ -360,9 +307,9 @@ test "the upgrade doesn't overwrite the spells of a row that's written while it 
 
     // The server fills them again as it restarts.
     scenarios.kill()
-    expect refusal_of("delete from st_step where name ~ 'spells_filled|fill_spells'") == "saved"
+    expect outcome_of(["delete from st_step where name ~ 'spells_filled|fill_spells'"]) == "saved"
     (is_saved, _) = tasks.all(
-      () => scenes.commits_after(2s, db.all_serializable(), late_delivery()),
+      () => commits_after(2s, db.all_serializable(), late_delivery()),
       () => {
         scenarios.wait(1s)
         scenarios.start([])

@@ -1,6 +1,7 @@
 import keys
 import tasks
 import server/scenarios
+import ./raw_sql { Move, moving, outcome_of }
 import ./scenes {
   add_linen_shirt, add_shirt, admin, describe_proposal, forecast_body, hire, open_store, planned,
   record, send_movements, set_curve, with_a_and_b, with_server,
@@ -202,13 +203,10 @@ test "a curve works with no stock at all, and with history from the earliest day
 
 test "a day that a server with a faster clock recorded counts, as it does with no curve" {
   with_a_and_b(() => {
-    expect not scenes.database_refuses("""
-      with shelf as (
-        update stock set on_hand = 1, days_available = 11, last_day = current_date + 1
-        where store_id = 1 and size = 'S')
-      insert into movement (style_id, store_id, color, size, day, kind, change, net_sold, account_id)
-      values (1, 1, 'blue', 'S', current_date + 1, 'delivery', 1, 0, 1)
-      """)
+    expect outcome_of([
+      moving(Move { store_id: 1, kind: "delivery", change: 1, day: scenes.date(1) }),
+      "update stock set days_available = 11, last_day = current_date + 1 where store_id = 1 and size = 'S'",
+    ]) == "saved"
     expect small_at_a() == "11 days, 6.36 a week"
     set_curve([(-25, 100)])
     expect small_at_a() == "11 days, 6.36 a week"

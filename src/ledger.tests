@@ -6,28 +6,34 @@ import server/scenarios { wait }
 import server/test_db
 import ./database
 import ./main
+import ./raw_sql { Move, moving }
 import ./scenes { admin }
 
 with scenarios
 with Keys, keys.KeyChecks = scenes.test_keys()
 
 // Leeds (1) has sold out of medium, and Hull (2) has 6 that don't sell.
-const two_stores: Sql = """
-  insert into store (name, parcel_cents, piece_cents, transit_days)
-  values ('Leeds', 800, 50, 2), ('Hull', 800, 50, 2);
-  insert into style (name, colors, sizes, core_sizes, price_cents, leftover_cents, season_ends)
-  values ('Oxford shirt', array['blue'], array['M', 'XL'], array['M'], 4000, 1000, '2027-12-31');
-  with stocked as (
-    insert into stock
-    values (1, 1, 'blue', 'M', 0, 10, 10, '2027-02-11'), (1, 2, 'blue', 'M', 6, 0, 1, '2027-02-02'))
-  insert into movement (style_id, store_id, color, size, day, kind, change, net_sold, account_id)
-  values (1, 1, 'blue', 'M', '2027-02-02', 'delivery', 10, 0, 1),
-    (1, 1, 'blue', 'M', '2027-02-11', 'sale', -10, 10, 1),
-    (1, 2, 'blue', 'M', '2027-02-02', 'delivery', 6, 0, 1)
-  """
+fn two_stores() -> List<Sql> {
+  [
+    """
+      insert into store (name, parcel_cents, piece_cents, transit_days)
+      values ('Leeds', 800, 50, 2), ('Hull', 800, 50, 2);
+      insert into style (name, colors, sizes, core_sizes, price_cents, leftover_cents, season_ends)
+      values ('Oxford shirt', array['blue'], array['M', 'XL'], array['M'], 4000, 1000, '2027-12-31')
+      """,
+    medium(1, "delivery", 10, "2027-02-02"),
+    medium(1, "sale", -10, "2027-02-11", net_sold: 10),
+    medium(2, "delivery", 6, "2027-02-02"),
+    "update stock set days_available = 10, last_day = '2027-02-11' where store_id = 1",
+  ]
+}
+
+fn medium(store_id: Int, kind: Str, change: Int, day: Str, net_sold: Int = 0) -> Sql {
+  moving(Move { store_id, kind, change, size: "M", net_sold, day }).as_sql()
+}
 
 // What a plan of those saves. It's quicker than planning, for the write that has the most faults.
-const planned: Sql = """
+const stored_proposal: Sql = """
   insert into proposal (style_id, to_store_id, status) values (1, 1, 'proposed');
   insert into transfer (proposal_id, style_id, from_store_id, to_store_id, status, purpose,
     extra_margin_cents, shipping_cents)
@@ -35,8 +41,8 @@ const planned: Sql = """
   insert into transfer_line values (1, 0, 'blue', 'M', 6)
   """
 
-fn with_two_stores(inserts: [Sql] = [two_stores], scene: fn()) {
-  test_db.run(main.main, database.Migrations.steps, inserts: inserts, scene)
+fn with_two_stores(inserts: [Sql] = [], scene: fn()) {
+  test_db.run(main.main, database.Migrations.steps, inserts: two_stores() + inserts, scene)
 }
 
 const plan: Str = "/styles/1/plan"
@@ -65,7 +71,7 @@ fn happens_once(
   status: Int,
   expected: Str,
   body: Str = "",
-  inserts: [Sql] = [two_stores],
+  inserts: [Sql] = [],
 ) {
   with_two_stores(inserts, () => {
     for step in earlier { expect admin().post(step, "").status() < 300 }
@@ -100,7 +106,7 @@ test "whatever fails, a plan replaces the last one once" {
 
 test "whatever fails, an approval takes its pieces once" {
   set_time_limit(5m)
-  happens_once([], approve, 204, "0 and 0; approved approved 6", inserts: [two_stores, planned])
+  happens_once([], approve, 204, "0 and 0; approved approved 6", inserts: [stored_proposal])
 }
 
 test "whatever fails, a rejection ends the proposal with its transfers" {

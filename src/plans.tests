@@ -3,9 +3,10 @@ import keys
 import tasks
 import server/scenarios { Reply, host, wait }
 import server/test_db
+import ./raw_sql { Move, commits_after, moving, outcome_of, tables_changed_by }
 import ./scenes {
-  add_linen_shirt, admin, approve_as, broken_runs, database_refuses, handle, plan_shirt, planned,
-  record, shelf, with_a_and_b, with_server,
+  add_linen_shirt, admin, approve_as, broken_runs, handle, plan_shirt, planned, record, shelf,
+  with_a_and_b, with_server,
 }
 
 with scenarios
@@ -28,7 +29,8 @@ test "a plan completes one store's sizes from a donor that keeps its own and one
       == `{"id":2,"proposal_id":1,"from_store_id":3,"status":"proposed","purpose":"clear_style",`
         + `"extra_margin_cents":18000,"shipping_cents":1100,"lines":[{"color":"blue","size":"M","quantity":6}]}`
     expect shelf(3) == "blue M 6"
-    expect database_refuses("update transfer set shipping_cents = extra_margin_cents")
+    expect outcome_of(["update transfer set shipping_cents = extra_margin_cents"])
+      .contains("transfer_pays")
   })
 }
 
@@ -56,20 +58,6 @@ test "a new plan supersedes the last, even if two are made at once" {
     expect admin().get("/proposals?style_id=2").int_at("items.size") == 0
     expect admin().post("/styles/2/plan", "").status() == 404
   })
-}
-
-// Every table's name and rows, including the tables that libraries keep.
-fn all_tables() -> List<List<Text?>> {
-  test_db.rows("""
-    select tablename::text, query_to_xml(format('table %I', tablename), true, false, '')::text
-    from pg_tables where schemaname = 'public'
-    """)
-}
-
-fn tables_changed_by(work: fn()) -> Set<Text> {
-  before = all_tables()
-  work()
-  Set.of(all_tables().filter(each => not before.has(each)).filter_map(each => each[0]))
 }
 
 // A large plan takes so long to save that it would lose every conflict with a till. This sends no
@@ -218,13 +206,8 @@ test "a piece that comes in during the approval counts as coming after it" {
     record(2, "delivery", "blue L 1")
     record(2, "sale", "blue L 1")
     (is_saved, _) = tasks.all(
-      () => scenes.commits_after(2s, db.all_read_committed(), [
-        """
-          with shelf as (
-            update stock set on_hand = 1, net_sold = net_sold + {net_sold} where store_id = 2 and size = 'L')
-          insert into movement (style_id, store_id, color, size, day, kind, change, net_sold, account_id)
-          values (1, 2, 'blue', 'L', current_date, {kind}, 1, {net_sold}, 1)
-          """,
+      () => commits_after(2s, db.all_read_committed(), [
+        moving(Move { store_id: 2, kind, change: 1, size: "L", net_sold }),
       ]),
       () => {
         scenarios.wait(1s)
@@ -239,15 +222,17 @@ test "a piece that comes in during the approval counts as coming after it" {
 
 // Stores proposal 2, of C's large to B, as a plan from before the bar would have.
 fn propose_large_to_b() {
-  expect not database_refuses("""
-    with proposed as (
-      insert into proposal (style_id, to_store_id, status) values (1, 2, 'proposed') returning id
-    ), parcel as (
-      insert into transfer (proposal_id, style_id, from_store_id, to_store_id, status, purpose,
-        extra_margin_cents, shipping_cents)
-      select id, 1, 3, 2, 'proposed', 'clear_style', 15000, 1050 from proposed returning id)
-    insert into transfer_line select id, 0, 'blue', 'L', 5 from parcel
-    """)
+  expect outcome_of([
+    """
+      with proposed as (
+        insert into proposal (style_id, to_store_id, status) values (1, 2, 'proposed') returning id
+      ), parcel as (
+        insert into transfer (proposal_id, style_id, from_store_id, to_store_id, status, purpose,
+          extra_margin_cents, shipping_cents)
+        select id, 1, 3, 2, 'proposed', 'clear_style', 15000, 1050 from proposed returning id)
+      insert into transfer_line select id, 0, 'blue', 'L', 5 from parcel
+      """,
+  ]) == "saved"
 }
 
 test "a proposal to a cleared store can't be approved, wherever its own parcel has got to" {
@@ -275,13 +260,10 @@ test "a parcel that was approved before the bar is still received, and that lift
     carry_out(1, 2, 1)
     stock_c_with_large()
     propose_large_to_b()
-    expect not database_refuses("""
-      with approved as (update transfer set status = 'approved' where id = 2),
-        shelf as (update stock set on_hand = 0 where store_id = 3)
-      insert into movement
-        (style_id, store_id, color, size, day, kind, change, net_sold, account_id, transfer_id)
-      values (1, 3, 'blue', 'L', current_date, 'transfer_out', -5, 0, 1, 2)
-      """)
+    expect outcome_of([
+      "update transfer set status = 'approved' where id = 2",
+      moving(Move { store_id: 3, kind: "transfer_out", change: -5, size: "L", transfer_id: 2 }),
+    ]) == "saved"
     expect handle(admin(), 3, "send", 2) == 204 and handle(admin(), 2, "receive", 2) == 204
     record(2, "sale", "blue L 5")
     stock_c_with_large()
@@ -294,7 +276,7 @@ test "a parcel that was approved before the bar is still received, and that lift
 // `pause` is over. A lock holds the plan at its last read for long enough to freeze it.
 fn paused_plan(server: Str, pause: Duration) -> Reply {
   (_, reply) = tasks.all(
-    () => expect scenes.commits_after(100ms, db.all_read_committed(), ["lock table movement"]),
+    () => expect commits_after(100ms, db.all_read_committed(), ["lock table movement"]),
     () => {
       wait(30ms)
       tasks.all(

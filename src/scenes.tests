@@ -2,12 +2,9 @@
 // clock. The clock starts on 2027-03-01.
 import json
 import keys { FakeKeys }
-import settings
-import sql
-import system
 import time
 import server/db { Schema }
-import server/scenarios { Reply, TestClient, as_user, wait }
+import server/scenarios { Reply, TestClient, as_user }
 import server/test_db
 import ./database
 import ./main
@@ -108,30 +105,6 @@ pub fn shelf(store_id: Int) -> Text {
       """)
       .join(", ")
   }
-}
-
-// Sends a statement straight to the database, as no route would.
-pub fn database_refuses(statement: sql.Statement) -> Bool {
-  with db.Pool = db.new_pool(), db.Db = test_db.of_scene() {
-    _ = db.execute(statement) catch _ { return true }
-  }
-
-  false
-}
-
-// Another program writes, and commits after a pause. Returns whether it could.
-pub fn commits_after(pause: Duration, level: db.Isolation, statements: [sql.Statement]) -> Bool {
-  url = settings.parse_postgres(system.any_setting(test_db.url)) else panic("that's an address")
-  with db.Pool = db.new_pool(), db.Db = db.open(url, level) {
-    db.transaction_no_retry(tx => {
-      for statement in statements { _ = tx.execute_and_count(statement) }
-      wait(pause)
-    }) catch _ {
-      return false
-    }
-  }
-
-  true
 }
 
 // Leeds (1) has sold out of blue small and medium, at one a day, and has only large left. York (2)

@@ -1,9 +1,8 @@
 import keys
 import tasks
 import server/scenarios
-import ./scenes {
-  add_shirt, admin, database_refuses, hire, open_store, record, send_movements, shelf, with_server,
-}
+import ./raw_sql { outcome_of }
+import ./scenes { add_shirt, admin, hire, open_store, record, send_movements, shelf, with_server }
 
 with scenarios
 with Keys, keys.KeyChecks = scenes.test_keys()
@@ -67,10 +66,11 @@ test "the database refuses stock that differs from its movements" {
   with_server(() => {
     add_shirt()
     record(open_store("Leeds"), "delivery", "blue S 1")
-    expect not database_refuses("update stock set on_hand = 1")
-    expect database_refuses("update stock set on_hand = 2")
-    expect database_refuses("update movement set day = day - 1")
-    expect database_refuses("delete from movement")
+    expect outcome_of(["update stock set on_hand = 1"]) == "saved"
+    expect outcome_of(["update stock set on_hand = 2"]).contains("stock_adds_up")
+    expect outcome_of(["update movement set day = day - 1"]).contains("movement_is_final")
+    expect outcome_of(["delete from movement"]).contains("stock_adds_up")
+    expect outcome_of(["delete from movement", "delete from stock"]).contains("movement_is_kept")
   })
 }
 
