@@ -1,7 +1,7 @@
 import keys
 import tasks
 import server/scenarios
-import ./raw_sql { Move, moving, outcome_of }
+import ./raw_sql { Move, moving, outcome_of, tables_changed_by }
 import ./scenes {
   add_linen_shirt, add_shirt, admin, describe_proposal, forecast_body, hire, open_store, planned,
   record, send_movements, set_curve, with_a_and_b, with_server,
@@ -78,6 +78,13 @@ test "two forecasts and a delivery at once all succeed, and one forecast is left
     }))
 
     expect statuses == [204, 204, 204] and bodies.has(admin().get(path).body)
+  })
+}
+
+test "setting a forecast changes no other table" {
+  with_server(() => {
+    scenes.propose_clearing_b()
+    expect tables_changed_by(() => scenes.set_curve([(-25, 0)])).keys() == ["forecast"]
   })
 }
 

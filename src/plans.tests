@@ -75,13 +75,6 @@ test "saving a plan changes no table that a till changes" {
   })
 }
 
-test "setting a forecast changes no other table" {
-  with_server(() => {
-    scenes.propose_clearing_b()
-    expect tables_changed_by(() => scenes.set_curve([(-25, 0)])).keys() == ["forecast"]
-  })
-}
-
 // ## Who can receive a style
 fn stock_only_c() {
   scenes.three_stores([

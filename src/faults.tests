@@ -1,13 +1,14 @@
 // Tries each write that moves pieces or proposals under faults. Each has a test of its own, with
 // one request and little to set up, so that a run is short enough for every fault to be tried.
 import keys
+import sql
 import tasks
-import server/scenarios { wait }
+import server/scenarios { TestClient, wait }
 import server/test_db
 import ./database
 import ./main
 import ./raw_sql { Move, moving }
-import ./scenes { admin }
+import ./scenes { admin, approve_as, broken_runs, handle, plan_shirt, shelf, with_server }
 
 with scenarios
 with Keys, keys.KeyChecks = scenes.test_keys()
@@ -133,6 +134,29 @@ test "whatever fails, a receipt shelves the pieces once" {
     "6 and 0; approved received 6",
   )
 }
+
+// ## Faults over several requests
+test "whatever fails, an approval and a receipt each move their pieces once" {
+  set_time_limit(5m)
+  with_server(() => {
+    staff = broken_runs()
+    _ = plan_shirt()
+    (merchandiser, leeds) = (with_key(admin()), with_key(staff[0]))
+    simulate(() => {
+      _ = approve_as(merchandiser, 1)
+      _ = staff[2].post("/stores/3/transfers/2/send", "")
+      _ = leeds.post("/stores/1/transfers/2/receive", "")
+    })
+
+    expect approve_as(merchandiser, 1).status() == 204
+    _ = handle(staff[2], 3, "send", 2)
+    expect handle(leeds, 1, "receive", 2) == 204
+    expect [shelf(1), shelf(2), shelf(3)]
+      == ["blue M 6, blue L 30", "blue S 12, blue M 1, blue L 2", ""]
+  })
+}
+
+fn with_key(client: TestClient) -> TestClient { client.with_header("idempotency-key", "k") }
 
 // ## Races
 // Sends two requests at once, in every order that's tried, and returns their statuses.

@@ -1,15 +1,20 @@
-// Trades at random on the server and on a plain model. That ties each margin and each approval to
-// the movements, prices and days that were saved.
+// Seasons of random trading, on the whole service.
 import json
 import keys
 import random
-import server/scenarios { day, move_clock }
+import server/scenarios { day, kill, move_clock, start, wait }
 import ./model { Chain, Movement, Verdict, colors, item_count, sizes }
-import ./scenes { admin, approve_as, date, handle, with_server }
+import ./scenes {
+  add_shirt, admin, approve_as, date, handle, open_store, plan_shirt, record, send_movements,
+  with_server,
+}
 
 with scenarios
 with Keys, keys.KeyChecks = scenes.test_keys()
 
+// ## Against a plain model
+// These trade on the server and on model.tests. That ties each margin and each approval to the
+// movements, prices and days that were saved.
 data Offered { id: Int, parcels: List<model.Parcel>, purposes: List<Text> }
 
 // `seen` has each kind of thing that has happened, so that dull seasons can't pass.
@@ -18,7 +23,7 @@ type Season { chain: Chain, rng: random.Rng, open: List<Offered> = [], seen: Set
 fn Season.begin(seed: Int) -> Season {
   var season = Season { chain: Chain { stores: [], styles: [] }, rng: random.new(seed) }
   for store in 0..5 {
-    _ = scenes.open_store("store {store}")
+    _ = open_store("store {store}")
     season.chain.stores.push(model.Store { parcel_cents: 800, piece_cents: 50, transit_days: 2 })
     season.change_costs(store)
   }
@@ -413,4 +418,105 @@ test "they still agree while the stores keep counting" {
   ] {
     expect seen.has(kind)
   }
+}
+
+// ## The chain's totals
+// These need no model. The server is restarted each day.
+const shirt_sizes: [Str] = ["S", "M", "L", "XL"]
+const store_count = 5
+
+// Reads a count for each of `shirt_sizes` from a list of lines or of items.
+fn by_size(list: json.Node, field: Str) -> List<Int> {
+  var found = List.filled(shirt_sizes.size, 0)
+  for line in list.items() {
+    found[shirt_sizes.find(line.at("size").text()) else panic("a size")] += line.at(field).int()
+  }
+
+  found
+}
+
+fn on_hand(store_id: Int) -> List<Int> {
+  by_size(json.parse(admin().get("/stores/{store_id}/styles/1").body).at("items"), "on_hand")
+}
+
+// What's on the shelves, and in the parcels that the stores are expecting.
+fn chain_total() -> List<Int> {
+  var total = List.filled(shirt_sizes.size, 0)
+  for store_id in 1..=store_count {
+    for size, count in on_hand(store_id) { total[size] += count }
+    expected = json.parse(admin().get("/stores/{store_id}/incoming").body)
+    for slip in expected.at("items").items() {
+      for size, count in by_size(slip.at("lines"), "quantity") { total[size] += count }
+    }
+  }
+
+  total
+}
+
+// Approves a proposal, and returns whether that worked. Either way no store's core sizes are
+// broken.
+fn approve_and_watch(id: Int) -> Bool {
+  before = List.filled_by(store_count, at => on_hand(at + 1))
+  status = approve_as(admin(), id).status()
+  expect status is 204 | 409
+  for at, had in before {
+    has = on_hand(at + 1)
+    if status == 409 { expect has == had }
+    expect has.sum() == 0 or [0, 1, 2].all(core => had[core] == 0 or has[core] > 0)
+  }
+
+  status == 204
+}
+
+fn move_some_parcels(edit rng: random.Rng) {
+  for store_id in 1..=store_count {
+    expected = json.parse(admin().get("/stores/{store_id}/incoming").body)
+    for slip in expected.at("items").items() {
+      (id, donor) = (slip.at("id").int(), slip.at("from_store_id").int())
+      if slip.at("status").text() == "sent" {
+        expect handle(admin(), store_id, "receive", id) == 204
+      } else if rng.below(4) > 0 {
+        expect handle(admin(), donor, if rng.below(4) == 0 { "cancel" } else { "send" }, id) == 204
+      }
+    }
+  }
+}
+
+test "over a season, only deliveries and sales change the chain's totals" {
+  set_time_limit(5m)
+  var rng = random.new(each(1, 2, 3))
+  with_server(() => {
+    add_shirt()
+    var total = List.filled(shirt_sizes.size, 0), approved = 0
+    for store_id in 1..=store_count {
+      _ = open_store("store {store_id}")
+      for size, name in shirt_sizes {
+        delivered = 1 + rng.below(12)
+        sold = if rng.below(3) == 0 { delivered } else { rng.below(2) }
+        record(store_id, "delivery", "blue {name} {delivered}", "2027-02-01")
+        if sold > 0 { record(store_id, "sale", "blue {name} {sold}", "2027-02-20") }
+
+        total[size] += delivered - sold
+      }
+    }
+
+    for _ in 0..6 {
+      ids = json.decode<List<Int>>(plan_shirt())
+      for _ in 0..3 {
+        size = rng.below(shirt_sizes.size)
+        sale =
+          send_movements(admin(), 1 + rng.below(store_count), "sale", "blue {shirt_sizes[size]} 1")
+        if sale.status() == 204 { total[size] -= 1 } else { expect sale.status() == 409 }
+      }
+
+      approved += ids.count(id => approve_and_watch(id))
+      move_some_parcels(edit rng)
+      expect chain_total() == total
+      kill()
+      wait(day)
+      start([])
+    }
+
+    expect approved > 0
+  })
 }
