@@ -14,7 +14,7 @@ import random
 import select
 import time
 
-from client import TOKEN, call, day, every_page, serve, timed
+from client import TOKEN, call, count, day, every_page, record, serve, timed
 
 STORES = int(os.environ.get("STORES", 40))
 SELL_OUTS = int(os.environ.get("SELL_OUTS", 2))
@@ -26,22 +26,14 @@ ITEMS = [(color, size) for color in COLORS for size in SIZES]
 rng = random.Random(1)
 
 
-def record(store, kind, counts, offset=0, expect=(204,), style=1):
-    lines = [{"color": c, "size": s, "quantity": n} for (c, s), n in counts.items() if n]
-    body = {"kind": kind, "day": day(offset), "lines": lines}
-    return call("POST", f"/stores/{store}/styles/{style}/movements", body, expect)[0]
-
-
 def shelf(store):
     _, stock = call("GET", f"/stores/{store}/styles/1")
     return collections.Counter({(i["color"], i["size"]): i["on_hand"] for i in stock["items"]})
 
 
-def count(store, counted):
-    """Counts every item, and returns the changes."""
-    lines = [{"color": c, "size": s, "counted": counted[c, s]} for c, s in ITEMS]
-    _, reply = call("POST", f"/stores/{store}/styles/1/count", {"lines": lines})
-    return {(line["color"], line["size"]): line["change"] for line in reply["lines"]}
+def all_items(pieces):
+    """Adds a 0 for each item that's left out, so that a count covers the whole style."""
+    return {item: pieces[item] for item in ITEMS}
 
 
 def stock_the_chain():
@@ -56,7 +48,7 @@ def stock_the_chain():
         store = call("POST", "/stores", details)[1]["id"]
         pace = rng.choice([0, 1, 4, 12])
         delivered = {item: rng.randint(1, 6) for item in ITEMS}
-        sold = {item: min(count, rng.randint(0, pace)) for item, count in delivered.items()}
+        sold = {item: min(pieces, rng.randint(0, pace)) for item, pieces in delivered.items()}
         record(store, "delivery", delivered, -60)
         if any(sold.values()):
             record(store, "sale", sold, -20)
@@ -125,7 +117,7 @@ def approve_while_selling(proposals, shelves):
 def deliver(proposals, shelves):
     for donor in {t["from_store_id"] for p in proposals for t in p["transfers"]}:
         had = +shelves[donor]
-        assert not any(count(donor, had).values()), "a count found the pieces in a parcel"
+        assert not any(count(donor, all_items(had)).values()), "a count found the pieces in a parcel"
         for slip in list(every_page(f"/stores/{donor}/packing-list")):
             receiver = slip["to_store_id"]
             call("POST", f"/stores/{donor}/transfers/{slip['id']}/send")
@@ -181,7 +173,7 @@ def count_while_delivering(store, shelves):
     has = shelf(store)
     assert all(has[item] == shelves[store][item] + 8 + changes[item] for item in ITEMS)
     assert all(0 <= has[item] - counted[item] <= 8 for item in ITEMS)
-    timed("a count", lambda: count(store, shelves[store]), 2)
+    timed("a count", lambda: count(store, all_items(shelves[store])), 2)
     assert shelf(store) == shelves[store]
 
 
@@ -191,8 +183,8 @@ def while_counting(stores, shelves, work):
         done = merchandiser.submit(work)
         while not done.done():
             store = rng.choice(stores)
-            count(store, shelves[store] + collections.Counter(list(+shelves[store])))
-            count(store, shelves[store])
+            count(store, all_items(shelves[store] + collections.Counter(list(+shelves[store]))))
+            count(store, all_items(shelves[store]))
         return done.result()
 
 

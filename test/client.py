@@ -39,6 +39,20 @@ def day(offset):
     return str(TODAY + datetime.timedelta(days=offset))
 
 
+def record(store, kind, quantities, offset=0, style=1):
+    """Records movements, on the day that's `offset` days from today. Each key is a color and a size."""
+    lines = [{"color": c, "size": s, "quantity": n} for (c, s), n in quantities.items() if n]
+    body = {"kind": kind, "day": day(offset), "lines": lines}
+    call("POST", f"/stores/{store}/styles/{style}/movements", body)
+
+
+def count(store, counted, status=200):
+    """Sends a count of style 1. Returns each item's change, or the refusal's code."""
+    lines = [{"color": c, "size": s, "counted": n} for (c, s), n in counted.items()]
+    _, reply = call("POST", f"/stores/{store}/styles/1/count", {"lines": lines}, (status,))
+    return reply.get("code") or {(line["color"], line["size"]): line["change"] for line in reply["lines"]}
+
+
 def timed(label, work, limit=float("inf")):
     began = time.monotonic()
     result = work()

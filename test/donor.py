@@ -9,7 +9,7 @@ minutes, so the parcels are written straight to the database, unless APPROVE is 
 import os
 import subprocess
 
-from client import call, day, every_page, serve, timed
+from client import call, count, day, every_page, record, serve, timed
 
 NAME_LENGTH = int(os.environ.get("NAME_LENGTH", 100))
 COLORS = [f"{n:02}".rjust(NAME_LENGTH, "c") for n in range(20)]
@@ -17,18 +17,18 @@ SIZES = [f"{n:02}".rjust(NAME_LENGTH, "s") for n in range(10)]
 ITEMS = [(color, size) for color in COLORS for size in SIZES]
 
 
-def record(store, kind, quantity, offset):
-    lines = [{"color": c, "size": s, "quantity": quantity} for c, s in ITEMS]
-    body = {"kind": kind, "day": day(offset), "lines": lines}
-    call("POST", f"/stores/{store}/styles/1/movements", body)
+def every_item(number, first=None, last=None):
+    """Gives each item this number, unless the first or the last has its own."""
+    numbers = dict.fromkeys(ITEMS, number)
+    if first is not None:
+        numbers[ITEMS[0]] = first
+    if last is not None:
+        numbers[ITEMS[-1]] = last
+    return numbers
 
 
-def count(counted, status=200):
-    """The donor counts every item. Returns the changes, or the refusal's code."""
-    lines = [{"color": c, "size": s, "counted": n} for (c, s), n in zip(ITEMS, counted)]
-    send = lambda: call("POST", "/stores/1/styles/1/count", {"lines": lines}, (status,))
-    _, reply = timed("count", send, 20)
-    return reply.get("code") or [line["change"] for line in reply["lines"]]
+def donor_counts(counted, status=200):
+    return timed("count", lambda: count(1, counted, status), 20)
 
 
 def open_stores():
@@ -39,13 +39,13 @@ def open_stores():
     for n in range(1000):
         details = {"name": f"store {n}", "parcel_cents": 800, "piece_cents": 50, "transit_days": 2}
         call("POST", "/stores", details)
-    record(1, "delivery", 5000, -29)
+    record(1, "delivery", every_item(5000), -29)
 
 
 def plan_and_approve():
     for store in range(2, 1001):
-        record(store, "delivery", 2, -29)
-        record(store, "sale", 2, -1)
+        record(store, "delivery", every_item(2), -29)
+        record(store, "sale", every_item(2), -1)
     _, plan = timed("plan", lambda: call("POST", "/styles/1/plan"))
     assert len(plan["proposal_ids"]) == 999
     for number in plan["proposal_ids"]:
@@ -86,8 +86,8 @@ def use_the_other_routes():
     for path in ["/stores/1/styles/1", "/stores/1/styles/1/movements?limit=100", "/stores/2/incoming",
                  "/proposals?limit=20", "/styles/1/trend"]:
         timed(path, lambda: call("GET", path))
-    timed("delivery", lambda: record(1, "delivery", 1, -29))
-    timed("sale", lambda: record(1, "sale", 1, 0))
+    timed("delivery", lambda: record(1, "delivery", every_item(1), -29))
+    timed("sale", lambda: record(1, "sale", every_item(1), 0))
     for path in ["/styles/1/plan", "/stores/1/transfers/1/cancel", "/stores/1/transfers/2/send",
                  f"/stores/{slips[1]['to_store_id']}/transfers/2/receive"]:
         timed(path, lambda: call("POST", path))
@@ -96,15 +96,15 @@ def use_the_other_routes():
 def run():
     timed("stores", open_stores)
     timed("parcels", plan_and_approve if os.environ.get("APPROVE") else write_parcels)
-    assert count([4990] + [5000] * 199) == [-10] + [0] * 199
-    assert count([5001] * 200) == [11] + [1] * 199
-    assert count([5000] * 199 + [2 * 999 - 1], 409) == "not_enough_stock"
+    assert donor_counts(every_item(5000, first=4990)) == every_item(0, first=-10)
+    assert donor_counts(every_item(5001)) == every_item(1, first=11)
+    assert donor_counts(every_item(5000, last=2 * 999 - 1), 409) == "not_enough_stock"
     use_the_other_routes()
 
     write("update transfer set status = 'sent' where status = 'approved'")
     on_hand = 5001 - 2 * 998
-    assert count([on_hand] * 199 + [on_hand + 1], 409) == "parcel_under_way"
-    assert count([on_hand - 1] * 200) == [-1] * 200
+    assert donor_counts(every_item(on_hand, last=on_hand + 1), 409) == "parcel_under_way"
+    assert donor_counts(every_item(on_hand - 1)) == every_item(-1)
 
 
 serve(run)
