@@ -76,6 +76,25 @@ test "approval goes by today's shipping costs" {
   })
 }
 
+test "one completed color is enough, so a color whose set has broken since the plan is sent too" {
+  with_server(() => {
+    scenes.three_stores(
+      [
+        (1, "delivery", "blue S 10, blue L 1, red S 10, red L 1", scenes.date(-29)),
+        (2, "delivery", "blue S 8, blue L 40, red S 8, red L 40", scenes.date(-29)),
+        (1, "sale", "blue S 10, red S 10", scenes.date(-20)),
+        (2, "sale", "blue L 20, red L 20", scenes.date(-20)),
+      ],
+      colors: `["blue","red"]`,
+    )
+
+    both_colors = "complete_core_sizes: blue S 7, red S 7 from B to A, for 42000 less 1500"
+    expect scenes.planned() == [both_colors]
+    record(1, "sale", "red L 1")
+    expect approve_as(admin(), 1).status() == 204 and describe_proposal(1) == [both_colors]
+  })
+}
+
 test "a sale and an approval at the same time can't both take the same piece" {
   with_server(() => {
     staff = broken_runs()

@@ -3,7 +3,7 @@ import tasks
 import server/scenarios { Reply }
 import ./scenes {
   add_linen_shirt, admin, approve_as, handle, hire, plan_shirt, record, send_count, send_movements,
-  shelf, with_a_and_b, with_server,
+  shelf, with_a_and_b, with_b_cleared, with_server,
 }
 
 with scenarios
@@ -173,14 +173,6 @@ test "staff count only their own store, and the store and the style have to exis
 }
 
 // ## Counts and transfers
-// B's 8 small have left its stock for A, but are still in its stockroom.
-fn with_b_cleared(scene: fn()) {
-  with_a_and_b(() => {
-    expect plan_shirt() == "[1]" and approve_as(admin(), 1).status() == 204
-    scene()
-  })
-}
-
 test "a parcel's pieces are counted at the donor until they're sent, and are never found" {
   with_b_cleared(() => {
     expect changes(2, "blue S 8, blue L 0") == [0, 0] and changes(1, "blue S 0") == [0]
@@ -313,6 +305,24 @@ test "the error names the transfer that has the line's color and size" {
     expect approve_as(admin(), 1).status() == 204
     expect_under_way(send_count(admin(), 1, "white S 1, blue M 1, blue S 1"), 2, transfer_id: 2)
     expect changes(1, "white S 1") == [1]
+  })
+}
+
+test "of two parcels with the line's size, the error names the earliest that isn't yet received" {
+  with_a_and_b(() => {
+    record(3, "delivery", "blue S 5", scenes.date(-29))
+    expect plan_shirt() == "[1]"
+    expect scenes.describe_proposal(1) == [
+      "clear_style: blue S 8 from B to A, for 24000 less 1200",
+      "clear_style: blue S 5 from C to A, for 15000 less 1050",
+    ]
+
+    expect approve_as(admin(), 1).status() == 204 and handle(admin(), 3, "send", 2) == 204
+    expect_under_way(send_count(admin(), 1, "blue S 1"), 1, transfer_id: 1)
+    expect handle(admin(), 2, "send", 1) == 204 and handle(admin(), 1, "receive", 1) == 204
+    expect_under_way(send_count(admin(), 1, "blue S 9"), 1, transfer_id: 2)
+    expect changes(1, "blue S 7") == [-1]
+    expect handle(admin(), 1, "receive", 2) == 204 and shelf(1) == "blue S 12, blue L 1"
   })
 }
 

@@ -4,7 +4,8 @@ import tasks
 import server/scenarios { Reply, TestClient }
 import server/two_worlds
 import ./scenes {
-  admin, approve_as, broken_runs, handle, plan_shirt, send_movements, shelf, with_server,
+  admin, approve_as, broken_runs, handle, plan_shirt, record, send_movements, shelf, with_b_cleared,
+  with_server,
 }
 
 with scenarios
@@ -72,6 +73,48 @@ test "a parcel isn't both sent and put back" {
     ends = tasks.map(["send", "cancel"], action => handle(hull, 3, action, 2))
     expect (ends == [204, 409] and shelf(3) == "")
       or (ends == [409, 204] and shelf(3) == "blue M 6")
+  })
+}
+
+// A store's packing list or incoming list, with each parcel as in "1 sent".
+fn listed(store_id: Int, list: Str) -> List<Text> {
+  json.parse(admin().get("/stores/{store_id}/{list}").body)
+    .at("items")
+    .items()
+    .map(slip => "{slip.at("id").int()} {slip.at("status").text()}")
+}
+
+fn expect_no_room(store_id: Int, action: Str) {
+  refusal = admin().post("/stores/{store_id}/transfers/1/{action}", "")
+  expect refusal.status() == 409 and refusal.text_at("code") == "too_much_stock"
+}
+
+test "a parcel stays incoming until its receiver has room for it" {
+  with_b_cleared(() => {
+    expect handle(admin(), 2, "send", 1) == 204
+    record(1, "delivery", "blue S 99993")
+    expect_no_room(1, "receive")
+    expect listed(1, "incoming") == ["1 sent"]
+    record(1, "sale", "blue S 1")
+    expect handle(admin(), 1, "receive", 1) == 204 and shelf(1) == "blue S 100000, blue L 1"
+  })
+}
+
+test "a parcel stays on the packing list if its donor has no room to take it back" {
+  with_b_cleared(() => {
+    record(2, "delivery", "blue S 99993")
+    expect_no_room(2, "cancel")
+    expect listed(2, "packing-list") == ["1 approved"]
+  })
+}
+
+test "a parcel that was approved still goes once the season has ended" {
+  with_b_cleared(() => {
+    ended = json.object().put("season_ends", scenes.date(-1)).finish()
+    expect admin().patch("/styles/1", ended).status() == 204
+    expect listed(2, "packing-list") == ["1 approved"]
+    expect handle(admin(), 2, "send", 1) == 204 and handle(admin(), 1, "receive", 1) == 204
+    expect shelf(1) == "blue S 8, blue L 1"
   })
 }
 

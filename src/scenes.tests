@@ -126,10 +126,10 @@ pub fn broken_runs() -> List<TestClient> {
   staff
 }
 
-// Stores A (1), B (2) and C (3), and a shirt that comes only in blue, in S and L, which are both
-// core. Each movement is a store's id, a kind, its lines and its day.
-pub fn three_stores(movements: [(Int, Str, Str, Str)]) {
-  body = shirt_body.replace(`,"white"`, "").replace(`"M",`, "").replace(`,"XL"`, "")
+// Stores A (1), B (2) and C (3), and a shirt that comes only in S and L, which are both core.
+// Each movement is a store's id, a kind, its lines and its day.
+pub fn three_stores(movements: [(Int, Str, Str, Str)], colors: Str = `["blue"]`) {
+  body = shirt_body.replace(`["blue","white"]`, colors).replace(`"M",`, "").replace(`,"XL"`, "")
   expect admin().post("/styles", body).int_at("id") == 1
   for name in ["A", "B", "C"] { _ = open_store(name) }
   for (store_id, kind, lines, day) in movements { record(store_id, kind, lines, day) }
@@ -157,6 +157,14 @@ pub fn with_a_and_b(scene: fn()) {
 pub fn propose_clearing_b() {
   sell_out_a_and_b()
   expect plan_shirt() == "[1]"
+}
+
+// B's 8 small have left its stock for A, but are still in its stockroom.
+pub fn with_b_cleared(scene: fn()) {
+  with_a_and_b(() => {
+    expect plan_shirt() == "[1]" and approve_as(admin(), 1).status() == 204
+    scene()
+  })
 }
 
 // B has sold 18 more large, and has 2 left. So proposal 1 tops A up with 7 of B's 8 small.

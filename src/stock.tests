@@ -62,6 +62,16 @@ test "a retry doesn't record a delivery twice, even if a reply is lost" {
   })
 }
 
+test "a key can't be used again for another sale, and still works for its own" {
+  scenes.with_a_and_b(() => {
+    bea = hire("bea", 2).with_header("idempotency-key", "k")
+    expect send_movements(bea, 2, "sale", "blue S 1").status() == 204
+    refusal = send_movements(bea, 2, "sale", "blue S 2")
+    expect refusal.status() == 409 and refusal.text_at("code") == "key_reused"
+    expect send_movements(bea, 2, "sale", "blue S 1").status() == 204 and shelf(2) == "blue S 7"
+  })
+}
+
 test "the database refuses stock that differs from its movements" {
   with_server(() => {
     add_shirt()
