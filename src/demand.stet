@@ -1,24 +1,28 @@
 // Estimates how many pieces of each item a store would sell in an ordinary day, if it had them.
 // survey.usual_sales has the chain's rate and a store's pace in SQL, so change those together.
+import sql { Row }
 import ./curves { Weight, ordinary_days }
 import ./forecasts { EnoughDays }
 
 // How one item has sold at one store. `weight` is that of the days on which it was available.
 pub data Selling { net_sold: Int = 0, days_available: Size = 0, weight: Weight = 0 }
 
-// Takes a list of items for each store, and returns their rates in the same shape.
+// How one item has sold at several stores together. One that took back more than it sold adds
+// nothing to `sold`.
+pub data Combined is Row { sold: Size = 0, weight: Weight = 0 }
+
+// Takes a list of items for each store, and returns their rates in the same shape. `elsewhere` has
+// each item's figures for the rest of the chain, which is all that a store's demand needs of it.
 pub fn daily_rates(
   stores: [List<Selling>],
-  item_count: Size,
+  elsewhere: [Combined],
   enough_days: EnoughDays,
 ) -> List<List<F64>> {
+  item_count = elsewhere.size
   chain_rates = List.filled_by(item_count, item => {
-    weight = stores.sum(items => items[item].weight)
-    if weight == 0 {
-      0.0
-    } else {
-      stores.sum(items => items[item].sold()) / ordinary_days(weight)
-    }
+    sold = stores.sum(items => items[item].sold()) + F64(elsewhere[item].sold)
+    weight = stores.sum(items => items[item].weight) + elsewhere[item].weight
+    if weight == 0 { 0.0 } else { sold / ordinary_days(weight) }
   })
 
   stores.map(items => {

@@ -8,7 +8,7 @@ import server/row { required }
 import server/slots
 import ./access { AtStore, Merchandiser }
 import ./curves { Step, Weight }
-import ./demand { Selling }
+import ./demand { Combined, Selling }
 import ./forecasts { EnoughDays, Forecast }
 import ./history { Summary }
 import ./styles { Range, Style }
@@ -24,6 +24,7 @@ const max_looks_at_once = 3
 const stock_columns: Sql = "store_id, color, size, on_hand, net_sold, days_available, last_day"
 
 data WeighedRow is Row { store_id: Int, color: Text, size: Text, summary: Summary, weight: Weight }
+data CombinedRow is Row { color: Text, size: Text, figures: Combined }
 
 pub data ItemSurvey { on_hand: Pieces, selling: Selling, daily_demand: F64 }
 
@@ -36,62 +37,45 @@ pub fn of_style(
   today: Date,
   only: List<Int>?,
 ) -> Map<Int, List<ItemSurvey>> {
-  rows = if only is some(store_ids) {
-    rows_for(store_ids, edit tx, style.id, forecast.curve, today)
-  } else {
-    weight = weight_by(edit tx, style.id, forecast.curve, today)
-    tx.all<WeighedRow>("""
-      select {stock_columns}, {weight} as weight from {access.chain_stock()}
-      where style_id = {style.id} order by store_id
-      """)
-  }
-
-  var stores = of_rows(style.range.value, rows, forecast.enough_days, today)
-  _ = stores.swap_remove(0)  // the other stores' totals, which come last
-  stores
+  (rows, other_stores) = read_rows(edit tx, style.id, forecast.curve, today, only)
+  range = style.range.value
+  of_rows(range, rows, by_item(range, other_stores), forecast.enough_days, today)
 }
 
 // One store's part of a survey. Any of its staff may ask for this, so callers take turns.
 pub fn of_store(at: AtStore, style_id: Int, today: Date) -> (Range, Forecast, List<ItemSurvey>) {
-  found = slots.run_when_free("looks", () => max_looks_at_once, 25s, () => {
+  slots.run_when_free("looks", () => max_looks_at_once, 25s, () => {
     db.snapshot(tx => {
       style = error.found(styles.find(edit tx, style_id))
       forecast = forecasts.of_style(edit tx, style_id)
-      (
-        style.range.value,
-        forecast,
-        rows_for([at.store_id], edit tx, style_id, forecast.curve, today),
-      )
+      items = of_style(edit tx, style, forecast, today, [at.store_id]).swap_remove(at.store_id)
+        else never_stocked(style.range.value.item_count())
+      (style.range.value, forecast, items)
     })
   })
     else fail error.new(429, "Too many stores are looking at their stock. Try again.", code: "busy")
-
-  (range, forecast, rows) = found
-  items = of_rows(range, rows, forecast.enough_days, today).swap_remove(at.store_id)
-    else never_stocked(range.item_count())
-  (range, forecast, items)
 }
 
-// A store's demand depends only on the others' total sales and days. So this returns these stores'
-// rows, and those totals as the rows of a store 0.
-fn rows_for(
-  store_ids: [Int],
+// Returns the rows of the stores that are wanted, and each item's figures for the others combined.
+fn read_rows(
   edit tx: Tx,
   style_id: Int,
   curve: [Step],
   today: Date,
-) -> List<WeighedRow> {
+  only: List<Int>?,
+) -> (List<WeighedRow>, List<CombinedRow>) {
   stock = access.chain_stock().where("style_id = {style_id}")
   weight = weight_by(edit tx, style_id, curve, today)
-  own = tx.all<WeighedRow>(
-    "select {stock_columns}, {weight} as weight from {stock} where store_id = any({store_ids}) order by store_id"
-  )
-  own + tx.all<WeighedRow>("""
-    select 0 as store_id, color, size, 0 as on_hand, max(last_day) as last_day,
-      sum(greatest(net_sold, 0))::bigint as net_sold,
-      sum({days_available_by(today)})::bigint as days_available, sum({weight})::bigint as weight
+  wanted = if only is some(ids) { stock.where("store_id = any({ids})") } else { copy stock }
+  rows =
+    tx.all<WeighedRow>("select {stock_columns}, {weight} as weight from {wanted} order by store_id")
+
+  store_ids = only else return (rows, [])
+  other_stores = tx.all<CombinedRow>("""
+    select color, size, sum(greatest(net_sold, 0))::bigint as sold, sum({weight})::bigint as weight
     from {stock} where store_id <> all({store_ids}) group by color, size
     """)
+  (rows, other_stores)
 }
 
 // Summary.days_available_by, for a row of stock.
@@ -163,9 +147,31 @@ pub fn usual_sales(
     """)
 }
 
+// Puts the rows in the order of the style's items.
+fn by_item(range: Range, rows: [CombinedRow]) -> List<Combined> {
+  // Each item has the figures of its own row, or none if it has no row.
+  claim is_by_item(result, range, rows)
+
+  count = range.item_count()
+  var items = List.filled(count, Combined {})
+  for at, row in rows {
+    invariant is_by_item(items, range, rows[..at])
+
+    item = range.item(row.color, row.size) else panic("stock is only recorded for a style's items")
+    prove every other in 0..count { is_about(row, range, other) == (other == item) } by {
+      styles.items_differ(range, other, item)
+    }
+
+    items[item] = row.figures
+  }
+
+  items
+}
+
 fn of_rows(
   range: Range,
   rows: [WeighedRow],
+  elsewhere: [Combined],
   enough_days: EnoughDays,
   today: Date,
 ) -> Map<Int, List<ItemSurvey>> {
@@ -195,7 +201,7 @@ fn of_rows(
 
   rates = demand.daily_rates(
     stores.map((_, items) => items.map(item => item.selling)),
-    count,
+    elsewhere,
     enough_days,
   )
   for index, store_id in stores.keys() {
@@ -240,4 +246,15 @@ spec fn has_figures(found: ItemSurvey, summary: Summary, today: Date) -> Bool {
   found.on_hand == summary.on_hand
     and found.selling.net_sold == summary.net_sold
     and found.selling.days_available == summary.days_available_by(today)
+}
+
+spec fn is_by_item(items: [Combined], range: Range, rows: [CombinedRow]) -> Bool {
+  items.size == range.colors.size * range.sizes.size and every item, found in items {
+    (any row in rows { is_about(row, range, item) and found == row.figures })
+      or (found == Combined {} and every row in rows { not is_about(row, range, item) })
+  }
+}
+
+spec fn is_about(row: CombinedRow, range: Range, item: Size) -> Bool {
+  row.color == range.color_of(item) and row.size == range.size_of(item)
 }
