@@ -8,6 +8,7 @@ limits src/main.stet
   // One file says which rows a statement can reach. Plain SQL can reach any.
   only src/access may use server/tables
   only src/survey may use src/access.chain_stock
+  only src/trends may use src/access.all_stock
 
   // That reads every store's rows, which is too slow for a route that all staff may call.
   only src/markets may use src/survey.of_style

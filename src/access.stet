@@ -120,6 +120,9 @@ pub fn stock(at: AtStore) -> Table<Stock> { Stock.rows().restrict_to("store_id =
 // survey.stet call this.
 pub fn chain_stock() -> sql.Rows<Stock> { Stock.rows().read_only() }
 
+// The same rows, for a trend. package.stet lets only trends.stet call this.
+pub fn all_stock(_: Merchandiser) -> sql.Rows<Stock> { Stock.rows().read_only() }
+
 pub type Movements {}
 Movements is tables.Shared { name = "movement" }
 

@@ -10,11 +10,14 @@ import ./markets
 import ./plans { ProposalRow, TransferView }
 import ./proposal { Accepted, Proposal, Transfer }
 import ./styles { Style }
-import ./survey
 import ./transfer
 
 pub fn add_routes(edit router: http.Router<Text>) {
-  router.with(survey.route_options, group => group.change("POST /proposals/:id/approve", approve))
+  // An approval works out the demand at up to 11 stores, and records up to 2,000 lines.
+  router.with(http.Options { cpu: 2s }, group => {
+    group.change("POST /proposals/:id/approve", approve)
+  })
+
   router.change("POST /proposals/:id/reject", reject)
 }
 

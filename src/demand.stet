@@ -1,5 +1,5 @@
 // Estimates how many pieces of each item a store would sell in an ordinary day, if it had them.
-// survey.usual_sales has the chain's rate and a store's pace in SQL, so change those together.
+// trends.usual_sales has the chain's rate and a store's pace in SQL, so change those together.
 import sql { Row }
 import ./curves { Weight, ordinary_days }
 import ./forecasts { EnoughDays }

@@ -5,9 +5,11 @@ import sql { Row }
 import time { Date }
 import server/db { Page, Tx }
 import server/http
+import server/slots
 import server/verbs { Verbs }
 import ./access { AtStore }
 import ./curves
+import ./forecasts
 import ./ledger { Entry, Kind, Line }
 import ./styles
 import ./survey
@@ -78,9 +80,22 @@ data ItemView is Json {
 
 data StockView is Json { items: List<ItemView> }
 
+// Each holds a connection to the database, so this leaves most of those for the tills.
+const max_looks_at_once = 3
+
+// A look adds up the whole chain's sales, and any of a store's staff may ask for one, so callers
+// take turns.
 fn show_stock(at: AtStore, style_id: Int) -> StockView {
   today = ledger.today()
-  (range, forecast, items) = survey.of_store(at, style_id, today)
+  (range, forecast, items) = slots.run_when_free("looks", () => max_looks_at_once, 25s, () => {
+    db.snapshot(tx => {
+      style = error.found(styles.find(edit tx, style_id))
+      latest = forecasts.of_style(edit tx, style_id)
+      (style.range.value, latest, survey.of_store(at, edit tx, style, latest, today))
+    })
+  })
+    else fail error.new(429, "Too many stores are looking at their stock. Try again.", code: "busy")
+
   tomorrow = today.day_number() + 1
   week = curves.weight(forecast.curve, tomorrow, tomorrow + 7)
   StockView {

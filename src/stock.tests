@@ -1,11 +1,12 @@
 import keys
 import tasks
-import server/scenarios
+import server/scenarios { wait }
 import ./raw_sql { outcome_of }
 import ./scenes { add_shirt, admin, hire, open_store, record, send_movements, shelf, with_server }
 
 with scenarios
 with Keys, keys.KeyChecks = scenes.test_keys()
+with slots.Slots = slots.SlotTable.new()  // The server shares these, so a test can take its turns.
 
 test "deliveries and returns add to the stock, and sales and write-offs take from it" {
   with_server(() => {
@@ -100,5 +101,25 @@ test "demand comes from the days on which a size was available, even if it's rec
       == `{"color":"blue","size":"M","is_core":true,"on_hand":0,"net_sold":10,"days_available":7,"weekly_demand":10}`
     expect admin().get("/stores/{york}/styles/1").json_at("items.7")
       == `{"color":"white","size":"XL","is_core":false,"on_hand":0,"net_sold":0,"days_available":0,"weekly_demand":0}`
+  })
+}
+
+test "a look that has waited 25 seconds for its turn gets 429, and 200 once a turn is free" {
+  with_server(() => {
+    add_shirt()
+    ann = hire("ann", open_store("Leeds"))
+    _ = tasks.map_index(max_looks_at_once + 1, at => {
+      if at < max_looks_at_once {
+        _ = slots.run_when_free("looks", () => max_looks_at_once, 1s, () => wait(2m))
+      } else {
+        wait(1s)
+        began = Clock.now()
+        reply = ann.get("/stores/1/styles/1")
+        expect reply.status() == 429 and reply.text_at("code") == "busy"
+        expect 25s <= Clock.now() - began < 25.1s
+      }
+    })
+
+    expect ann.get("/stores/1/styles/1").status() == 200
   })
 }

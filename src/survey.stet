@@ -1,24 +1,15 @@
 // Reads one style's stock across the chain, and estimates each store's demand for it.
-import error
 import sql { Row }
 import time { Date }
 import server/db { Tx }
-import server/http
-import server/row { required }
-import server/slots
-import ./access { AtStore, Merchandiser }
+import ./access { AtStore }
+import ./availability
 import ./curves { Step, Weight }
 import ./demand { Combined, Selling }
 import ./forecasts { EnoughDays, Forecast }
 import ./history { Summary }
 import ./styles { Range, Style }
 import ./values { Pieces }
-
-// For a route that makes a survey, which reads up to 200,000 rows.
-pub const route_options = http.Options { cpu: 2s }
-
-// Each holds a connection to the database, so this leaves most of those for the tills.
-const max_looks_at_once = 3
 
 // This leaves out a row's spells, which grow with its history.
 const stock_columns: Sql = "store_id, color, size, on_hand, net_sold, days_available, last_day"
@@ -42,18 +33,16 @@ pub fn of_style(
   of_rows(range, rows, by_item(range, other_stores), forecast.enough_days, today)
 }
 
-// One store's part of a survey. Any of its staff may ask for this, so callers take turns.
-pub fn of_store(at: AtStore, style_id: Int, today: Date) -> (Range, Forecast, List<ItemSurvey>) {
-  slots.run_when_free("looks", () => max_looks_at_once, 25s, () => {
-    db.snapshot(tx => {
-      style = error.found(styles.find(edit tx, style_id))
-      forecast = forecasts.of_style(edit tx, style_id)
-      items = of_style(edit tx, style, forecast, today, [at.store_id]).swap_remove(at.store_id)
-        else never_stocked(style.range.value.item_count())
-      (style.range.value, forecast, items)
-    })
-  })
-    else fail error.new(429, "Too many stores are looking at their stock. Try again.", code: "busy")
+// One store's part of a survey, which is all that its staff may see.
+pub fn of_store(
+  at: AtStore,
+  edit tx: Tx,
+  style: Style,
+  forecast: Forecast,
+  today: Date,
+) -> List<ItemSurvey> {
+  of_style(edit tx, style, forecast, today, [at.store_id]).swap_remove(at.store_id)
+    else never_stocked(style.range.value.item_count())
 }
 
 // Returns the rows of the stores that are wanted, and each item's figures for the others combined.
@@ -65,7 +54,7 @@ fn read_rows(
   only: List<Int>?,
 ) -> (List<WeighedRow>, List<CombinedRow>) {
   stock = access.chain_stock().where("style_id = {style_id}")
-  weight = weight_by(edit tx, style_id, curve, today)
+  weight = availability.weight_by(edit tx, stock, curve, today)
   wanted = if only is some(ids) { stock.where("store_id = any({ids})") } else { copy stock }
   rows =
     tx.all<WeighedRow>("select {stock_columns}, {weight} as weight from {wanted} order by store_id")
@@ -76,75 +65,6 @@ fn read_rows(
     from {stock} where store_id <> all({store_ids}) group by color, size
     """)
   (rows, other_stores)
-}
-
-// Summary.days_available_by, for a row of stock.
-fn days_available_by(today: Date) -> sql.Fragment<Summary> {
-  "(days_available + case when on_hand > 0 then greatest({today}::date - last_day, 0) else 0 end)"
-}
-
-// Makes a row of stock into one for each of its spells, with a `start_day` and an `end_day`. If it
-// has stock, its last spell has gone on through today.
-fn spells_by(today: Date) -> sql.Fragment<history.Spell> {
-  """
-    unnest(stock.spell_starts) as start_day,
-    unnest(case when stock.on_hand = 0 then stock.spell_ends else trim_array(stock.spell_ends, 1)
-      || greatest(stock.spell_ends[cardinality(stock.spell_ends)], {today.day_number() + 1}::int)
-    end) as end_day
-    """
-}
-
-data Span is Row { first: Int, last: Date }
-
-// The weight of the days on which a row of the style's stock was available.
-fn weight_by(edit tx: Tx, style_id: Int, curve: [Step], today: Date) -> sql.Fragment<WeighedRow> {
-  if curve.is_empty() { return "{days_available_by(today)} * {curves.ordinary}" }
-  Span { first, last } = required(tx.one<Span>("""
-    select least(min(spell_starts[1]), {today.day_number()}) as first,
-      greatest(max(last_day), {today}::date) as last
-    from {access.chain_stock()} where style_id = {style_id}
-    """))
-
-  // A chain can have millions of spells. With these running totals, which SQL numbers from 1, each
-  // takes two lookups, whatever the curve.
-  totals =
-    List.filled_by(last.day_number() + 2 - first, days => curves.weight(curve, first, first + days))
-  """
-    coalesce((
-      select sum(
-        ({totals}::int[])[end_day - {first - 1}::int] - ({totals}::int[])[start_day - {first - 1}::int])
-      from (select {spells_by(today)}) spell), 0)
-    """
-}
-
-// What would usually be sold in a day, of all the stores' items that have this spell.
-pub data UsualSales is Row { start_day: Int, end_day: Int, daily: F64 }
-
-// Covers the days from `first` on. The chain's rate and a store's pace are those of demand.stet
-// with no curve. The database works them out, since reading every store's rows would hold up a
-// core's tills.
-pub fn usual_sales(
-  _: Merchandiser,
-  edit tx: Tx,
-  style_id: Int,
-  first: Date,
-  today: Date,
-) -> List<UsualSales> {
-  tx.all<UsualSales>("""
-    with shelf as (
-      select store_id, color, size, on_hand, spell_starts, spell_ends,
-        greatest(net_sold, 0)::float8 as sold, {days_available_by(today)}::float8 as days
-      from {access.chain_stock()} where style_id = {style_id}
-    ), rated as (
-      select *, sum(sold) over by_item / sum(days) over by_item as rate
-      from shelf window by_item as (partition by color, size)
-    ), paced as (
-      select *, (1 + sum(sold) over by_store) / (1 + sum(rate * days) over by_store) as pace
-      from rated window by_store as (partition by store_id))
-    select greatest(start_day, {first.day_number()}) as start_day, end_day, sum(daily) as daily
-    from (select rate * pace as daily, {spells_by(today)} from paced stock) spell
-    where end_day > {first.day_number()} group by 1, 2 order by 1, 2
-    """)
 }
 
 // Puts the rows in the order of the style's items.
