@@ -7,7 +7,7 @@ import server/row_ids
 import server/verbs { Verbs }
 import ./access { AtStore }
 import ./ledger { Correction, Total }
-import ./parcels { ItemUnderWay }
+import ./parcels { ItemInDoubt }
 import ./styles
 import ./values { Name, Pieces }
 
@@ -59,7 +59,7 @@ fn record_count(at: AtStore, edit tx: Tx, style_id: Int, count: Count) -> Compar
   }
 
   claim if succeeds {
-    any parcels.items_under_way returned items { finds_none_of(result.lines, items) }
+    any parcels.items_in_doubt returned items { finds_none_of(result.lines, items) }
   }
 
   range = error.found(styles.find(edit tx, style_id)).range.value
@@ -83,8 +83,8 @@ fn record_count(at: AtStore, edit tx: Tx, style_id: Int, count: Count) -> Compar
   }))
 
   // This is last, since the ledger's `not_enough_stock` comes first too. Failing undoes the rest.
-  under_way = parcels.items_under_way(edit tx, at, style_id)
-  check_finds(lines, under_way) catch doubt {
+  in_doubt = parcels.items_in_doubt(edit tx, at, style_id)
+  check_finds(lines, in_doubt) catch doubt {
     fail error.conflict(
       "Line {doubt.line_number} has extra pieces that may be those of transfer {doubt.transfer_id}, which isn't yet received. Receive the parcel, count again, or leave the line out.",
       code: "parcel_under_way",
@@ -135,18 +135,18 @@ data MayBeInParcel { line_number: Int, transfer_id: Int }
 
 // The records can't tell where a parcel that's under way really is, so extra pieces of its colors
 // and sizes may be the parcel's own.
-fn check_finds(lines: [ComparedLine], under_way: [ItemUnderWay]) {
-  claim succeeds == finds_none_of(lines, under_way)
+fn check_finds(lines: [ComparedLine], in_doubt: [ItemInDoubt]) {
+  claim succeeds == finds_none_of(lines, in_doubt)
 
   for index, line in lines {
     if line.change <= 0 { continue }
-    item = under_way.first_where(each => each.color == line.color and each.size == line.size)
+    item = in_doubt.first_where(each => each.color == line.color and each.size == line.size)
       else continue
     fail MayBeInParcel { line_number: index + 1, transfer_id: item.transfer_id }
   }
 }
 
-spec fn finds_none_of(lines: [ComparedLine], items: [ItemUnderWay]) -> Bool {
+spec fn finds_none_of(lines: [ComparedLine], items: [ItemInDoubt]) -> Bool {
   every line in lines {
     every item in items {
       if line.color == item.color and line.size == item.size { line.change <= 0 }

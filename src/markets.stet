@@ -1,11 +1,11 @@
 // Translates between what's in the database and the Market that the rules and the planner work on.
-import sql { Row }
 import time { Date }
 import server/db { Tx }
 import ./access { Merchandiser }
 import ./curves { Step, Weight }
 import ./forecasts
 import ./ledger { Line }
+import ./parcels { Expected }
 import ./proposal { Market }
 import ./stores { Store }
 import ./styles { Range, Style }
@@ -23,15 +23,10 @@ pub fn load(
 ) -> Market {
   forecast = forecasts.of_style(edit tx, style.id)
   surveys = survey.of_style(edit tx, style, forecast, today, only)
-  under_way = tx.all<UnderWay>("""
-    select from_store_id, to_store_id, status = 'sent' as is_sent
-    from {access.all_transfers(merchandiser)}
-    where style_id = {style.id} and status in ('approved', 'sent')
-    """)
-
+  expected = parcels.all_expected(merchandiser, edit tx, style.id)
   stores = tx.all<Store>("select * from {access.all_stores(merchandiser)} order by id")
   given_up = stores_that_gave_up(merchandiser, edit tx, style.id)
-  assemble(style, forecast.curve, today, stores, surveys, under_way, given_up)
+  assemble(style, forecast.curve, today, stores, surveys, expected, given_up)
 }
 
 // The stores that were cleared of the style, and haven't been restocked. An approval takes the
@@ -49,7 +44,7 @@ fn stores_that_gave_up(merchandiser: Merchandiser, edit tx: Tx, style_id: Int) -
       select day, max(id) as last_id from {movements}
       where transfer_id = clearance.id and kind = 'transfer_out' group by day) approval
     where style_id = {style_id} and purpose = 'clear_style'
-      and status in ('approved', 'sent', 'received')
+      and {parcels.has_left_stock}
       and not exists (
         select 1 from {movements} arrival
         where arrival.style_id = clearance.style_id and arrival.store_id = clearance.from_store_id
@@ -63,15 +58,13 @@ fn stores_that_gave_up(merchandiser: Merchandiser, edit tx: Tx, style_id: Int) -
     """))
 }
 
-data UnderWay is Row { from_store_id: Int, to_store_id: Int, is_sent: Bool }
-
 fn assemble(
   style: Style,
   curve: [Step],
   today: Date,
   stores: [Store],
   surveys: Map<Int, List<ItemSurvey>>,
-  under_way: [UnderWay],
+  expected: [Expected],
   given_up: Set<Int>,
 ) -> Market {
   claim result.piece_margin == style.terms.value.price_cents - style.terms.value.leftover_cents
@@ -85,7 +78,7 @@ fn assemble(
   }
 
   claim every shop in result.shops {
-    shop.activity == activity_of(shop.store_id, under_way) and any store in stores {
+    shop.activity == activity_of(shop.store_id, expected) and any store in stores {
       surveys.get(store.id) is some(items) and is_shop_of(shop, store, items, style, curve, today)
     }
   }
@@ -98,7 +91,7 @@ fn assemble(
   }
 
   (range, terms) = (style.range.value, style.terms.value)
-  activities = activities_in(under_way)
+  activities = activities_in(expected)
   is_core = List.filled_by(range.item_count(), item => range.is_core(item))
   (tomorrow, end) = (today.day_number() + 1, terms.season_ends.day_number() + 1)
   days_left = curves.weight(curve, tomorrow, end)
@@ -139,27 +132,27 @@ fn demand_over(daily_demand: F64, days: Weight) -> Demand {
     .to_int_clamped(0, max_pieces * per_piece)
 }
 
-fn activities_in(under_way: [UnderWay]) -> Map<Int, Activity> {
+fn activities_in(expected: [Expected]) -> Map<Int, Activity> {
   claim every store_id: Int {
-    (result.get(store_id) else :idle) == activity_of(store_id, under_way)
+    (result.get(store_id) else :idle) == activity_of(store_id, expected)
   }
 
   var activities = Map<Int, Activity>()
-  for at, each in under_way {
+  for at, each in expected {
     invariant every store_id: Int {
       (activities.get(store_id) else :idle)
-        == if is_sending(store_id, under_way[..at]) { Activity.sending } else { :idle }
+        == if is_sending(store_id, expected[..at]) { Activity.sending } else { :idle }
     }
 
-    if not each.is_sent { activities[each.from_store_id] = :sending }
+    if each.is_unsent { activities[each.from_store_id] = :sending }
   }
 
-  for at, each in under_way {
+  for at, each in expected {
     invariant every store_id: Int {
       (activities.get(store_id) else :idle)
-        == if is_expecting(store_id, under_way[..at]) {
+        == if is_expecting(store_id, expected[..at]) {
           Activity.expecting
-        } else if is_sending(store_id, under_way) {
+        } else if is_sending(store_id, expected) {
           :sending
         } else {
           :idle
@@ -200,17 +193,17 @@ spec fn is_shop_of(
     }
 }
 
-spec fn activity_of(store_id: Int, under_way: [UnderWay]) -> Activity {
-  if is_expecting(store_id, under_way) { return :expecting }
-  if is_sending(store_id, under_way) { :sending } else { :idle }
+spec fn activity_of(store_id: Int, expected: [Expected]) -> Activity {
+  if is_expecting(store_id, expected) { return :expecting }
+  if is_sending(store_id, expected) { :sending } else { :idle }
 }
 
-spec fn is_expecting(store_id: Int, under_way: [UnderWay]) -> Bool {
-  any each in under_way { each.to_store_id == store_id }
+spec fn is_expecting(store_id: Int, expected: [Expected]) -> Bool {
+  any each in expected { each.to_store_id == store_id }
 }
 
-spec fn is_sending(store_id: Int, under_way: [UnderWay]) -> Bool {
-  any each in under_way { each.from_store_id == store_id and not each.is_sent }
+spec fn is_sending(store_id: Int, expected: [Expected]) -> Bool {
+  any each in expected { each.from_store_id == store_id and each.is_unsent }
 }
 
 // The parcel's lines, in the order of the style's colors and sizes.

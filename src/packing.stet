@@ -33,11 +33,11 @@ data Label is Json, Row {
 data Slip is Json { label: format.Flat<Label>, lines: List<Line> }
 
 fn packing_list(at: AtStore, edit tx: Tx, paging: Paging) -> Page<Slip> {
-  slips(edit tx, access.shipments_at(at, :donor).where("status = 'approved'"), paging)
+  slips(edit tx, parcels.unsent_by(at), paging)
 }
 
 fn incoming(at: AtStore, edit tx: Tx, paging: Paging) -> Page<Slip> {
-  slips(edit tx, access.shipments_at(at, :receiver).where("status in ('approved', 'sent')"), paging)
+  slips(edit tx, parcels.expected_by(at), paging)
 }
 
 fn slips(edit tx: Tx, transfers: sql.Rows<Shipment>, paging: Paging) -> Page<Slip> {
