@@ -7,6 +7,7 @@ import server/verbs { Verbs }
 import ./access { Merchandiser }
 import ./ledger { Entry }
 import ./markets
+import ./parcel_lines
 import ./plans { ProposalRow, TransferView }
 import ./proposal { Accepted, Proposal, Transfer }
 import ./styles { Style }
@@ -54,7 +55,7 @@ fn approve(merchandiser: Merchandiser, edit tx: Tx, id: Int) {
       style_id: style.id,
       kind: :transfer_out,
       day: today,
-      lines: markets.lines_of(style.range.value, each.parcel),
+      lines: parcel_lines.from_parcel(style.range.value, each.parcel),
       transfer_id,
     })
   }
@@ -105,7 +106,7 @@ fn accept_today(
       and every at, each in asked.transfers {
         each.donor < market.shops.size
           and market.shops[each.donor].store_id == stored[at].row.value.from_store_id
-          and markets.is_listed(style.range.value, each.parcel, stored[at].lines)
+          and parcel_lines.is_listed(style.range.value, each.parcel, stored[at].lines)
       }
   }
 
@@ -115,7 +116,7 @@ fn accept_today(
   var market = markets.load(merchandiser, edit tx, style, today, only: store_ids)
   transfers = stored.map(each => Transfer {
     donor: markets.position_of(market, each.row.value.from_store_id),
-    parcel: markets.parcel_of(style.range.value, each.lines),
+    parcel: parcel_lines.to_parcel(style.range.value, each.lines),
   })
 
   receiver = markets.position_of(market, found.to_store_id)

@@ -14,6 +14,7 @@ import ./database
 import ./forecasts
 import ./ledger
 import ./markets
+import ./parcel_lines
 import ./proposal
 import ./packing
 import ./approval
@@ -34,7 +35,7 @@ claim before ledger.record(_, at, entry) inside db.change {
         and any proposal.accept(_, _) returned accepted {
           any each in accepted.transfers {
             each.from_store_id == at.store_id
-              and markets.is_listed(style.range.value, each.parcel, entry.lines)
+              and parcel_lines.is_listed(style.range.value, each.parcel, entry.lines)
           }
         }
     }

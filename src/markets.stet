@@ -1,17 +1,17 @@
-// Translates between what's in the database and the Market that the rules and the planner work on.
+// Builds the Market that the rules and the planner work on, from what's in the database.
 import time { Date }
 import server/db { Tx }
 import ./access { Merchandiser }
+import ./bars
 import ./curves { Step, Weight }
 import ./forecasts
-import ./ledger { Line }
 import ./parcels { Expected }
 import ./proposal { Market }
 import ./stores { Store }
-import ./styles { Range, Style }
+import ./styles { Style }
 import ./survey { ItemSurvey }
-import ./transfer { Activity, Demand, Parcel, Shop, Slot, per_piece }
-import ./values { Pieces, max_pieces }
+import ./transfer { Activity, Demand, Shop, Slot, per_piece }
+import ./values { max_pieces }
 
 // Has a shop for each store that has ever had the style, or `only` for some of those.
 pub fn load(
@@ -25,37 +25,8 @@ pub fn load(
   surveys = survey.of_style(edit tx, style, forecast, today, only)
   expected = parcels.all_expected(merchandiser, edit tx, style.id)
   stores = tx.all<Store>("select * from {access.all_stores(merchandiser)} order by id")
-  given_up = stores_that_gave_up(merchandiser, edit tx, style.id)
+  given_up = bars.stores_that_gave_up(merchandiser, edit tx, style.id)
   assemble(style, forecast.curve, today, stores, surveys, expected, given_up)
-}
-
-// The stores that were cleared of the style, and haven't been restocked. An approval takes the
-// pieces out of stock, so those movements say when it was. Only a store that was cleared before
-// there was a bar can have had a parcel since, without a delivery first.
-//
-// A delivery that overlaps the approval can come after it and still have a lower id. But one item's
-// ids are in order, and a clearance leaves nothing. So an arrival came before the approval exactly
-// if its item's stock fell to zero between the two.
-fn stores_that_gave_up(merchandiser: Merchandiser, edit tx: Tx, style_id: Int) -> Set<Int> {
-  movements = access.all_movements(merchandiser)
-  Set.of(tx.all<Int>("""
-    select from_store_id
-    from {access.all_transfers(merchandiser)} clearance, lateral (
-      select day, max(id) as last_id from {movements}
-      where transfer_id = clearance.id and kind = 'transfer_out' group by day) approval
-    where style_id = {style_id} and purpose = 'clear_style'
-      and {parcels.has_left_stock}
-      and not exists (
-        select 1 from {movements} arrival
-        where arrival.style_id = clearance.style_id and arrival.store_id = clearance.from_store_id
-          and arrival.kind in ('delivery', 'transfer_in') and arrival.day >= approval.day
-          and not exists (
-            select 1 from (
-              select id, sum(change) over (order by id) as on_hand from {movements}
-              where style_id = arrival.style_id and store_id = arrival.store_id
-                and color = arrival.color and size = arrival.size and id <= approval.last_id) shelf
-            where shelf.id > arrival.id and shelf.on_hand = 0))
-    """))
 }
 
 fn assemble(
@@ -204,71 +175,6 @@ spec fn is_expecting(store_id: Int, expected: [Expected]) -> Bool {
 
 spec fn is_sending(store_id: Int, expected: [Expected]) -> Bool {
   any each in expected { each.from_store_id == store_id and each.is_unsent }
-}
-
-// The parcel's lines, in the order of the style's colors and sizes.
-pub fn lines_of(range: Range, parcel: Parcel) -> List<Line> {
-  require parcel.size == range.item_count()
-  claim is_listed(range, parcel, result)
-
-  var lines = List<Line>()
-  for item, quantity in parcel {
-    invariant every each, count in parcel {
-      quantity_in(lines, range.color_of(each), range.size_of(each))
-        == if each < item { count } else { 0 }
-    }
-
-    prove every each in 0..parcel.size {
-      (range.color_of(each) == range.color_of(item) and range.size_of(each) == range.size_of(item))
-        == (each == item)
-    } by {
-      styles.items_differ(range, each, item)
-    }
-
-    if quantity > 0 {
-      lines.push(Line { color: range.color_of(item), size: range.size_of(item), quantity })
-    }
-  }
-
-  lines
-}
-
-pub fn parcel_of(range: Range, lines: [Line]) -> Parcel {
-  claim is_listed(range, result, lines)
-
-  var parcel: Parcel = List.filled(range.item_count(), 0)
-  for at, line in lines {
-    invariant every done in lines[..at] {
-      range.colors.has(done.color) and range.sizes.has(done.size)
-    }
-
-    invariant every each, count in parcel {
-      quantity_in(lines[..at], range.color_of(each), range.size_of(each)) == count
-    }
-
-    item = range.item(line.color, line.size) else panic("a transfer has only its style's items")
-    prove every each in 0..parcel.size {
-      (range.color_of(each) == range.color_of(item) and range.size_of(each) == range.size_of(item))
-        == (each == item)
-    }
-
-    parcel[item] += line.quantity
-  }
-
-  parcel
-}
-
-// Whether the lines have as many of each color and size as the parcel does, and nothing else.
-pub spec fn is_listed(range: Range, parcel: [Pieces], lines: [Line]) -> Bool {
-  parcel.size == range.colors.size * range.sizes.size
-    and (every line in lines { range.colors.has(line.color) and range.sizes.has(line.size) })
-    and every item, count in parcel {
-      quantity_in(lines, range.color_of(item), range.size_of(item)) == count
-    }
-}
-
-spec fn quantity_in(lines: [Line], color: Str, size: Str) -> Int {
-  lines.sum(line => if line.color == color and line.size == size { line.quantity } else { 0 })
 }
 
 // Finds a store that was in an earlier market for the same style.

@@ -11,6 +11,7 @@ import server/verbs { Verbs }
 import ./access { Merchandiser }
 import ./ledger { Line }
 import ./markets
+import ./parcel_lines
 import ./parcels
 import ./planner
 import ./proposal { Accepted, Purpose }
@@ -107,7 +108,7 @@ fn save_plan(merchandiser: Merchandiser, edit tx: Tx, plan: Plan) -> Created<Pla
         returning id
         """))
 
-      for position, line in markets.lines_of(plan.style.range.value, each.parcel) {
+      for position, line in parcel_lines.from_parcel(plan.style.range.value, each.parcel) {
         lines.push(NewLine { transfer_id, position, line })
       }
     }
