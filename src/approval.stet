@@ -8,8 +8,8 @@ import ./access { Merchandiser }
 import ./ledger { Entry }
 import ./markets
 import ./parcel_lines
-import ./plans { ProposalRow, TransferView }
 import ./proposal { Accepted, Proposal, Transfer }
+import ./saved_proposals { SavedProposal, SavedTransfer, Status }
 import ./styles { Style }
 import ./transfer
 
@@ -29,21 +29,21 @@ fn approve(merchandiser: Merchandiser, edit tx: Tx, id: Int) {
 
   // Each transfer does today what the merchandiser was shown that it would.
   claim if succeeds {
-    any plans.transfers_of(_, _, proposal_id) returned shown {
+    any saved_proposals.transfers_of(_, _, proposal_id) returned shown {
       proposal_id == id and any accept_today returned judged {
         judged.transfers.size == shown.size
-          and every at, each in judged.transfers { each.purpose == shown[at].row.value.purpose }
+          and every at, each in judged.transfers { each.purpose == shown[at].purpose }
       }
     }
   }
 
   found = decide(merchandiser, edit tx, id, :approved)
-  stored = plans.transfers_of(merchandiser, edit tx, id)
+  stored = saved_proposals.transfers_of(merchandiser, edit tx, id)
   style = styles.find(edit tx, found.style_id) else panic("a proposal's style is a foreign key")
   today = ledger.today()
   accepted = accept_today(merchandiser, edit tx, style, today, found, stored)
   for at, each in accepted.transfers {
-    transfer_id = stored[at].row.value.id
+    transfer_id = stored[at].id
     tx.must_change("""
       update {access.all_transfers(merchandiser)}
       set status = 'approved', extra_margin_cents = {each.estimate.extra_margin_cents},
@@ -61,7 +61,7 @@ fn approve(merchandiser: Merchandiser, edit tx: Tx, id: Int) {
   }
 
   // This is last, since the ledger's refusals come first too. Failing undoes the rest.
-  if accepted.transfers.map(each => each.purpose) != stored.map(each => each.row.value.purpose) {
+  if accepted.transfers.map(each => each.purpose) != stored.map(each => each.purpose) {
     fail outdated("A transfer's purpose would no longer be the one proposed.", "purpose_changed")
   }
 }
@@ -73,14 +73,14 @@ fn reject(merchandiser: Merchandiser, edit tx: Tx, id: Int) {
   )
 }
 
-fn decide(merchandiser: Merchandiser, edit tx: Tx, id: Int, status: plans.Status) -> ProposalRow {
+fn decide(merchandiser: Merchandiser, edit tx: Tx, id: Int, status: Status) -> SavedProposal {
   proposals = access.all_proposals(merchandiser)
-  found = error.found(tx.find<ProposalRow>(proposals, id))
+  found = error.found(tx.find<SavedProposal>(proposals, id))
   if found.status is not :proposed {
     fail error.conflict("That proposal has been {found.status}.", code: "already_decided")
   }
 
-  tx.save(proposals, found, ProposalRow { ..found, status })
+  tx.save(proposals, found, SavedProposal { ..found, status })
   found
 }
 
@@ -90,8 +90,8 @@ fn accept_today(
   edit tx: Tx,
   style: Style,
   today: Date,
-  found: ProposalRow,
-  stored: [TransferView],
+  found: SavedProposal,
+  stored: [SavedTransfer],
 ) -> Accepted {
   claim if succeeds {
     last proposal.accept returned accepted and identical(result, accepted)
@@ -105,17 +105,17 @@ fn accept_today(
       and asked.transfers.size == stored.size
       and every at, each in asked.transfers {
         each.donor < market.shops.size
-          and market.shops[each.donor].store_id == stored[at].row.value.from_store_id
+          and market.shops[each.donor].store_id == stored[at].from_store_id
           and parcel_lines.is_listed(style.range.value, each.parcel, stored[at].lines)
       }
   }
 
   // The longer this takes, the likelier it is to lose to the tills, so it reads only its own
   // stores.
-  store_ids = stored.map(each => each.row.value.from_store_id) + [found.to_store_id]
+  store_ids = stored.map(each => each.from_store_id) + [found.to_store_id]
   var market = markets.load(merchandiser, edit tx, style, today, only: store_ids)
   transfers = stored.map(each => Transfer {
-    donor: markets.position_of(market, each.row.value.from_store_id),
+    donor: markets.position_of(market, each.from_store_id),
     parcel: parcel_lines.to_parcel(style.range.value, each.lines),
   })
 

@@ -19,6 +19,7 @@ import ./proposal
 import ./packing
 import ./approval
 import ./plans
+import ./proposal_views
 import ./stock
 import ./styles
 import ./accounts
@@ -55,6 +56,7 @@ fn add_routes(edit router: http.Router<Text>) {
   stock.add_routes(edit router)
   counts.add_routes(edit router)
   plans.add_routes(edit router)
+  proposal_views.add_routes(edit router)
   approval.add_routes(edit router)
   packing.add_routes(edit router)
   router.health("/healthz", () => true)
