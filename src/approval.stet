@@ -5,6 +5,7 @@ import server/db { Tx }
 import server/http
 import server/verbs { Verbs }
 import ./access { Merchandiser }
+import ./calendar
 import ./ledger { Entry }
 import ./markets
 import ./parcel_lines
@@ -40,7 +41,7 @@ fn approve(merchandiser: Merchandiser, edit tx: Tx, id: Int) {
   found = decide(merchandiser, edit tx, id, :approved)
   stored = saved_proposals.transfers_of(merchandiser, edit tx, id)
   style = styles.find(edit tx, found.style_id) else panic("a proposal's style is a foreign key")
-  today = ledger.today()
+  today = calendar.today()
   accepted = accept_today(merchandiser, edit tx, style, today, found, stored)
   for at, each in accepted.transfers {
     transfer_id = stored[at].id

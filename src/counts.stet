@@ -63,9 +63,7 @@ fn record_count(at: AtStore, edit tx: Tx, style_id: Int, count: Count) -> Compar
   }
 
   range = error.found(styles.find(edit tx, style_id)).range.value
-  if not count.lines.all(line => range.item(line.color, line.size) is not none) {
-    fail error.bad_request("A line has a color or a size that the style doesn't come in.")
-  }
+  for line in count.lines { range.check_line(line.color, line.size) }
 
   on_hand = ledger.on_hand(edit tx, at, style_id)
   unsent = parcels.unsent_totals(edit tx, at, style_id)

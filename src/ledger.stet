@@ -6,6 +6,7 @@ import sql { Row }
 import time { Date }
 import server/db { Tx }
 import ./access { AtStore }
+import ./calendar
 import ./history { DayTotal, Summary }
 import ./values { Name, Quantity }
 
@@ -27,8 +28,6 @@ pub Kind is Row { returned as "return" }
 pub data Line is Json, Row { color: Name, size: Name, quantity: Quantity }
 pub data Entry { style_id: Int, kind: Kind, day: Date, lines: List<Line>, transfer_id: Int? = none }
 
-pub fn today() -> Date { time.date(Clock.now()) }
-
 // How many of an item are in some place. Unlike a Line's, that may be more than a store can hold.
 pub data Total is Row { color: Text, size: Text, quantity: Size }
 
@@ -42,17 +41,9 @@ pub fn on_hand(edit tx: Tx, at: AtStore, style_id: Int) -> List<Total> {
 
 // Records all of the entry's lines, or fails the transaction with 409.
 pub fn record(edit tx: Tx, at: AtStore, entry: Entry) {
-  save(edit tx, at, entry.style_id, entry.lines.map(line => NewMovement {
-    store_id: at.store_id,
-    style_id: entry.style_id,
-    color: line.color,
-    size: line.size,
-    day: entry.day,
-    kind: entry.kind,
-    change: line.quantity * entry.kind.stock,
-    net_sold: line.quantity * entry.kind.sold,
-    account_id: at.account_id,
-    transfer_id: entry.transfer_id,
+  Entry { style_id, kind, day, lines, transfer_id } = entry
+  save(edit tx, at, style_id, lines.map(line => {
+    movement(at, style_id, line.color, line.size, day, kind, line.quantity, transfer_id)
   }))
 }
 
@@ -71,22 +62,14 @@ pub fn correct(edit tx: Tx, at: AtStore, style_id: Int, lines: [Correction]) {
         and each.net_sold == 0
         and (each.kind is :write_off | :found)
         and each.change * each.kind.stock >= 0
-        and (last today returned date and each.day == date)
+        and (last calendar.today returned date and each.day == date)
     }
   }
 
-  day = today()
-  save(edit tx, at, style_id, lines.map(line => NewMovement {
-    store_id: at.store_id,
-    style_id,
-    color: line.color,
-    size: line.size,
-    day,
-    kind: if line.change < 0 { :write_off } else { :found },
-    change: line.change,
-    net_sold: 0,
-    account_id: at.account_id,
-    transfer_id: none,
+  day = calendar.today()
+  save(edit tx, at, style_id, lines.map(line => {
+    kind: Kind = if line.change < 0 { :write_off } else { :found }
+    movement(at, style_id, line.color, line.size, day, kind, line.change.abs())
   }))
 }
 
@@ -101,6 +84,31 @@ data NewMovement is Row {
   net_sold: Int,
   account_id: Int,
   transfer_id: Int?,
+}
+
+// Every movement is made here, so its kind always decides what it does to the stock and the sales.
+fn movement(
+  at: AtStore,
+  style_id: Int,
+  color: Str,
+  size: Str,
+  day: Date,
+  kind: Kind,
+  quantity: Int,
+  transfer_id: Int? = none,
+) -> NewMovement {
+  NewMovement {
+    store_id: at.store_id,
+    style_id,
+    color,
+    size,
+    day,
+    kind,
+    change: quantity * kind.stock,
+    net_sold: quantity * kind.sold,
+    account_id: at.account_id,
+    transfer_id,
+  }
 }
 
 data ItemDay is Row { color: Text, size: Text, total: DayTotal }

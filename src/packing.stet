@@ -7,6 +7,7 @@ import server/db { Page, Tx }
 import server/http
 import server/verbs { Verbs }
 import ./access { AtStore, End, Shipment }
+import ./calendar
 import ./ledger { Entry, Line }
 import ./parcels { Status }
 import ./values { Paging }
@@ -96,7 +97,7 @@ fn shelve(at: AtStore, edit tx: Tx, end: End, parcel: Shipment, kind: ledger.Kin
   ledger.record(edit tx, at, Entry {
     style_id: parcel.style_id,
     kind,
-    day: ledger.today(),
+    day: calendar.today(),
     lines,
     transfer_id: parcel.id,
   })

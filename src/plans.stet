@@ -5,7 +5,7 @@ import server/db { Tx }
 import server/http { Created }
 import server/verbs { Verbs }
 import ./access { Merchandiser }
-import ./ledger
+import ./calendar
 import ./markets
 import ./plan_order { Start }
 import ./planner
@@ -32,7 +32,7 @@ fn make_plan(
   (start, style, market) = db.snapshot(tx => {
     began = plan_order.begin(merchandiser, edit tx, style_id)
     found = error.found(styles.find(edit tx, style_id))
-    (began, found, markets.load(merchandiser, edit tx, found, ledger.today()))
+    (began, found, markets.load(merchandiser, edit tx, found, calendar.today()))
   })
 
   made = request.compute(() => planner.plan(market))

@@ -8,6 +8,7 @@ import server/http
 import server/slots
 import server/verbs { Verbs }
 import ./access { AtStore }
+import ./calendar
 import ./curves
 import ./forecasts
 import ./ledger { Entry, Kind, Line }
@@ -42,11 +43,9 @@ data NewMovements is Json { kind: StaffKind, day: Day? = none, lines: Lines }
 
 fn record_movements(at: AtStore, edit tx: Tx, style_id: Int, new: NewMovements) {
   range = error.found(styles.find(edit tx, style_id)).range.value
-  if not new.lines.all(line => range.item(line.color, line.size) is not none) {
-    fail error.bad_request("A line has a color or a size that the style doesn't come in.")
-  }
+  for line in new.lines { range.check_line(line.color, line.size) }
 
-  today = ledger.today()
+  today = calendar.today()
   day: Date = new.day else today
   if day > today { fail error.bad_request("day can't be after today, in UTC.") }
   ledger.record(edit tx, at, Entry { style_id, kind: new.kind.in_ledger, day, lines: new.lines })
@@ -86,7 +85,7 @@ const max_looks_at_once = 3
 // A look adds up the whole chain's sales, and any of a store's staff may ask for one, so callers
 // take turns.
 fn show_stock(at: AtStore, style_id: Int) -> StockView {
-  today = ledger.today()
+  today = calendar.today()
   (range, forecast, items) = slots.run_when_free("looks", () => max_looks_at_once, 25s, () => {
     db.snapshot(tx => {
       style = error.found(styles.find(edit tx, style_id))

@@ -40,6 +40,13 @@ pub fn Range.item(self, color: Str, size: Str) -> Size? {
   row * @sizes.size + (try @sizes.find_where(name => name == size))
 }
 
+// Fails with 400 unless a request's line is one of the style's items.
+pub fn Range.check_line(self, color: Str, size: Str) {
+  if @item(color, size) is none {
+    fail error.bad_request("A line has a color or a size that the style doesn't come in.")
+  }
+}
+
 pub fn Range.color_of(self, item: Size) -> Name { @colors[item / @sizes.size] }
 pub fn Range.size_of(self, item: Size) -> Name { @sizes[item % @sizes.size] }
 pub fn Range.is_core(self, item: Size) -> Bool { @core_sizes.has(@size_of(item)) }

@@ -9,7 +9,7 @@ import server/slots
 import server/verbs { Verbs }
 import ./access { Merchandiser }
 import ./availability
-import ./ledger
+import ./calendar
 import ./styles
 
 pub fn add_routes(edit router: http.Router<Text>) {
@@ -30,7 +30,7 @@ data Trend is Json { weeks: List<Week> }
 
 fn show_trend(merchandiser: Merchandiser, style_id: Int) -> Trend {
   slots.run_when_free("trends", () => max_trends_at_once, 25s, () => {
-    db.snapshot(tx => trend_of(merchandiser, edit tx, style_id, ledger.today()))
+    db.snapshot(tx => trend_of(merchandiser, edit tx, style_id, calendar.today()))
   }) else fail error.new(429, "Too many trends are being read. Try again.", code: "busy")
 }
 
