@@ -1,4 +1,43 @@
-// The tables. Every statement in the program is checked against them.
+// The tables, and the rules that the database checks. Every statement in the program is checked
+// against them.
+//
+// ## The rules in force
+// The steps below are a history, in which some replace others. This is what they add up to, beside
+// the keys and plain checks in each `create table`. Each entry is a constraint, an index or a
+// trigger, and comes from the step of the same name unless another is given in brackets. A test
+// compares these names with the database's, so change this list along with the steps.
+//
+// Stock and movements
+// - stock_adds_up: A row's `on_hand` is the sum of its movements.
+// - movement_is_final, movement_is_kept: A movement is never changed or deleted.
+// - movement_suits_its_kind: Its kind decides its sign and its `net_sold` [movement_may_be_found].
+// - mend_spells_left_out, mend_spells_left_behind: A row that's written without up-to-date spells
+//   is given them [mend_spells_left_behind].
+//
+// Transfers
+// - transfer_pays: Its margin exceeds its shipping [create_proposal].
+// - transfer_begins_as_proposed, transfer_only_advances: It goes through its statuses in order, and
+//   keeps its proposal, its style and its two stores.
+// - transfer_keeps_its_purpose: Its purpose never changes.
+// - donor_keeps_its_core_sizes: On approval, its donor is left with some of each core size that it
+//   sends, or with nothing.
+// - line_begins_as_proposed, transfer_line_is_final: A line is only added while its transfer is
+//   proposed, and is never changed.
+// - transfer_moves_once: A line has at most one movement of each kind.
+//
+// A transfer's pieces
+// The function check_transfer_line has two rules, and names the one that's broken. By
+// transfer_keeps_the_total, a line's pieces are out of stock just while it's approved or sent. By
+// transfer_moves_between_its_stores, they leave only its donor, and are shelved only by its
+// receiver, or by its donor if it's canceled. These triggers have it called at the commit:
+// - check_line_when_it_moves: For each new movement of a line.
+// - check_lines_when_they_advance: For each change of status, in the transfer's turn
+//   [transfer_writers_take_turns].
+// - note_added_lines, check_lines_when_they_are_added: For new lines, in the transfer's turn
+//   [check_lines_when_they_are_added].
+//
+// Accounts
+// - admin_has_no_stored_token: The first merchandiser has no token but ADMIN_TOKEN.
 import server/db
 import server/db_rules
 import server/idempotency_sql
@@ -6,7 +45,8 @@ import server/idempotency_sql
 pub type Migrations {}
 
 // At startup the server runs any of these that it hasn't run before. To change a table, add a step
-// at the end, and never edit one that has run.
+// at the end, and never edit one that has run. A step is `ignorable` if a build from before it can
+// still run on the database.
 pub Migrations is db.Schema {
   steps = [
     // Another app has another id, so neither starts on the other's database. Only change it if you
@@ -134,7 +174,7 @@ pub Migrations is db.Schema {
         """,
     ),
 
-    // A transfer's pieces are out of the stores' stock only while they're between the two.
+    // Dropped. check_transfer_line has this rule now.
     db_rules.always(
       "transfer_keeps_the_total",
       "transfer_line",
@@ -155,7 +195,7 @@ pub Migrations is db.Schema {
         """,
     ),
 
-    // The last release keeps all of the rules below too, so it can run beside them.
+    // Replaced by movement_may_be_found.
     db.step(
       "movement_suits_its_kind",
       """
@@ -169,8 +209,8 @@ pub Migrations is db.Schema {
       "alter table movement validate constraint movement_suits_its_kind",
     ).ignorable(),
 
-    // With transfer_keeps_the_total, the next two mean that each line leaves its donor once, and is
-    // then shelved once: by its receiver, or by its donor if it's canceled.
+    // With check_transfer_line, this means that each line leaves its donor once, and is then
+    // shelved once.
     db.step(
       "transfer_moves_once",
       """
@@ -178,6 +218,8 @@ pub Migrations is db.Schema {
           on movement (transfer_id, color, size, kind) where transfer_id is not null
         """,
     ),
+
+    // Dropped. check_transfer_line has this rule now.
     db_rules.always(
       "transfer_moves_between_its_stores",
       "transfer",
@@ -245,9 +287,9 @@ pub Migrations is db.Schema {
         """,
     ).ignorable(),
 
-    // The next six replace two of the db_rules above with plain triggers of the same effect. Each
-    // of db_rules takes a turn for every transfer in a plan, and those collide with the tills'
-    // turns.
+    // Has the rules transfer_keeps_the_total and transfer_moves_between_its_stores, for plain
+    // triggers to call. As db_rules, each took a turn for every transfer in a plan, and those
+    // collided with the tills' turns.
     db.step(
       "check_transfer_line",
       """
@@ -295,7 +337,8 @@ pub Migrations is db.Schema {
         """,
     ).ignorable(),
 
-    // A proposed transfer has no movements, so it keeps both rules if it's canceled.
+    // A proposed transfer has no movements, so canceling it needs no check. The trigger is in
+    // force, but its function is replaced by transfer_writers_take_turns.
     db.step(
       "check_lines_when_they_advance",
       """
@@ -311,7 +354,8 @@ pub Migrations is db.Schema {
         """,
     ).ignorable(),
 
-    // So a new line keeps both rules too.
+    // A proposed transfer has no movements, so a line that's added to one passes
+    // check_transfer_line.
     db.step(
       "line_begins_as_proposed",
       """
@@ -330,6 +374,8 @@ pub Migrations is db.Schema {
           referencing new table as added for each statement execute function check_new_lines()
         """,
     ).ignorable(),
+
+    // These end the db_rules of those names. check_transfer_line goes on checking both rules.
     db_rules.drop("transfer_keeps_the_total").ignorable(),
     db_rules.drop("transfer_moves_between_its_stores").ignorable(),
 
@@ -399,7 +445,8 @@ pub Migrations is db.Schema {
         """,
     ).ignorable(),
 
-    // The ledger saves a row's spells with it. This is for the rows that an older build wrote.
+    // The ledger saves a row's spells with it. This is for rows that a build from before
+    // add_stock_spells wrote.
     db.step(
       "spells_from_movements",
       """
@@ -423,8 +470,9 @@ pub Migrations is db.Schema {
         """,
     ).ignorable(),
 
-    // An older build may still be serving, and leaves the spells alone. One entry only adds days or
-    // only takes them away, so they're out of date exactly if it changed their count or their last.
+    // A build from before add_stock_spells may still be serving, and leaves the spells alone. One
+    // entry only adds days or only takes them away, so they're out of date exactly if it changed
+    // their count or their last.
     db.step(
       "mend_spells_left_behind",
       """
@@ -446,6 +494,8 @@ pub Migrations is db.Schema {
           execute function mend_spells()
         """,
     ).ignorable(),
+
+    // Keeps fill_spells's place, and is dropped by drop_spells_filled.
     db.step(
       "create_spells_filled",
       """
@@ -490,7 +540,8 @@ pub Migrations is db.Schema {
         """,
     ),
 
-    // An older build can't list movements that include a `found`, so this isn't ignorable.
+    // This is the movement_suits_its_kind that's in force. A build from before it can't list
+    // movements that include a `found`, so it isn't ignorable.
     db.step(
       "movement_may_be_found",
       """

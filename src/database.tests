@@ -142,6 +142,27 @@ test "a transfer can't be rewritten, or a movement be the opposite of its kind" 
   })
 }
 
+// ## The list of rules
+const source: Str = embed "database.stet"
+
+test "database.stet lists just the rules that are in force" {
+  listed = source.lines()
+    .filter_map(line => line.strip_prefix("// - "))
+    .flat_map(entry => entry.cut(':').0.split(',').map(name => "{name.trim()}"))
+
+  // This leaves out the keys and checks that Postgres named itself.
+  with_server(() => {
+    in_force = test_db.rows("""
+      select regexp_replace(tgname, '^st_rule_(.*)_[0-9]+$', '\\1') from pg_trigger where not tgisinternal
+      union select conname::text from pg_constraint
+      where connamespace = 'public'::regnamespace and contype = 'c' and conname !~ '_check[0-9]*$'
+      union select indexname::text from pg_indexes
+      where schemaname = 'public' and indexdef ~ 'UNIQUE' and indexname !~ '_p?key$'
+      """)
+    expect in_force.filter_map(row => row[0]).sorted() == listed.sorted()
+  })
+}
+
 // ## Writers that race
 // The inner writer, at read committed, runs after the outer has written and before it commits.
 fn overlap(
