@@ -78,9 +78,7 @@ fn by_item(range: Range, rows: [CombinedRow]) -> List<Combined> {
     invariant is_by_item(items, range, rows[..at])
 
     item = range.item(row.color, row.size) else panic("stock is only recorded for a style's items")
-    prove every other in 0..count { is_about(row, range, other) == (other == item) } by {
-      styles.items_differ(range, other, item)
-    }
+    prove every other in 0..count { is_about(row, range, other) == (other == item) }
 
     items[item] = row.figures
   }
