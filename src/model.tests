@@ -1,5 +1,5 @@
-// A slow, plain model of the chain, written from SPEC.md and NOTES.md. It keeps only what was
-// recorded, works everything else out each time, and calls none of the server's code.
+// A slow, plain model of the chain, written from SPEC.md, README.md and NOTES.md. It keeps only
+// what was recorded, works everything else out each time, and calls none of the server's code.
 import big { Nat }
 
 // Every style has these. Stores and styles are positions, which are one less than their ids.
